@@ -1,0 +1,62 @@
+// What the player has seen so far, and what that says about a trial moon. Nothing here knows where
+// the hidden moons are.
+import ./resonance { Orbit, Place, Ratio, clears, dust_lap, inner_edge, outer_edge, ticks_per_step }
+import ./strip { Strip }
+
+// An orbit counts as right if it's within this many hundredths of an hour.
+pub const tolerance = 5
+
+pub fn is_near(one: Orbit, other: Orbit) -> Bool { (one - other).abs() <= tolerance }
+
+pub data Notebook {
+  scans: List<Strip> = [],
+  gaps: List<Place> = [],
+  moons: List<Orbit> = [],   // These have been named, in this order.
+  misses: List<Orbit> = [],  // These were named too, but no moon was there.
+}
+
+// What the scans show at a place where a trial moon would clear a gap.
+pub type Finding = unscanned | matched(Place) | solid | taken(by: Orbit)
+
+pub data Prediction { ratio: Ratio, place: Place, finding: Finding }
+
+// Where the gap might be, if the trial moon is only nearly right.
+pub fn leeway(trial: Orbit, ratio: Ratio) -> Strip {
+  reach = tolerance * ticks_per_step(ratio)
+  Strip { from: dust_lap(trial, ratio) - reach, to: dust_lap(trial, ratio) + reach }
+}
+
+// The named moon that cleared this gap.
+pub fn Notebook.owner(self, gap: Place) -> Orbit? { @moons.first_where(moon => clears(moon, gap)) }
+
+pub fn Notebook.unexplained_gaps(self) -> List<Place> { @gaps.filter(gap => @owner(gap) is none) }
+
+pub fn Notebook.has_scanned(self, place: Place) -> Bool { @scans.any(scan => scan.has(place)) }
+
+// This is none if the gap might lie off the edge of the ring, where no scan could look for it.
+pub fn Notebook.finding(self, trial: Orbit, ratio: Ratio) -> Finding? {
+  expected = leeway(trial, ratio)
+  if @gaps.first_where(gap => expected.has(gap)) is some(gap) {
+    return if @owner(gap) is some(moon) { Finding.taken(moon) } else { Finding.matched(gap) }
+  }
+
+  if expected.from < inner_edge or expected.to > outer_edge { return none }
+  if expected.is_covered_by(@scans) { Finding.solid } else { Finding.unscanned }
+}
+
+pub fn Notebook.predictions(self, trial: Orbit) -> List<Prediction> {
+  Ratio.all.filter_map(ratio => {
+    finding = try @finding(trial, ratio)
+    place = if finding is :matched(gap) { gap } else { try Place.of(dust_lap(trial, ratio)) }
+    Prediction { ratio, place, finding }
+  })
+}
+
+pub fn Notebook.match_count(self, trial: Orbit) -> Int {
+  @predictions(trial).count(prediction => prediction.finding is :matched(_))
+}
+
+// Whether what's been seen shows that no moon is still hiding at this orbit.
+pub fn Notebook.rules_out(self, trial: Orbit) -> Bool {
+  @misses.has(trial) or Ratio.all.any(ratio => @finding(trial, ratio) is some(:solid | :taken(_)))
+}
