@@ -53,3 +53,12 @@ pub proof fn each_moon_leaves_two_clear_gaps(system: System, moon: Orbit) {
   claim gaps_of(moon).size >= 2 and gaps_of(moon)[1] - gaps_of(moon)[0] >= resolution
   claim every gap in gaps_of(moon) { can_be_told_apart(gap, moon, system) }
 }
+
+pub proof fn gaps_keep_away(system: System, moon: Orbit, neighbor: Orbit, ratio: Ratio) {
+  require system.moons.has(moon) and system.moons.has(neighbor) and moon != neighbor
+  claim every gap: Place {
+    if clears(moon, gap) { (gap - dust_lap(neighbor, ratio)).abs() >= resolution }
+  }
+
+  prove stands_apart(moon, neighbor)
+}

@@ -1,0 +1,141 @@
+// One game. The system is private to this file, so the rest of the page learns about it only by
+// scanning, by naming an orbit, or once the game is over.
+import ./notebook { Notebook, is_near, leeway }
+import ./resonance { Orbit, Place, Ratio, clears, dust_lap }
+import ./strip { Strip }
+import ./system { System, gaps_keep_away, resolution }
+
+// The survey is lost when this many wrong orbits have been named.
+pub const miss_limit = 2
+
+pub type Stage = searching | won | lost
+
+pub type ScanResult = measured(gaps: List<Place>) | already_scanned | no_scans_left | too_late
+
+pub type Verdict = discovered(Orbit) | missed | already_named | too_late
+
+pub type Survey {
+  system: System,
+  pub readonly scan_limit: Size,
+  pub readonly notes: Notebook = Notebook {},
+  has_given_up: Bool = false,
+}
+  claim @notes.scans.size <= @scan_limit
+  // Every gap that's shown has a moon behind it, and a scan overlooks none.
+  claim every gap: Place {
+    @notes.gaps.has(gap)
+      == (@notes.has_scanned(gap) and any moon in @system.moons { clears(moon, gap) })
+  }
+  claim every moon in @notes.moons { @system.moons.has(moon) }
+  claim every miss in @notes.misses {
+    every moon in @system.moons { not is_near(miss, moon) }
+  }
+
+pub fn Survey.new(take system: System, scan_limit: Size) -> Survey { Survey { system, scan_limit } }
+
+pub fn Survey.moon_count(self) -> Size { @system.moons.size }
+
+pub fn Survey.scans_left(self) -> Size { @scan_limit - @notes.scans.size }
+
+pub fn Survey.stage(self) -> Stage {
+  claim (result == :won) == every moon in @system.moons { @notes.moons.has(moon) }
+
+  if @system.moons.all(moon => @notes.moons.has(moon)) { return :won }
+  if @has_given_up or @notes.misses.size >= miss_limit { :lost } else { :searching }
+}
+
+// The moons that were never named, which stay secret until the survey is over.
+pub fn Survey.revealed_moons(self) -> List<Orbit> {
+  claim if @stage() == :searching { result.is_empty() }
+
+  if @stage() == :searching { return [] }
+  @system.moons.filter(moon => not @notes.moons.has(moon))
+}
+
+pub fn Survey.scan(edit self, aim: Place) -> ScanResult {
+  // A scan costs exactly one, and a refused scan costs nothing.
+  claim if result is :measured(_) {
+    @scans_left() == old @scans_left() - 1 and @notes.has_scanned(aim)
+  } else {
+    identical(self, old self)
+  }
+
+  claim if old (@stage() == :searching and @scans_left() > 0 and not @notes.has_scanned(aim)) {
+    result is :measured(_)
+  }
+
+  strip = Strip.around(aim)
+  if @stage() != :searching { return :too_late }
+  if strip.is_covered_by(@notes.scans) { return :already_scanned }
+  if @scans_left() == 0 { return :no_scans_left }
+
+  new_gaps = @system.gaps().filter(gap => strip.has(gap) and not @notes.gaps.has(gap))
+  @notes.scans.push(strip)
+  @notes.gaps.extend(new_gaps)
+  :measured(new_gaps)
+}
+
+pub fn Survey.name_orbit(edit self, guess: Orbit) -> Verdict {
+  // A right answer is always accepted, and a wrong one never is.
+  claim (result is :discovered(_))
+    == old (@stage() == :searching
+      and any moon in @system.moons { (guess - moon).abs() <= 5 and not @notes.moons.has(moon) })
+  claim if result is :discovered(moon) {
+    is_near(guess, moon) and @notes.moons == old @notes.moons + [moon]
+  } else {
+    @notes.moons == old @notes.moons
+  }
+
+  if @stage() != :searching { return :too_late }
+  if @system.moons.first_where(moon => is_near(guess, moon) and not @notes.moons.has(moon))
+      is some(moon) {
+    @notes.moons.push(moon)
+    return :discovered(moon)
+  }
+
+  if @notes.misses.has(guess) or @notes.moons.any(moon => is_near(guess, moon)) {
+    return :already_named
+  }
+
+  @notes.misses.push(guess)
+  :missed
+}
+
+pub fn Survey.give_up(edit self) { @has_given_up = true }
+
+// The notebook never talks a player out of a right answer.
+pub proof fn right_orbit_is_never_ruled_out(survey: Survey, moon: Orbit, trial: Orbit) {
+  require survey.system.moons.has(moon) and not survey.notes.moons.has(moon)
+  require is_near(trial, moon)
+  claim not survey.notes.rules_out(trial)
+
+  prove every ratio: Ratio {
+    survey.notes.finding(trial, ratio) is not some(:solid | :taken(_))
+  } by {
+    prediction_holds(survey, moon, trial, ratio)
+  }
+}
+
+proof fn prediction_holds(survey: Survey, moon: Orbit, trial: Orbit, ratio: Ratio) {
+  require survey.system.moons.has(moon) and not survey.notes.moons.has(moon)
+  require is_near(trial, moon)
+  claim survey.notes.finding(trial, ratio) is not some(:solid)
+  claim survey.notes.finding(trial, ratio) is not some(:taken(_))
+
+  // The real gap lies within the leeway, and no other moon's gap comes that close to it.
+  spec expected = leeway(trial, ratio)
+  prove expected.has(dust_lap(moon, ratio))
+  prove every gap: Place {
+    if expected.has(gap) { (gap - dust_lap(moon, ratio)).abs() < resolution }
+  }
+
+  prove every other in survey.notes.moons {
+    every gap: Place {
+      if expected.has(gap) { not clears(other, gap) }
+    }
+  } by {
+    gaps_keep_away(survey.system, other, moon, ratio)
+  }
+
+  if Place.of(dust_lap(moon, ratio)) is some(gap) { prove clears(moon, gap) }
+}
