@@ -1,0 +1,54 @@
+// A methodical player, who tries each sky before it's dealt. It sees only what a person would.
+import ./notebook { Notebook }
+import ./resonance { Orbit, Place, gaps_of, suspects }
+import ./strip { Strip }
+import ./survey { Survey }
+
+pub type Move = scan(Place) | name(Orbit)
+
+// The moves with which the assistant wins. It's none if it runs out of scans or names a wrong
+// orbit.
+pub fn solve(take survey: Survey, smudges: [Place]) -> List<Move>? {
+  var moves = List<Move>()
+  while survey.stage() != :won {
+    move = try next_move(survey.notes, smudges)
+    has_worked = match move {
+      :scan(aim) => survey.scan(aim) is :measured(_)
+      :name(orbit) => survey.name_orbit(orbit) is :discovered(_)
+    }
+
+    if not has_worked { return none }
+    moves.push(move)
+  }
+
+  moves
+}
+
+fn next_move(notes: Notebook, smudges: [Place]) -> Move? {
+  leads = open_smudges(notes, smudges)
+  gap = notes.unexplained_gaps().first() else return Move.scan(try leads.first())
+  ranked = suspects(gap)
+    .filter(trial => not notes.rules_out(trial))
+    .sorted_by(trial => -notes.match_count(trial))
+  favorite = try ranked.first()
+  runner_up = ranked.get(1) else return Move.name(favorite)
+  if notes.match_count(favorite) > notes.match_count(runner_up) { return Move.name(favorite) }
+  Move.scan(try place_to_check(notes, ranked, leads))
+}
+
+// A prediction that falls on a smudge is the likeliest to come true.
+fn place_to_check(notes: Notebook, trials: [Orbit], smudges: [Place]) -> Place? {
+  places = trials
+    .flat_map(trial => notes.predictions(trial))
+    .filter(prediction => prediction.finding == :unscanned)
+    .map(prediction => prediction.place)
+  places.min_by(place => if smudges.any(smudge => Strip.around(smudge).has(place)) { 0 } else { 1 })
+}
+
+// The smudges that haven't been scanned, and that no named moon accounts for.
+pub fn open_smudges(notes: Notebook, smudges: [Place]) -> List<Place> {
+  known_gaps = notes.gaps + notes.moons.flat_map(gaps_of)
+  smudges.filter(smudge => {
+    not notes.has_scanned(smudge) and not known_gaps.any(gap => Strip.around(smudge).has(gap))
+  })
+}

@@ -1,0 +1,38 @@
+import ./strip { Strip }
+
+// The brief's rules again, in hours and with none of the page's own arithmetic.
+fn plain_gaps(moon: Int) -> List<F64> {
+  [1.0 / 3.0, 2.0 / 5.0, 1.0 / 2.0, 3.0 / 5.0, 2.0 / 3.0]
+    .map(part => F64(moon) / 100.0 * part)
+    .filter(hours => 7.0 <= hours <= 16.0)
+}
+
+fn check_deal(id: SkyId) {
+  Deal { system, smudges } = deal(id)
+  expect system.moons.size == id.level.moon_count and smudges.size == id.level.smudge_count
+  expect assistant.solve(Survey(system, id.level.par), smudges) is not none
+  for moon in system.moons {
+    others = system.moons.filter(other => other != moon).flat_map(other => plain_gaps(other))
+    expect plain_gaps(moon).count(gap => others.all(other => (gap - other).abs() > 0.1999)) >= 2
+    expect smudges.any(smudge => gaps_of(moon).any(gap => Strip.around(smudge).has(gap)))
+  }
+}
+
+test "each moon has two clear gaps and a smudge, and the sky can be solved in par" {
+  check_deal(SkyId { level: each(Level.all), number: each(0..25) })
+}
+
+test "a sky's number decides its moons" {
+  moons = deal(SkyId { level: :trio, number: 7 }).system.moons
+  expect moons == deal(SkyId { level: :trio, number: 7 }).system.moons
+  expect moons != deal(SkyId { level: :trio, number: 8 }).system.moons
+}
+
+// The false smudge lies where a moon at 18.85 hours would clear a gap, which costs it a scan.
+// The gaps at 11.31 and 13.57 hours would fit a moon at 33.93 too, so it takes the one at 7.54.
+test "the assistant finds Mimas with four scans, but not with three" {
+  Deal { system, smudges } = deal(saturn)
+  expect assistant.solve(Survey(system, 4), smudges)
+    == some([:scan(67_800), :scan(75_400), :scan(81_432), :scan(45_240), :name(2262)])
+  expect assistant.solve(Survey(system, 3), smudges) is none
+}
