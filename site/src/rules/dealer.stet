@@ -58,7 +58,10 @@ fn propose_system(edit rng: Rng, moon_count: Size) -> System? {
   var moons = List<Orbit>()
   for _ in 0..draws {
     moon: Orbit = innermost_orbit + rng.below(outermost_orbit - innermost_orbit + 1)
-    if is_easy_to_chart(moon, moons) and System.of(moons + [moon]) is not none { moons.push(moon) }
+    if is_easy_to_chart(moon, moons) and System.of(copy moons + [moon]) is not none {
+      moons.push(moon)
+    }
+
     if moons.size == moon_count { return System.of(moons) }
   }
 

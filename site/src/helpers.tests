@@ -1,0 +1,28 @@
+// Steps and questions that the page tests share. They work out positions on their own, and not
+// with the page's ruler.
+import test_tabs { BrowserTab, css, open_tab }
+
+pub fn chart() -> Text { css("#chart") }
+
+pub fn open_sky(address: Str = "/") -> BrowserTab {
+  tab = open_tab(address)
+  tab.set_frame_rate(4)
+  tab
+}
+
+pub fn text_of(tab: BrowserTab, selector: Str) -> Text { tab.texts(css(selector)).join(" | ") }
+
+pub fn ring_x(tab: BrowserTab, hours: F64) -> F64 {
+  24.0 + (tab.bounding_box(chart()).width - 48.0) * (hours / 7.0).ln() / (16.0 / 7.0).ln()
+}
+
+pub fn press_ring(tab: BrowserTab, hours: F64) {
+  tab.point_at(chart(), ring_x(tab, hours), 60.0)
+  tab.pointer_down()
+  tab.pointer_up()
+}
+
+// How much red the chart's ring has at a place, which serves for its brightness.
+pub fn ring_light(tab: BrowserTab, hours: F64) -> Int {
+  tab.color_at(chart(), ring_x(tab, hours), 60.0).r
+}

@@ -1,0 +1,62 @@
+// The top of the chart: a slice of the ring, laid out flat.
+import browser
+import ../rules/resonance { Place, place_text, ticks_per_hour }
+import ../rules/strip { Strip }
+import ./canvas { Pen, box, label, outline }
+import ./chart_layout { Ruler, ring_axis, ring_height, ring_top }
+import ./colors
+import ./dust
+import ./scene { Scene }
+
+pub fn paint(pen: Pen, ruler: Ruler, scene: Scene) {
+  (left, right) = (ruler.x_at(0.0), ruler.x_at(1.0))
+  pen.fill_style = dust.blurred(pen.create_linear_gradient(left, 0, right, 0), scene)
+  pen.fill_rect(left, ring_top, right - left, ring_height)
+
+  sharp = dust.sharp(pen.create_linear_gradient(left, 0, right, 0), scene)
+  for index, strip in scene.notes.scans {
+    pen.fill_style = sharp
+    paint_scan(pen, ruler, strip, scene.notes.gaps, scene.sweep_of(index))
+  }
+
+  paint_axis(pen, ruler)
+  if scene.aim is some(aim) { paint_aim(pen, ruler, aim) }
+}
+
+fn paint_scan(pen: Pen, ruler: Ruler, strip: Strip, gaps: [Place], sweep: F64) {
+  (left, right) = (ruler.x_of_lap(strip.from), ruler.x_of_lap(strip.to))
+  height = ring_height * sweep
+  pen.fill_rect(left, ring_top, right - left, height)
+
+  gap_width = max(2.5, ruler.width / 180.0)
+  for gap in gaps.filter(gap => strip.has(gap)) {
+    box(pen, ruler.x_of_lap(gap) - gap_width / 2.0, ring_top, gap_width, height, colors.gap)
+  }
+
+  if sweep < 1.0 {
+    box(pen, left - 3.0, ring_top + height, right - left + 6.0, 2.0, colors.beam)
+  }
+}
+
+fn paint_axis(pen: Pen, ruler: Ruler) {
+  for hours in 7..=16 {
+    x = ruler.x_of_lap(hours * ticks_per_hour)
+    box(pen, x - 0.5, ring_top - 6.0, 1.0, 4.0, colors.faint)
+    if ruler.width > 600.0 or hours % 2 == 0 {
+      label(pen, "{hours} h", x, ring_axis, colors.faint, size: 11)
+    }
+  }
+}
+
+fn paint_aim(pen: Pen, ruler: Ruler, aim: Place) {
+  strip = Strip.around(aim)
+  (left, right) = (ruler.x_of_lap(strip.from), ruler.x_of_lap(strip.to))
+  box(pen, left, ring_top, right - left, ring_height, "{colors.beam}30")
+  pen.begin_path()
+  pen.rect(left, ring_top - 1.0, right - left, ring_height + 2.0)
+  outline(pen, colors.beam, width: 1.5)
+
+  x = ruler.x_of_lap(aim)
+  box(pen, x - 34.0, 0.0, 68.0, 21.0, colors.night)
+  label(pen, "{place_text(aim)} h", x, ring_axis, colors.beam)
+}

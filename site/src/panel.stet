@@ -1,0 +1,40 @@
+// The notebook beside the pictures. All of the game can be played from its buttons.
+import ./game
+import ./rules/assistant { open_smudges }
+import ./rules/resonance { place_text }
+
+pub view Panel() {
+  <aside aria-label="Notebook" tabindex="-1">
+    <Scans/>
+  </aside>
+}
+
+view Scans() {
+  live left = game.survey.scans_left()
+  live smudges = open_smudges(game.survey.notes, game.scene.smudges)
+
+  <section>
+    <header>
+      <h2 id="scans-left">"{@left.with_noun("scan", "scans")} left"</h2>
+      <small>"Par is {game.sky.level.par} of {game.survey.scan_limit}"</small>
+    </header>
+    <div class="pips" aria-hidden="true">
+      for pip in 0..game.survey.scan_limit { <i class.spent={pip >= @left}></i> }
+    </div>
+    if game.can_scan and not @smudges.is_empty() {
+      <div class="chips" id="smudges">
+        <small>"Smudges"</small>
+        for smudge in @smudges {
+          <button
+            aria-label="Scan the smudge at {place_text(smudge)} h"
+            on.pointerenter={game.point_at(smudge)}
+            on.pointerleave={game.point_at(none)}
+            on.click={if event.click_count <= 1 { game.scan(smudge) }}
+          >
+            "≈{place_text(smudge)}"
+          </button>
+        }
+      </div>
+    }
+  </section>
+}

@@ -1,0 +1,14 @@
+// What the page says about the game.
+import ./rules/resonance { Place, place_text }
+import ./rules/survey { ScanResult }
+
+pub fn scan_news(outcome: ScanResult, aim: Place) -> Text {
+  match outcome {
+    :measured([]) => "No gap near {place_text(aim)} h, only dust."
+    :measured([gap]) => "A gap! Dust there would lap in {place_text(gap)} h."
+    :measured(gaps) => "Gaps at {gaps.sorted().map(place_text).join(" h and ")} h!"
+    :already_scanned => "You've already scanned there."
+    :no_scans_left => "You have no scans left."
+    :too_late => "The survey is over."
+  }
+}
