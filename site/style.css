@@ -33,6 +33,8 @@ small { color: var(--faint) }
 }
 
 .stage { grid-area: stage; position: relative }
+.stage canvas { position: absolute; inset: 0; width: 100%; height: 100% }
+#sky-motion { pointer-events: none }
 .stage > header { position: absolute; inset: 1rem 1rem auto 24px; display: flex; justify-content: space-between; align-items: start; pointer-events: none }
 .stage h1 { margin: 0; font-size: 1.5rem; font-weight: 400 }
 
@@ -57,7 +59,7 @@ aside { grid-area: panel; overflow-y: auto; border-left: 1px solid var(--rule); 
 aside > section { display: grid; gap: 0.625rem; padding: 0.875rem 1.125rem }
 aside > section + section { border-top: 1px solid var(--rule) }
 aside header { display: flex; justify-content: space-between; align-items: baseline }
-aside h2 { margin: 0; font-size: 1.125rem; font-weight: 400 }
+aside h2 { margin: 0; font-family: var(--font-heading); font-size: 1.25rem; font-weight: 400 }
 aside p { margin: 0; color: var(--faint) }
 
 .pips { display: flex; gap: 4px }

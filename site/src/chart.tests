@@ -22,7 +22,7 @@ test "a smudge is dark, but may turn out to be only dust" {
   tab.click("Scan the smudge at 12.45 h")
   wait(1s)
   expect text_of(tab, "#news") == "No gap near 12.45 h, only dust."
-  expect text_of(tab, "#smudges button") == "≈11.30"
+  expect text_of(tab, "#smudges button:enabled") == "≈11.30"
   expect ring_light(tab, 12.45) > 190
 }
 

@@ -1,4 +1,5 @@
 // The game that's on the screen, and everything that a player can do to it.
+import ./motion
 import ./paint/scene { Scene }
 import ./rules/dealer { Deal }
 import ./rules/resonance { Place }
@@ -49,7 +50,7 @@ pub fn scan(aim: Place) {
 action play_sweep() {
   restart if running
 
-  if Window.matches_media("(prefers-reduced-motion: reduce)") { return }
+  if motion.is_reduced() { return }
   @sweep = 0.0
   began = await Window.next_frame()
   while @sweep < 1.0 {

@@ -16,25 +16,24 @@ view Scans() {
   <section>
     <header>
       <h2 id="scans-left">"{@left.with_noun("scan", "scans")} left"</h2>
-      <small>"Par is {game.sky.level.par} of {game.survey.scan_limit}"</small>
+      <small>"{game.survey.notes.scans.size} used · par {game.sky.level.par}"</small>
     </header>
     <div class="pips" aria-hidden="true">
       for pip in 0..game.survey.scan_limit { <i class.spent={pip >= @left}></i> }
     </div>
-    if game.can_scan and not @smudges.is_empty() {
-      <div class="chips" id="smudges">
-        <small>"Smudges"</small>
-        for smudge in @smudges {
-          <button
-            aria-label="Scan the smudge at {place_text(smudge)} h"
-            on.pointerenter={game.point_at(smudge)}
-            on.pointerleave={game.point_at(none)}
-            on.click={if event.click_count <= 1 { game.scan(smudge) }}
-          >
-            "≈{place_text(smudge)}"
-          </button>
-        }
-      </div>
-    }
+    <div class="chips" id="smudges">
+      <small>"Smudges"</small>
+      for smudge in game.scene.smudges {
+        <button
+          aria-label="Scan the smudge at {place_text(smudge)} h"
+          on.pointerenter={game.point_at(smudge)}
+          on.pointerleave={game.point_at(none)}
+          disabled={not game.can_scan or not @smudges.has(smudge)}
+          on.click={game.scan(smudge)}
+        >
+          "≈{place_text(smudge)}"
+        </button>
+      }
+    </div>
   </section>
 }

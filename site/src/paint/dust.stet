@@ -1,15 +1,20 @@
 // How the ring's dust looks from its inner edge to its outer one. The chart and the sky both use
 // this, one on a straight gradient and the other on a round one.
 import browser
+import math { pi }
 import ./scale { across_ring }
 import ./scene { Scene }
 
-// Before a scan, there are only broad bands and smudges to be seen.
+// Before a scan, there are only faint bands and smudges to be seen.
 pub fn blurred(gradient: CanvasGradient, scene: Scene) -> CanvasGradient {
   for stop in 0..=160 {
     across = F64(stop) / 160.0
-    light = (40.0 + 4.0 * ripple(across, 9.0, scene.seed)) * (1.0 - 0.5 * smudging(across, scene))
-    gradient.add_color_stop(across, "hsl(32 13% {light.to_fixed(1)}%)")
+    bands = 4.0 * ripple(across, 7.0, scene.seed) + 3.0 * ripple(across, 110.0, scene.seed)
+    light = (42.0 + 8.0 * (across * pi).sin() + bands) * (1.0 - 0.55 * smudging(across, scene))
+    gradient.add_color_stop(
+      across,
+      "hsl({(250.0 - 40.0 * across).to_fixed(0)} 17% {light.to_fixed(1)}%)",
+    )
   }
 
   gradient

@@ -19,7 +19,7 @@ pub fn paint(pen: Pen, ruler: Ruler, scene: Scene) {
     paint_scan(pen, ruler, strip, scene.notes.gaps, scene.sweep_of(index))
   }
 
-  paint_axis(pen, ruler)
+  paint_axis(pen, ruler, scene.aim)
   if scene.aim is some(aim) { paint_aim(pen, ruler, aim) }
 }
 
@@ -38,10 +38,11 @@ fn paint_scan(pen: Pen, ruler: Ruler, strip: Strip, gaps: [Place], sweep: F64) {
   }
 }
 
-fn paint_axis(pen: Pen, ruler: Ruler) {
+fn paint_axis(pen: Pen, ruler: Ruler, aim: Place?) {
   for hours in 7..=16 {
     x = ruler.x_of_lap(hours * ticks_per_hour)
     box(pen, x - 0.5, ring_top - 6.0, 1.0, 4.0, colors.faint)
+    if aim is some(place) and (ruler.x_of_lap(place) - x).abs() < 44.0 { continue }
     if ruler.width > 600.0 or hours % 2 == 0 {
       label(pen, "{hours} h", x, ring_axis, colors.faint, size: 11)
     }
@@ -55,8 +56,5 @@ fn paint_aim(pen: Pen, ruler: Ruler, aim: Place) {
   pen.begin_path()
   pen.rect(left, ring_top - 1.0, right - left, ring_height + 2.0)
   outline(pen, colors.beam, width: 1.5)
-
-  x = ruler.x_of_lap(aim)
-  box(pen, x - 34.0, 0.0, 68.0, 21.0, colors.night)
-  label(pen, "{place_text(aim)} h", x, ring_axis, colors.beam)
+  label(pen, "{place_text(aim)} h", ruler.x_of_lap(aim), ring_axis, colors.beam)
 }
