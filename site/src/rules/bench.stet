@@ -1,0 +1,93 @@
+// The player's working guesses: a slot for each moon, the slot that's in hand, and the gap that
+// they're trying to explain. Guessing is free, and changes nothing in the survey.
+import ./notebook { Notebook }
+import ./resonance { Orbit, Place, suspects }
+import ./strip { Strip }
+
+pub type Slot = empty | trial(Orbit) | named(Orbit)
+
+pub type Bench {
+  pub readonly slots: List<Slot>,
+  pub readonly held: Size = 0,
+  pub readonly gap: Place? = none,
+}
+  claim @held < @slots.size
+
+pub fn Bench.new(moon_count: Size) -> Bench {
+  require moon_count > 0
+
+  Bench { slots: List.filled(moon_count, Slot.empty) }
+}
+
+pub fn Bench.held_trial(self) -> Orbit? {
+  if @slots[@held] is :trial(orbit) { orbit } else { none }
+}
+
+// A named moon is settled, so it can't be picked up.
+pub fn Bench.hold(edit self, index: Size) {
+  if @slots.get(index) is some(:empty | :trial(_)) { @held = index }
+}
+
+pub fn Bench.place(edit self, orbit: Orbit) {
+  claim every index, slot in old @slots {
+    if slot is :named(_) { @slots[index] == slot }
+  }
+
+  if @slots[@held] is not :named(_) { @slots[@held] = :trial(orbit) }
+}
+
+// This also picks up the trial moon that already explains the gap, or else the one that's easiest
+// to spare, so that trying a ratio doesn't undo good work.
+pub fn Bench.study(edit self, gap: Place, notes: Notebook) {
+  @gap = gap
+  if explains(@slots[@held], gap, notes) { return }
+  explainer = @slots.find_where(slot => explains(slot, gap, notes))
+  @hold(explainer else @weakest(notes))
+}
+
+// A new gap becomes the one to study, unless the scan was a test of the trial moon in hand.
+pub fn Bench.notice(edit self, gap: Place, scan: Strip, notes: Notebook) {
+  was_a_test = @held_trial() is some(trial)
+    and notes.predictions(trial).any(prediction => scan.has(prediction.place))
+  if @gap is none and was_a_test { @gap = gap }
+  if not was_a_test { @study(gap, notes) }
+}
+
+// Puts a newly named moon in the slot in hand, and turns to what's still unexplained.
+pub fn Bench.settle(edit self, moon: Orbit, notes: Notebook) {
+  @slots[@held] = :named(moon)
+  @gap = none
+  @hold(@weakest(notes))
+  if notes.unexplained_gaps().first() is some(gap) { @study(gap, notes) }
+}
+
+fn explains(slot: Slot, gap: Place, notes: Notebook) -> Bool {
+  slot is :trial(orbit)
+    and notes.predictions(orbit).any(prediction => prediction.finding == :matched(gap))
+}
+
+fn Bench.weakest(self, notes: Notebook) -> Size {
+  var weakest: Size = 0
+  for index, slot in @slots {
+    if strength(slot, notes) < strength(@slots[weakest], notes) { weakest = index }
+  }
+
+  weakest
+}
+
+fn strength(slot: Slot, notes: Notebook) -> Int {
+  match slot {
+    :empty => -1
+    :trial(orbit) => if notes.rules_out(orbit) { -1 } else { notes.match_count(orbit) }
+    :named(_) => Int.max_value()
+  }
+}
+
+// A dragged moon clicks into an orbit that would explain a gap, once it's within 0.7% of one.
+pub fn snapped(orbit: Orbit, notes: Notebook) -> Orbit {
+  notes.unexplained_gaps()
+      .flat_map(suspects)
+      .filter(suspect => (suspect - orbit).abs() * 1000 <= orbit * 7)
+      .min_by(suspect => (suspect - orbit).abs())
+    else orbit
+}
