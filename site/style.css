@@ -12,6 +12,8 @@
   --faint: #9aa4c0;
   --gold: #e9c98b;
   --beam: #7fe3ff;
+  --good: #7be3a4;
+  --bad: #ff8585;
   --font-heading: "Iowan Old Style", "Palatino Linotype", Palatino, Georgia, serif;
 }
 
@@ -71,6 +73,40 @@ button:not(.primary, .ghost, .danger):enabled:hover { border-color: var(--faint)
 
 .chips { display: flex; flex-wrap: wrap; align-items: center; gap: 0.375rem }
 .chips button { min-height: 1.875rem; padding: 0 0.5rem; font-size: 0.8125rem }
+
+.chips h2 { margin-right: 0.375rem }
+.chips button[aria-pressed=true] { border-color: var(--gold); background: var(--gold); color: var(--night) }
+
+.moon-0 { --moon: #c9a2ff }
+.moon-1 { --moon: #ffab5e }
+.moon-2 { --moon: #6fb7ff }
+.moon-3 { --moon: #ff9ad5 }
+
+.study { display: grid; align-content: start; gap: 0.5rem; min-height: 6.5rem }
+
+.tiles { display: grid; grid-template-columns: repeat(5, minmax(0, 1fr)); gap: 0.3125rem }
+.tiles button { display: grid; justify-items: center; gap: 0.1875rem; height: auto; padding: 0.4375rem 0; line-height: 1.15 }
+.tiles b { font-size: 0.9375rem }
+.tiles span, .tiles em { font-size: 0.75rem; font-style: normal }
+.tiles button[aria-pressed=true] { box-shadow: 0 0 0 1.5px var(--moon); background: color-mix(in srgb, var(--moon) 20%, var(--panel)) }
+
+.beats { width: 48px; height: 16px; fill: var(--gold) }
+.beats path { stroke: var(--faint); stroke-width: 0.75 }
+.moon-beat { fill: var(--moon) }
+
+.moon { display: grid; gap: 0.375rem; padding: 0.25rem; border: 1px solid var(--rule); border-radius: 0.625rem }
+.moon.held { border-color: var(--moon) }
+.moon > .ghost { justify-content: start; gap: 0.5rem; padding-inline: 0.375rem; color: var(--ink); background: none; opacity: 1 }
+.moon > .ghost b + small { margin-left: auto }
+.token { display: grid; place-content: center; width: 1.5rem; height: 1.5rem; border: 1.5px dashed var(--moon); border-radius: 50%; color: var(--moon); font-size: 0.75rem; font-style: normal }
+
+#predictions button { opacity: 1 }
+#predictions span, #predictions em { color: var(--faint) }
+#predictions :enabled em { color: var(--beam); font-weight: 600 }
+#predictions .matched { --tone: var(--good) }
+#predictions .refuted { --tone: var(--bad) }
+#predictions :is(.matched, .refuted) { border-color: transparent; background: color-mix(in srgb, var(--tone) 13%, var(--panel)) }
+#predictions :is(.matched, .refuted) em { color: var(--tone) }
 
 /* Small screens */
 

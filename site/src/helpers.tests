@@ -26,3 +26,9 @@ pub fn press_ring(tab: BrowserTab, hours: F64) {
 pub fn ring_light(tab: BrowserTab, hours: F64) -> Int {
   tab.color_at(chart(), ring_x(tab, hours), 60.0).r
 }
+
+pub fn try_ratio(tab: BrowserTab, ratio: Str) { tab.click(css("#suspects button", showing: ratio)) }
+
+pub fn check_prediction(tab: BrowserTab, hours: Str) {
+  tab.click(css("#predictions button", showing: hours))
+}

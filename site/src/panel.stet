@@ -1,11 +1,15 @@
 // The notebook beside the pictures. All of the game can be played from its buttons.
 import ./game
+import ./gap_panel { Gaps }
+import ./moon_panel { Moons }
 import ./rules/assistant { open_smudges }
 import ./rules/resonance { place_text }
 
 pub view Panel() {
   <aside aria-label="Notebook" tabindex="-1">
     <Scans/>
+    <Gaps/>
+    <Moons/>
   </aside>
 }
 

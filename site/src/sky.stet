@@ -13,8 +13,7 @@ const sky_hours_per_second = 1.2
 pub view Sky() {
   <Canvas
     id="sky"
-    role="img"
-    aria-label="The planet and its ring"
+    role="presentation"
     scene={game.scene}
     on.paint={sky_picture.paint(value.0, value.1, game.scene)}
     on.pointermove={game.point_at(place_under(event))}

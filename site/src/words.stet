@@ -1,5 +1,6 @@
 // What the page says about the game.
-import ./rules/resonance { Place, place_text }
+import ./rules/notebook { Finding, Notebook }
+import ./rules/resonance { Orbit, Place, place_text }
 import ./rules/survey { ScanResult }
 
 pub fn scan_news(outcome: ScanResult, aim: Place) -> Text {
@@ -11,4 +12,18 @@ pub fn scan_news(outcome: ScanResult, aim: Place) -> Text {
     :no_scans_left => "You have no scans left."
     :too_late => "The survey is over."
   }
+}
+
+pub fn letter(slot_index: Size) -> Text { ["A", "B", "C", "D"][slot_index] }
+
+pub table finding(found: Finding) -> Str {
+  :unscanned  => "unseen"
+  :matched(_) => "gap"
+  :solid      => "no gap"
+  :taken(_)   => "taken"
+}
+
+pub fn standing(trial: Orbit, notes: Notebook) -> Text {
+  if notes.rules_out(trial) { return "Ruled out" }
+  "{notes.match_count(trial)} of {notes.predictions(trial).size} gaps seen"
 }

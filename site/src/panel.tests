@@ -1,0 +1,42 @@
+import test_tabs { css }
+import ./helpers { check_prediction, open_sky, press_ring, text_of, try_ratio }
+
+with test_tabs
+
+test "a gap offers a moon for each ratio that puts one in range" {
+  tab = open_sky()
+  press_ring(tab, 11.3)
+  expect text_of(tab, "#suspects button")
+    == "3:1 33.93 h | 5:2 28.28 h | 2:1 22.62 h | 5:3 18.85 h | 3:2 no orbit"
+  expect text_of(tab, "#suspects button:disabled") == "3:2 no orbit"
+}
+
+test "a wrong trial moon is ruled out by solid ring" {
+  tab = open_sky()
+  press_ring(tab, 11.3)
+  try_ratio(tab, "5:2")
+  expect text_of(tab, "#predictions button") == "3:1 9.43 Scan | 5:2 11.31 gap | 2:1 14.14 Scan"
+  expect text_of(tab, ".moon > .ghost") == "A 28.28 h 1 of 3 gaps seen"
+  check_prediction(tab, "14.14")
+  expect text_of(tab, "#predictions button") == "3:1 9.43 Scan | 5:2 11.31 gap | 2:1 14.14 no gap"
+  expect text_of(tab, ".moon > .ghost") == "A 28.28 h Ruled out"
+}
+
+test "the right trial moon predicts more gaps, and a double click checks one just once" {
+  tab = open_sky()
+  press_ring(tab, 11.3)
+  try_ratio(tab, "2:1")
+  tab.double_click(css("#predictions button", showing: "7.54"))
+  expect text_of(tab, ".moon > .ghost") == "A 22.62 h 2 of 5 gaps seen"
+  expect text_of(tab, "#gaps button") == "7.54 | 11.31"
+  expect text_of(tab, "#scans-left") == "5 scans left"
+  expect tab.is_visible("2 used · par 4")
+}
+
+test "a gap is studied by pressing it on the chart, or in the list" {
+  tab = open_sky()
+  for hours in [11.3, 7.5, 11.35] { press_ring(tab, hours) }
+  expect text_of(tab, "#question") == "Which rhythm cleared 11.31 h? Try moon A at:"
+  tab.click("Study the gap at 7.54 h")
+  expect text_of(tab, "#suspects button:enabled") == "3:1 22.62 h | 5:2 18.85 h"
+}
