@@ -43,7 +43,7 @@ small { color: var(--faint) }
 .coach {
   grid-area: coach;
   align-content: center;
-  min-height: 4.25rem;
+  min-height: 4rem;
   max-width: none;
   margin: 0;
   padding: 0.5rem 24px;
@@ -53,7 +53,10 @@ small { color: var(--faint) }
 }
 .coach strong { color: var(--gold); font-weight: 600 }
 
-#chart { grid-area: chart; width: 100%; height: 264px; cursor: crosshair; touch-action: pan-y; user-select: none }
+.chart { grid-area: chart; display: grid; grid-template-columns: minmax(0, 1fr); padding-bottom: 0.5rem }
+.chart small { padding-inline: 24px; font-size: 0.75rem }
+.chart b { color: var(--ink); font-weight: 500 }
+#chart { width: 100%; height: 256px; cursor: crosshair; touch-action: pan-y; user-select: none }
 
 /* The notebook */
 

@@ -1,40 +1,68 @@
-// The chart, on which the ring is scanned.
+// The chart, on which the ring is scanned and trial moons are dragged.
 import ./game
 import ./paint/canvas { Canvas, Frame, Pen }
-import ./paint/chart_layout { Ruler, ring_bottom }
+import ./paint/chart_layout { Ruler, ratio_row }
+import ./paint/moon_chart
 import ./paint/ring_chart
 import ./paint/scene { Scene }
-import ./rules/resonance { Place }
+import ./rules/bench { snapped }
+import ./rules/resonance { Orbit, Place }
 
 // A scan happens when the pointer is let go, so that a finger can slide to its aim first.
-type Gesture = idle | aiming
+type Gesture = idle | aiming | dragging(from: Orbit?, grabbed_x: F64?)
 
 var gesture = Gesture.idle
 
 pub view Chart() {
-  <Canvas
-    id="chart"
-    role="img"
-    aria-label="Chart of the ring and of the moons' orbits"
-    scene={game.scene}
-    on.paint={paint(value.0, value.1, game.scene)}
-    on.pointerdown={press(event)}
-    on.pointermove={game.point_at(place_under(event))}
-    on.pointerup={release(event)}
-    on.pointercancel={cancel()}
-    on.pointerleave={game.point_at(none)}
-  />
+  <div class="chart">
+    <small>
+      <b>"The ring"</b>", by the hours that its dust takes to make a lap. Press to scan."
+    </small>
+    <Canvas
+      id="chart"
+      role="img"
+      aria-label="Chart of the ring and of the moons' orbits"
+      scene={game.scene}
+      on.paint={paint(value.0, value.1, game.scene)}
+      on.pointerdown={press(event)}
+      on.pointermove={move(event)}
+      on.pointerup={release(event)}
+      on.pointercancel={cancel()}
+      on.pointerleave={game.point_at(none)}
+    />
+    <small><b>"Beyond the ring"</b>", by a moon's lap. Press or drag to place a trial moon."</small>
+  </div>
 }
 
 fn paint(pen: Pen, frame: Frame, scene: Scene) {
   ruler = Ruler { width: frame.width }
   ring_chart.paint(pen, ruler, scene)
+  moon_chart.paint(pen, ruler, scene)
 }
 
 fn press(event: PointerEvent) {
   if event.button != 0 { return }
-  game.point_at(place_under(event))
-  if place_under(event) is not none { @gesture = :aiming }
+
+  // A second finger means a pinch or a slip, and neither should cost a scan.
+  if @gesture != :idle { return cancel() }
+  if place_under(event) is some(place) {
+    @gesture = :aiming
+    return game.point_at(place)
+  }
+
+  grabbed = trial_under(event)
+  if grabbed is some(index) { game.hold(index) }
+  @gesture = :dragging(game.bench.held_trial(), if grabbed is none { none } else { event.x })
+  move(event)
+}
+
+fn move(event: PointerEvent) {
+  :dragging(from, grabbed_x) = @gesture else return game.point_at(place_under(event))
+
+  // Picking a moon up mustn't nudge it, even if the hand trembles.
+  if grabbed_x is some(x) and (event.x - x).abs() < 4.0 { return }
+  @gesture = :dragging(from, none)
+  game.place_trial(snapped(ruler_of(event).orbit_at(event.x), game.survey.notes))
 }
 
 fn release(event: PointerEvent) {
@@ -43,11 +71,30 @@ fn release(event: PointerEvent) {
 }
 
 fn cancel() {
+  match @gesture {
+    :dragging(some(from), _) => game.place_trial(from)
+    :dragging(none, _) => game.remove_trial()
+    :aiming | :idle => game.point_at(none)
+  }
+
   @gesture = :idle
-  game.point_at(none)
 }
 
+fn ruler_of(event: PointerEvent) -> Ruler { Ruler { width: event.width } }
+
+// The badges below the ring count as part of it, so a press on one checks its prediction.
 fn place_under(event: PointerEvent) -> Place? {
-  if not (0.0 <= event.x <= event.width and 0.0 <= event.y <= ring_bottom) { return none }
-  Ruler { width: event.width }.place_at(event.x)
+  if not (0.0 <= event.x <= event.width and 0.0 <= event.y <= ratio_row + 8.0) { return none }
+  ruler_of(event).place_at(event.x)
+}
+
+fn trial_under(event: PointerEvent) -> Size? {
+  var nearest: Size? = none, reach = 16.0
+  for index, slot in game.bench.slots {
+    :trial(orbit) = slot else continue
+    distance = (ruler_of(event).x_of_orbit(orbit) - event.x).abs()
+    if distance < reach { (nearest, reach) = (index, distance) }
+  }
+
+  nearest
 }

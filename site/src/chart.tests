@@ -1,5 +1,7 @@
-import test_tabs { wait }
-import ./helpers { chart, open_sky, press_ring, ring_light, ring_x, text_of }
+import test_tabs { BrowserTab, wait }
+import ./helpers {
+  chart, open_sky, press_ring, press_track, ring_light, ring_x, text_of, track_x, try_ratio,
+}
 
 with test_tabs
 
@@ -50,4 +52,58 @@ test "the scans run out" {
   for hours in 8..=15 { press_ring(tab, F64(hours)) }
   expect text_of(tab, "#news") == "You have no scans left."
   expect text_of(tab, "#scans-left") == "0 scans left"
+}
+
+test "a dragged moon clicks into an orbit that explains a gap, and scans nothing on the way" {
+  tab = open_sky()
+  press_ring(tab, 11.3)
+  tab.point_at(chart(), track_x(tab, 30.0), 218.0)
+  tab.pointer_down()
+  expect text_of(tab, ".moon > .ghost") == "A 30.00 h 0 of 3 gaps seen"
+  tab.point_at(chart(), track_x(tab, 22.5), 60.0)
+  tab.pointer_up()
+  tab.point_at(chart(), track_x(tab, 35.0), 218.0)
+  expect text_of(tab, ".moon > .ghost") == "A 22.62 h 1 of 5 gaps seen"
+  expect text_of(tab, "#scans-left") == "6 scans left"
+}
+
+test "picking a moon up doesn't move it, and an interrupted drag puts it back" {
+  tab = open_sky()
+  tab.finger_down(chart(), track_x(tab, 20.0), 218.0)
+  tab.cancel_touch()
+  expect text_of(tab, ".moon > .ghost") == "A Not placed yet"
+
+  press_track(tab, 30.0)
+  press_track(tab, 30.2)
+  tab.finger_down(chart(), track_x(tab, 30.0), 218.0)
+  tab.finger_move(chart(), track_x(tab, 20.0), 218.0)
+  expect text_of(tab, ".moon > .ghost b") == "20.00 h"
+  tab.cancel_touch()
+  expect text_of(tab, ".moon > .ghost b") == "30.00 h"
+}
+
+test "two fingers on the ring scan nothing" {
+  tab = open_sky()
+  tab.finger_down(chart(), ring_x(tab, 9.0), 60.0)
+  tab.finger_down(chart(), ring_x(tab, 12.0), 60.0, finger: 2)
+  tab.finger_up()
+  tab.finger_up(finger: 2)
+  expect text_of(tab, "#scans-left") == "7 scans left"
+}
+
+fn badge_color(tab: BrowserTab, hours: F64) -> (Int, Int, Int) {
+  color = tab.color_at(chart(), ring_x(tab, hours), 111.5)
+  (color.r, color.g, color.b)
+}
+
+test "a prediction is marked green where there's a gap, and red where there's none" {
+  tab = open_sky()
+  press_ring(tab, 11.3)
+  try_ratio(tab, "5:2")
+  press_ring(tab, 14.1)
+  wait(1s)
+  expect badge_color(tab, 11.31) == (123, 227, 164)
+  expect badge_color(tab, 14.14) == (255, 133, 133)
+  expect badge_color(tab, 9.43).2 > badge_color(tab, 9.43).0
+  expect badge_color(tab, 13.57) == (0, 0, 0)
 }

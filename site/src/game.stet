@@ -24,6 +24,7 @@ pub live can_scan = @survey.stage() == :searching and @survey.scans_left() > 0
 pub live scene = Scene {
   seed: @sky.number,
   notes: @survey.notes,
+  bench: @bench,
   smudges: @dealt.smudges,
   aim: if @pointed_at is some(place) and @can_scan and not @survey.notes.has_scanned(place) {
     place
@@ -69,6 +70,8 @@ pub fn place_trial(orbit: Orbit) {
   @bench.place(orbit)
   @news = ""
 }
+
+pub fn remove_trial() { @bench.remove_trial() }
 
 // Puts the moon in hand where it would clear the gap being studied by this ratio.
 pub fn try_ratio(ratio: Ratio) {

@@ -16,6 +16,16 @@ pub fn ring_x(tab: BrowserTab, hours: F64) -> F64 {
   24.0 + (tab.bounding_box(chart()).width - 48.0) * (hours / 7.0).ln() / (16.0 / 7.0).ln()
 }
 
+pub fn track_x(tab: BrowserTab, hours: F64) -> F64 {
+  24.0 + (tab.bounding_box(chart()).width - 48.0) * (hours / 17.0).ln() / (38.0 / 17.0).ln()
+}
+
+pub fn press_track(tab: BrowserTab, hours: F64) {
+  tab.point_at(chart(), track_x(tab, hours), 218.0)
+  tab.pointer_down()
+  tab.pointer_up()
+}
+
 pub fn press_ring(tab: BrowserTab, hours: F64) {
   tab.point_at(chart(), ring_x(tab, hours), 60.0)
   tab.pointer_down()

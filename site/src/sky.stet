@@ -4,7 +4,7 @@ import ./game
 import ./motion
 import ./paint/canvas { Canvas, Frame, fresh_pen, measure }
 import ./paint/sky_layout { Camera }
-import ./paint/sky_motion
+import ./paint/sky_motion { Orrery }
 import ./paint/sky_picture
 import ./rules/resonance { Place }
 
@@ -30,11 +30,16 @@ fn place_under(event: PointerEvent) -> Place? {
 }
 
 fn keep_turning(surface: HTMLCanvasElement) {
-  began = await Window.next_frame()
+  var orrery = Orrery()
+  var last_frame = await Window.next_frame()
   loop {
     now = await Window.next_frame()
-    hours = if motion.is_reduced() { 0.0 } else { (now - began) / 1000.0 * sky_hours_per_second }
+
+    // A hidden tab gets no frames, so a long wait counts as a short one.
+    hours = min(now - last_frame, 250.0) / 1000.0 * sky_hours_per_second
+    last_frame = now
+    if not motion.is_reduced() { orrery.advance(hours, game.bench.slots) }
     frame = measure(surface)
-    if fresh_pen(surface, frame) is some(pen) { sky_motion.paint(pen, frame, hours) }
+    if fresh_pen(surface, frame) is some(pen) { sky_motion.paint(pen, frame, game.scene, orrery) }
   }
 }

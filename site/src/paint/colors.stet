@@ -5,3 +5,8 @@ pub const ink = "#f1ead9"
 pub const faint = "#8d97b3"
 pub const rule = "#2b3452"
 pub const beam = "#7fe3ff"
+pub const gold = "#e9c98b"
+pub const good = "#7be3a4"
+pub const bad = "#ff8585"
+
+pub const moons: List<Text> = ["#c9a2ff", "#ffab5e", "#6fb7ff", "#ff9ad5"]

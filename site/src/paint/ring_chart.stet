@@ -43,7 +43,7 @@ fn paint_axis(pen: Pen, ruler: Ruler, aim: Place?) {
     x = ruler.x_of_lap(hours * ticks_per_hour)
     box(pen, x - 0.5, ring_top - 6.0, 1.0, 4.0, colors.faint)
     if aim is some(place) and (ruler.x_of_lap(place) - x).abs() < 44.0 { continue }
-    if ruler.width > 600.0 or hours % 2 == 0 {
+    if ruler.is_roomy() or hours % 2 == 0 {
       label(pen, "{hours} h", x, ring_axis, colors.faint, size: 11)
     }
   }

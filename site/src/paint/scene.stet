@@ -1,3 +1,4 @@
+import ../rules/bench { Bench }
 import ../rules/notebook { Notebook }
 import ../rules/resonance { Place }
 
@@ -5,6 +6,7 @@ import ../rules/resonance { Place }
 pub data Scene {
   seed: Int,  // This only decides how the planet and its dust look.
   notes: Notebook,
+  bench: Bench,
   smudges: List<Place>,
   aim: Place?,
   sweep: F64,  // How much of the latest scan has been drawn, from 0 to 1.

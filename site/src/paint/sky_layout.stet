@@ -2,7 +2,7 @@
 // scale: the moons are drawn close in, to leave the ring more room.
 import browser
 import math { pi, tau }
-import ../rules/resonance { Place }
+import ../rules/resonance { Orbit, Place }
 import ./canvas { Frame, Pen }
 import ./scale
 
@@ -14,6 +14,7 @@ pub const roll = -0.13
 const planet_size = 0.27
 const ring_start = 0.36
 const ring_width = 0.38
+const orbits_start = 0.79
 
 pub data Camera { x: F64, y: F64, reach: F64 }
 
@@ -30,6 +31,10 @@ pub fn Camera.planet_radius(self) -> F64 { @reach * planet_size }
 pub fn Camera.ring_radius(self, across: F64) -> F64 { @reach * (ring_start + ring_width * across) }
 
 pub fn Camera.radius_of_lap(self, ticks: Int) -> F64 { @ring_radius(scale.across_ring(ticks)) }
+
+pub fn Camera.radius_of_orbit(self, orbit: Orbit) -> F64 {
+  @reach * (orbits_start + (1.0 - orbits_start) * scale.across_orbits(orbit))
+}
 
 // Where a point of the ring's plane shows. Things go round against the clock, from the right.
 pub fn Camera.project(self, radius: F64, laps: F64) -> (F64, F64) {

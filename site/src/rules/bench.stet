@@ -6,6 +6,13 @@ import ./strip { Strip }
 
 pub type Slot = empty | trial(Orbit) | named(Orbit)
 
+pub fn Slot.orbit(self) -> Orbit? {
+  match self {
+    :empty => none
+    :trial(orbit) | :named(orbit) => orbit
+  }
+}
+
 pub type Bench {
   pub readonly slots: List<Slot>,
   pub readonly held: Size = 0,
@@ -34,6 +41,10 @@ pub fn Bench.place(edit self, orbit: Orbit) {
   }
 
   if @slots[@held] is not :named(_) { @slots[@held] = :trial(orbit) }
+}
+
+pub fn Bench.remove_trial(edit self) {
+  if @slots[@held] is :trial(_) { @slots[@held] = :empty }
 }
 
 // This also picks up the trial moon that already explains the gap, or else the one that's easiest
