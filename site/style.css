@@ -102,6 +102,7 @@ button:not(.primary, .ghost, .danger):enabled:hover { border-color: var(--faint)
 .moon > .ghost { justify-content: start; gap: 0.5rem; padding-inline: 0.375rem; color: var(--ink); background: none; opacity: 1 }
 .moon > .ghost b + small { margin-left: auto }
 .token { display: grid; place-content: center; width: 1.5rem; height: 1.5rem; border: 1.5px dashed var(--moon); border-radius: 50%; color: var(--moon); font-size: 0.75rem; font-style: normal }
+.token.named { border-style: solid; color: var(--night); background: var(--moon) }
 
 #predictions button { opacity: 1 }
 #predictions span, #predictions em { color: var(--faint) }
@@ -110,6 +111,21 @@ button:not(.primary, .ghost, .danger):enabled:hover { border-color: var(--faint)
 #predictions .refuted { --tone: var(--bad) }
 #predictions :is(.matched, .refuted) { border-color: transparent; background: color-mix(in srgb, var(--tone) 13%, var(--panel)) }
 #predictions :is(.matched, .refuted) em { color: var(--tone) }
+
+.ending h2 { outline: none; color: var(--gold); font-size: 1.625rem; text-align: center }
+#stars { display: grid; grid-template-columns: repeat(3, 1fr); gap: 1.25rem; margin: 0; padding: 0 0.5rem; list-style: none }
+#stars li { margin: 0; color: var(--faint); font-size: 0.8125rem; line-height: 1.25; text-align: center }
+#stars b { display: block; font-size: 2.25rem; font-weight: 400 }
+#stars .earned { color: var(--ink) }
+#stars .earned b { color: var(--gold); text-shadow: 0 0 18px #e9c98b80 }
+
+@media (prefers-reduced-motion: no-preference) {
+  #stars .earned b { animation: kindle 0.6s backwards }
+  #stars .earned:nth-child(2) b { animation-delay: 0.3s }
+  #stars .earned:nth-child(3) b { animation-delay: 0.6s }
+}
+
+@keyframes kindle { from { opacity: 0; scale: 2 } }
 
 /* Small screens */
 

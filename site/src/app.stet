@@ -1,3 +1,4 @@
+import widgets/dialog
 import ./chart { Chart }
 import ./game
 import ./panel { Panel }
@@ -12,5 +13,6 @@ view Page() {
     <p class="coach" role="status"><strong id="news">{game.news}</strong></p>
     <Chart/>
     <Panel/>
+    <dialog.ConfirmDialog/>
   </main>
 }

@@ -1,14 +1,17 @@
 // The game that's on the screen, and everything that a player can do to it.
 import ./motion
+import ./names
 import ./paint/scene { Scene }
 import ./rules/bench { Bench }
 import ./rules/dealer { Deal }
 import ./rules/resonance { Orbit, Place, Ratio, suspect }
+import ./rules/score
 import ./rules/strip { Strip }
 import ./rules/survey { Survey }
 import ./words
 
-const sweep_ms = 600.0
+const scan_sweep = 600ms
+const final_sweep = 1.6s
 
 pub var sky = dealer.saturn
 live dealt: Deal = dealer.deal(@sky)
@@ -19,10 +22,16 @@ pub var news = ""
 var pointed_at: Place? = none
 var sweep = 1.0
 
-pub live can_scan = @survey.stage() == :searching and @survey.scans_left() > 0
+pub live is_over = @survey.stage() != :searching
+pub live stars = score.stars(@survey, @sky.level.par)
+pub live can_scan = not @is_over and @survey.scans_left() > 0
+
+// A right orbit is never ruled out, so this only ever saves the player from a miss.
+pub live can_name = @bench.held_trial() is some(trial) and not @survey.notes.rules_out(trial)
 
 pub live scene = Scene {
   seed: @sky.number,
+  moon_names: List.filled_by(@survey.moon_count(), index => names.moon(@sky, index)),
   notes: @survey.notes,
   bench: @bench,
   smudges: @dealt.smudges,
@@ -31,6 +40,7 @@ pub live scene = Scene {
   } else {
     none
   },
+  is_over: @is_over,
   sweep: @sweep,
 }
 
@@ -38,9 +48,10 @@ pub fn point_at(place: Place?) { @pointed_at = place }
 
 // A press on a part that's been scanned never costs a scan, so a double click is harmless.
 pub fn press_ring(place: Place) {
+  if @is_over { return }
   if not @survey.notes.has_scanned(place) { return scan(place) }
 
-  nearby = @survey.notes.gaps.filter(gap => Strip.around(place).has(gap))
+  nearby = @survey.notes.unexplained_gaps().filter(gap => Strip.around(place).has(gap))
   if nearby.min_by(gap => (gap - place).abs()) is some(gap) {
     study(gap)
   } else {
@@ -53,7 +64,7 @@ pub fn scan(aim: Place) {
   @news = words.scan_news(outcome, aim)
   :measured(gaps) = outcome else return
   if gaps.first() is some(gap) { @bench.notice(gap, Strip.around(aim), @survey.notes) }
-  play_sweep()
+  play_sweep(scan_sweep)
 }
 
 pub fn study(gap: Place) {
@@ -67,6 +78,7 @@ pub fn hold(index: Size) {
 }
 
 pub fn place_trial(orbit: Orbit) {
+  if @is_over { return }
   @bench.place(orbit)
   @news = ""
 }
@@ -79,7 +91,34 @@ pub fn try_ratio(ratio: Ratio) {
   if suspect(gap, ratio) is some(orbit) { place_trial(orbit) }
 }
 
-action play_sweep() {
+pub fn name_orbit() {
+  guess = @bench.held_trial() else return
+  if not @can_name { return }
+
+  verdict = @survey.name_orbit(guess)
+  @news = words.verdict_news(verdict, guess, names.moon(@sky, @bench.held))
+  if verdict is :discovered(moon) {
+    @bench.settle(moon, @survey.notes)
+  } else {
+    @bench.remove_trial()
+  }
+
+  if @is_over { finish() }
+}
+
+pub fn give_up() {
+  if @is_over { return }
+  @survey.give_up()
+  @news = ""
+  finish()
+}
+
+fn finish() {
+  @bench.close(@survey.revealed_moons())
+  play_sweep(final_sweep)
+}
+
+action play_sweep(time: Duration) {
   restart if running
 
   if motion.is_reduced() { return }
@@ -87,6 +126,6 @@ action play_sweep() {
   began = await Window.next_frame()
   while @sweep < 1.0 {
     now = await Window.next_frame()
-    @sweep = min((now - began) / sweep_ms, 1.0)
+    @sweep = min((now - began) / F64(time.ms()), 1.0)
   }
 }

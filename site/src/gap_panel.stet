@@ -11,6 +11,7 @@ pub view Gaps() {
         <button
           aria-label="Study the gap at {place_text(gap)} h"
           aria-pressed={game.bench.gap == some(gap)}
+          disabled={game.survey.notes.owner(gap) is not none}
           on.click={game.study(gap)}
         >
           {place_text(gap)}

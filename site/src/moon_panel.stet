@@ -1,5 +1,7 @@
 // A card for each moon. The one in hand is open, and lists the gaps that it predicts.
+import widgets/dialog
 import ./game
+import ./names
 import ./rules/bench { Slot }
 import ./rules/notebook { Prediction }
 import ./rules/resonance { orbit_text, place_text }
@@ -7,20 +9,57 @@ import ./words
 
 pub view Moons() {
   <section>
-    <header><h2>"Moons"</h2></header>
+    <header>
+      <h2>"Moons"</h2>
+      if not game.is_over {
+        <small id="misses">
+          if game.survey.notes.misses.is_empty() {
+            "One miss is forgiven"
+          } else {
+            "The next miss loses"
+          }
+        </small>
+      }
+    </header>
     for index, slot in game.bench.slots key index { <MoonCard index={index} slot={slot}/> }
+    if not game.is_over {
+      <button class="ghost small" on.click={if event.click_count <= 1 { await give_up() }}>
+        "Give up"
+      </button>
+    }
   </section>
 }
 
+fn give_up() {
+  if await dialog.confirm(
+    "Give up on this sky?",
+    accept: "Show the moons",
+    decline: "Keep looking",
+  ) {
+    game.give_up()
+  }
+}
+
 view MoonCard(index: Size, slot: Slot) {
-  live is_held = game.bench.held == index
+  live is_held = game.bench.held == index and slot.is_open()
 
   <article class="moon moon-{index}" class.held={@is_held}>
-    <button class="ghost" aria-pressed={@is_held} on.click={game.hold(index)}>
-      <i class="token">{words.letter(index)}</i>
+    <button
+      class="ghost"
+      aria-pressed={@is_held}
+      disabled={not slot.is_open()}
+      on.click={game.hold(index)}
+    >
+      <i class="token" class.named={slot is :named(_)}>{words.letter(index)}</i>
       match slot {
         :empty => <small>"Not placed yet"</small>
-        :trial(orbit) | :named(orbit) => {
+        :named(orbit) | :overlooked(orbit) => {
+          <b>{names.moon(game.sky, index)}</b>
+          <small>
+            if slot is :named(_) { "{orbit_text(orbit)} h" } else { "was at {orbit_text(orbit)} h" }
+          </small>
+        }
+        :trial(orbit) => {
           <b>"{orbit_text(orbit)} h"</b>
           <small>{words.standing(orbit, game.survey.notes)}</small>
         }
@@ -32,6 +71,14 @@ view MoonCard(index: Size, slot: Slot) {
           <PredictionTile prediction={prediction}/>
         }
       </div>
+      // Naming a moon opens the next card, which mustn't get the second half of a double click.
+      <button
+        class="primary"
+        disabled={not game.can_name}
+        on.click={if event.click_count <= 1 { game.name_orbit() }}
+      >
+        "Name this orbit"
+      </button>
     }
   </article>
 }
@@ -40,12 +87,13 @@ view PredictionTile(prediction: Prediction) {
   live can_check = prediction.finding == :unscanned and game.can_scan
 
   <button
+    style.grid-column={Int(prediction.ratio) + 1}
     class.matched={prediction.finding is :matched(_)}
     class.refuted={prediction.finding is :solid | :taken(_)}
     disabled={not @can_check}
     on.pointerenter={game.point_at(prediction.place)}
     on.pointerleave={game.point_at(none)}
-    on.click={game.scan(prediction.place)}
+    on.click={if event.click_count <= 1 { game.scan(prediction.place) }}
   >
     <span>{prediction.ratio.label()}</span>
     <b>{place_text(prediction.place)}</b>

@@ -1,4 +1,5 @@
 // The notebook beside the pictures. All of the game can be played from its buttons.
+import ./ending { Ending }
 import ./game
 import ./gap_panel { Gaps }
 import ./moon_panel { Moons }
@@ -8,7 +9,7 @@ import ./rules/resonance { place_text }
 pub view Panel() {
   <aside aria-label="Notebook" tabindex="-1">
     <Scans/>
-    <Gaps/>
+    if game.is_over { <Ending/> } else { <Gaps/> }
     <Moons/>
   </aside>
 }

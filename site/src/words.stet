@@ -1,7 +1,7 @@
 // What the page says about the game.
 import ./rules/notebook { Finding, Notebook }
-import ./rules/resonance { Orbit, Place, place_text }
-import ./rules/survey { ScanResult }
+import ./rules/resonance { Orbit, Place, orbit_text, place_text }
+import ./rules/survey { ScanResult, Verdict }
 
 pub fn scan_news(outcome: ScanResult, aim: Place) -> Text {
   match outcome {
@@ -10,6 +10,15 @@ pub fn scan_news(outcome: ScanResult, aim: Place) -> Text {
     :measured(gaps) => "Gaps at {gaps.sorted().map(place_text).join(" h and ")} h!"
     :already_scanned => "You've already scanned there."
     :no_scans_left => "You have no scans left."
+    :too_late => "The survey is over."
+  }
+}
+
+pub fn verdict_news(verdict: Verdict, guess: Orbit, name: Str) -> Text {
+  match verdict {
+    :discovered(moon) => "There it is: {name}, with a lap of {orbit_text(moon)} h!"
+    :missed => "No moon orbits at {orbit_text(guess)} h."
+    :already_named => "You've already named that orbit."
     :too_late => "The survey is over."
   }
 }

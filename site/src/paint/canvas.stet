@@ -55,6 +55,18 @@ pub fn disc(pen: Pen, x: F64, y: F64, radius: F64, color: Str) {
   pen.fill()
 }
 
+// A ball that's lit from the left, as the planet is.
+pub fn globe(pen: Pen, x: F64, y: F64, radius: F64, color: Str) {
+  (sun_x, sun_y) = (x - 0.45 * radius, y - 0.3 * radius)
+  shading = pen.create_radial_gradient(sun_x, sun_y, 0, sun_x, sun_y, 1.6 * radius)
+  shading.add_color_stop(0, "#ffffffc0")
+  shading.add_color_stop(0.4, color)
+  shading.add_color_stop(1, "{colors.night}e0")
+  disc(pen, x, y, radius, color)
+  pen.fill_style = shading
+  pen.fill()
+}
+
 pub fn box(pen: Pen, left: F64, top: F64, width: F64, height: F64, color: Str) {
   pen.fill_style = color
   pen.fill_rect(left, top, width, height)

@@ -2,9 +2,9 @@
 import browser
 import math { tau }
 import ../rules/notebook { Finding, Prediction }
-import ../rules/resonance { Orbit, Place, Ratio, gaps_of, orbit_text, suspect }
+import ../rules/resonance { Orbit, Place, Ratio, dust_lap, gaps_of, orbit_text, suspect }
 import ../words
-import ./canvas { Pen, box, disc, label, outline }
+import ./canvas { Pen, box, disc, globe, label, outline }
 import ./chart_layout { Ruler, badge_row, ratio_row, ring_bottom, ring_top, track, track_axis }
 import ./colors
 import ./scene { Scene }
@@ -15,16 +15,27 @@ pub fn paint(pen: Pen, ruler: Ruler, scene: Scene) {
     orbit = slot.orbit() else continue
     if index == scene.bench.held and slot is :trial(_) {
       paint_predictions(pen, ruler, orbit, scene.notes.predictions(orbit), colors.moons[index])
+    } else if scene.is_over {
+      paint_rhythms(pen, ruler, orbit, colors.moons[index])
     } else {
       paint_resting_threads(pen, ruler, orbit, colors.moons[index])
     }
+  }
+
+  for miss in scene.notes.misses {
+    label(pen, "×", ruler.x_of_orbit(miss), track, colors.bad, size: 24)
   }
 
   if scene.bench.gap is some(gap) { paint_suspects(pen, ruler, gap, scene.bench.held_trial()) }
   for index, slot in scene.bench.slots {
     orbit = slot.orbit() else continue
     x = ruler.x_of_orbit(orbit)
-    paint_trial(pen, x, index, index == scene.bench.held)
+    if slot.is_open() {
+      paint_trial(pen, x, index, index == scene.bench.held)
+    } else {
+      globe(pen, x, track, 11.0, colors.moons[index])
+    }
+
     label(pen, orbit_text(orbit), x, track_axis, colors.moons[index])
   }
 }
@@ -72,6 +83,24 @@ fn paint_predictions(pen: Pen, ruler: Ruler, trial: Orbit, predictions: [Predict
       width: 1.5,
       dash: 4.0,
     )
+  }
+}
+
+// At the end, every gap is labeled with the ratio that cleared it.
+fn paint_rhythms(pen: Pen, ruler: Ruler, moon: Orbit, color: Str) {
+  if not ruler.is_roomy() { return paint_resting_threads(pen, ruler, moon, color) }
+  for ratio in Ratio.all {
+    gap = Place.of(dust_lap(moon, ratio)) else continue
+    x = ruler.x_of_lap(gap)
+    trace_thread(pen, ruler.x_of_orbit(moon), x, ratio_row - 4.0)
+    outline(pen, color, width: 1.25)
+
+    // The label stands on end, since the next gap may be very close.
+    pen.save()
+    pen.translate(x, badge_row + 1.0)
+    pen.rotate(-tau / 4.0)
+    label(pen, ratio.label(), 0.0, 0.0, color, size: 11)
+    pen.restore()
   }
 }
 

@@ -6,7 +6,7 @@ import ./canvas { Pen, box, label, outline }
 import ./chart_layout { Ruler, ring_axis, ring_height, ring_top }
 import ./colors
 import ./dust
-import ./scene { Scene }
+import ./scene { Exposure, Scene }
 
 pub fn paint(pen: Pen, ruler: Ruler, scene: Scene) {
   (left, right) = (ruler.x_at(0.0), ruler.x_at(1.0))
@@ -14,22 +14,23 @@ pub fn paint(pen: Pen, ruler: Ruler, scene: Scene) {
   pen.fill_rect(left, ring_top, right - left, ring_height)
 
   sharp = dust.sharp(pen.create_linear_gradient(left, 0, right, 0), scene)
-  for index, strip in scene.notes.scans {
+  for exposure in scene.exposures() {
     pen.fill_style = sharp
-    paint_scan(pen, ruler, strip, scene.notes.gaps, scene.sweep_of(index))
+    paint_exposure(pen, ruler, exposure)
   }
 
   paint_axis(pen, ruler, scene.aim)
   if scene.aim is some(aim) { paint_aim(pen, ruler, aim) }
 }
 
-fn paint_scan(pen: Pen, ruler: Ruler, strip: Strip, gaps: [Place], sweep: F64) {
+fn paint_exposure(pen: Pen, ruler: Ruler, exposure: Exposure) {
+  Exposure { strip, gaps, sweep } = exposure
   (left, right) = (ruler.x_of_lap(strip.from), ruler.x_of_lap(strip.to))
   height = ring_height * sweep
   pen.fill_rect(left, ring_top, right - left, height)
 
   gap_width = max(2.5, ruler.width / 180.0)
-  for gap in gaps.filter(gap => strip.has(gap)) {
+  for gap in gaps {
     box(pen, ruler.x_of_lap(gap) - gap_width / 2.0, ring_top, gap_width, height, colors.gap)
   }
 

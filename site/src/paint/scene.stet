@@ -1,17 +1,32 @@
 import ../rules/bench { Bench }
 import ../rules/notebook { Notebook }
-import ../rules/resonance { Place }
+import ../rules/resonance { Place, gaps_of, inner_edge, outer_edge }
+import ../rules/strip { Strip }
 
 // All that the pictures are told. It has no hidden moon in it, so they can't give one away.
 pub data Scene {
-  seed: Int,  // This only decides how the planet and its dust look.
+  seed: Int,  // This is only used for how the planet and its dust look.
+  moon_names: List<Text>,
   notes: Notebook,
   bench: Bench,
   smudges: List<Place>,
   aim: Place?,
-  sweep: F64,  // How much of the latest scan has been drawn, from 0 to 1.
+  is_over: Bool,
+  sweep: F64,  // How much of the latest exposure has been drawn, from 0 to 1.
 }
 
-pub fn Scene.sweep_of(self, scan_index: Int) -> F64 {
-  if scan_index == @notes.scans.size - 1 { @sweep } else { 1.0 }
+// A part of the ring that's drawn sharp.
+pub data Exposure { strip: Strip, gaps: List<Place>, sweep: F64 = 1.0 }
+
+// There's one for each scan, and at the end there's one of the whole ring.
+pub fn Scene.exposures(self) -> List<Exposure> {
+  var exposures =
+    @notes.scans.map(strip => Exposure { strip, gaps: @notes.gaps.filter(gap => strip.has(gap)) })
+  if @is_over {
+    gaps = @bench.slots.filter_map(slot => slot.orbit()).flat_map(gaps_of)
+    exposures.push(Exposure { strip: Strip { from: inner_edge, to: outer_edge }, gaps })
+  }
+
+  if edit exposures.last() is some(latest) { latest.sweep = @sweep }
+  exposures
 }

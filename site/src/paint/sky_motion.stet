@@ -3,7 +3,7 @@ import browser
 import ../rules/bench { Slot }
 import ../rules/resonance { Orbit, Place, Ratio, dust_lap, ticks_per_hour }
 import ../words
-import ./canvas { Frame, Pen, box, disc, label, outline }
+import ./canvas { Frame, Pen, box, disc, globe, label, outline }
 import ./colors
 import ./scale
 import ./scene { Scene }
@@ -32,8 +32,13 @@ pub fn paint(pen: Pen, frame: Frame, scene: Scene, orrery: Orrery) {
     paint_glints(pen, camera, orrery.hours)
     for index, slot in scene.bench.slots {
       orbit = slot.orbit() else continue
-      paint_rhythms(pen, camera, orbit, orrery.moon_laps[index], colors.moons[index])
-      paint_trial(pen, camera, orbit, orrery.moon_laps[index], index)
+      laps = orrery.moon_laps[index]
+      paint_rhythms(pen, camera, orbit, laps, colors.moons[index])
+      if slot.is_open() {
+        paint_trial(pen, camera, orbit, laps, index)
+      } else {
+        paint_moon(pen, camera, orbit, laps, colors.moons[index], scene.moon_names[index])
+      }
     }
   })
 }
@@ -82,4 +87,14 @@ fn paint_trial(pen: Pen, camera: Camera, orbit: Orbit, laps: F64, index: Size) {
   disc(pen, x, y, 9.0, colors.night)
   outline(pen, color, width: 1.5, dash: 2.8)
   label(pen, words.letter(index), x, y + 0.5, color, size: 10)
+}
+
+fn paint_moon(pen: Pen, camera: Camera, orbit: Orbit, laps: F64, color: Str, name: Str) {
+  camera.trace_circle(pen, camera.radius_of_orbit(orbit))
+  outline(pen, "{color}70")
+
+  (x, y) = camera.project(camera.radius_of_orbit(orbit), laps)
+  radius = 3.0 + camera.reach / 70.0
+  globe(pen, x, y, radius, color)
+  label(pen, name, x, y - radius - 10.0, color)
 }

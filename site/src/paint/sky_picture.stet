@@ -29,13 +29,13 @@ fn paint_ring(pen: Pen, camera: Camera, scene: Scene) {
 
   sharp = dust.sharp(ring_gradient(pen, camera), scene)
   half_gap = max(0.6, camera.reach / 400.0)
-  for index, strip in scene.notes.scans {
+  for exposure in scene.exposures() {
     pen.fill_style = sharp
-    fill_strip(pen, camera, strip, scene.sweep_of(index))
+    fill_strip(pen, camera, exposure.strip, exposure.sweep)
     pen.fill_style = colors.gap
-    for gap in scene.notes.gaps.filter(gap => strip.has(gap)) {
+    for gap in exposure.gaps {
       radius = camera.radius_of_lap(gap)
-      fill_band(pen, radius - half_gap, radius + half_gap, scene.sweep_of(index))
+      fill_band(pen, radius - half_gap, radius + half_gap, exposure.sweep)
     }
   }
 

@@ -4,14 +4,16 @@ import ./notebook { Notebook }
 import ./resonance { Orbit, Place, suspects }
 import ./strip { Strip }
 
-pub type Slot = empty | trial(Orbit) | named(Orbit)
+pub type Slot = empty | trial(Orbit) | named(Orbit) | overlooked(Orbit)
 
 pub fn Slot.orbit(self) -> Orbit? {
   match self {
     :empty => none
-    :trial(orbit) | :named(orbit) => orbit
+    :trial(orbit) | :named(orbit) | :overlooked(orbit) => orbit
   }
 }
+
+pub fn Slot.is_open(self) -> Bool { self is :empty | :trial(_) }
 
 pub type Bench {
   pub readonly slots: List<Slot>,
@@ -32,7 +34,7 @@ pub fn Bench.held_trial(self) -> Orbit? {
 
 // A named moon is settled, so it can't be picked up.
 pub fn Bench.hold(edit self, index: Size) {
-  if @slots.get(index) is some(:empty | :trial(_)) { @held = index }
+  if @slots.get(index) is some(slot) and slot.is_open() { @held = index }
 }
 
 pub fn Bench.place(edit self, orbit: Orbit) {
@@ -40,7 +42,7 @@ pub fn Bench.place(edit self, orbit: Orbit) {
     if slot is :named(_) { @slots[index] == slot }
   }
 
-  if @slots[@held] is not :named(_) { @slots[@held] = :trial(orbit) }
+  if @slots[@held].is_open() { @slots[@held] = :trial(orbit) }
 }
 
 pub fn Bench.remove_trial(edit self) {
@@ -58,6 +60,7 @@ pub fn Bench.study(edit self, gap: Place, notes: Notebook) {
 
 // A new gap becomes the one to study, unless the scan was a test of the trial moon in hand.
 pub fn Bench.notice(edit self, gap: Place, scan: Strip, notes: Notebook) {
+  if notes.owner(gap) is not none { return }
   was_a_test = @held_trial() is some(trial)
     and notes.predictions(trial).any(prediction => scan.has(prediction.place))
   if @gap is none and was_a_test { @gap = gap }
@@ -70,6 +73,14 @@ pub fn Bench.settle(edit self, moon: Orbit, notes: Notebook) {
   @gap = none
   @hold(@weakest(notes))
   if notes.unexplained_gaps().first() is some(gap) { @study(gap, notes) }
+}
+
+// When the survey is over, the moons that weren't named take the place of the guesses.
+pub fn Bench.close(edit self, take overlooked: List<Orbit>) {
+  @gap = none
+  for edit slot in @slots {
+    if slot.is_open() and overlooked.pop() is some(moon) { slot = :overlooked(moon) }
+  }
 }
 
 fn explains(slot: Slot, gap: Place, notes: Notebook) -> Bool {
@@ -90,7 +101,7 @@ fn strength(slot: Slot, notes: Notebook) -> Int {
   match slot {
     :empty => -1
     :trial(orbit) => if notes.rules_out(orbit) { -1 } else { notes.match_count(orbit) }
-    :named(_) => Int.max_value()
+    :named(_) | :overlooked(_) => Int.max_value()
   }
 }
 

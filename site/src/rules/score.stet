@@ -1,0 +1,13 @@
+import ./survey { Survey }
+
+pub type Star = all_named | no_misses | within_par
+
+pub fn stars(survey: Survey, par: Size) -> List<Star> {
+  claim result.is_empty() == (survey.stage() != :won)
+
+  if survey.stage() != :won { return [] }
+  var earned: List<Star> = [:all_named]
+  if survey.notes.misses.is_empty() { earned.push(:no_misses) }
+  if survey.notes.scans.size <= par { earned.push(:within_par) }
+  earned
+}
