@@ -38,6 +38,8 @@ small { color: var(--faint) }
 .stage canvas { position: absolute; inset: 0; width: 100%; height: 100% }
 #sky-motion { pointer-events: none }
 .stage > header { position: absolute; inset: 1rem 1rem auto 24px; display: flex; justify-content: space-between; align-items: start; pointer-events: none }
+.stage nav { display: flex; gap: 0.25rem; pointer-events: auto }
+#planet { margin: 0; color: var(--faint) }
 .stage h1 { margin: 0; font-size: 1.5rem; font-weight: 400 }
 
 .coach {
@@ -113,6 +115,7 @@ button:not(.primary, .ghost, .danger):enabled:hover { border-color: var(--faint)
 #predictions :is(.matched, .refuted) em { color: var(--tone) }
 
 .ending h2 { outline: none; color: var(--gold); font-size: 1.625rem; text-align: center }
+.ending footer { display: grid; grid-template-columns: 1fr 1fr; gap: 0.5rem; margin-top: 0.25rem }
 #stars { display: grid; grid-template-columns: repeat(3, 1fr); gap: 1.25rem; margin: 0; padding: 0 0.5rem; list-style: none }
 #stars li { margin: 0; color: var(--faint); font-size: 0.8125rem; line-height: 1.25; text-align: center }
 #stars b { display: block; font-size: 2.25rem; font-weight: 400 }
@@ -126,6 +129,17 @@ button:not(.primary, .ghost, .danger):enabled:hover { border-color: var(--faint)
 }
 
 @keyframes kindle { from { opacity: 0; scale: 2 } }
+
+/* Dialogs */
+
+dialog { border: 1px solid var(--rule); color: var(--ink); background: var(--panel) }
+dialog h2 { font-family: var(--font-heading); font-size: 1.5rem; font-weight: 400 }
+
+.levels { display: grid; grid-template-columns: 1fr 1fr; gap: 0.625rem }
+.levels button { display: grid; justify-items: center; gap: 0.25rem; height: auto; padding: 1rem 0.25rem }
+.levels b { font-family: var(--font-heading); font-size: 1.375rem; font-weight: 400 }
+.beads { display: flex; gap: 0.375rem; margin-bottom: 0.25rem }
+.beads i { width: 1.125rem; height: 1.125rem; border-radius: 50%; background: radial-gradient(circle at 28% 35%, #fff, var(--moon) 40%, var(--night)) }
 
 /* Small screens */
 

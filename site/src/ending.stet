@@ -1,9 +1,19 @@
 // How the survey came out.
+import browser
+import widgets/toasts
 import ./game
+import ./names
 import ./rules/dealer { saturn }
 import ./rules/score { Star }
+import ./skies
 
 pub view Ending() {
+  live next_level = if game.survey.stage() == :won {
+    game.sky.level.harder()
+  } else {
+    game.sky.level
+  }
+
   <section class="ending">
     <h2 id="outcome" tabindex="-1" autofocus>
       if game.survey.stage() == :won { "Survey complete" } else { "Survey lost" }
@@ -24,6 +34,12 @@ pub view Ending() {
         "Mimas is real, and so is its 2:1 gap. That's the Cassini Division, which a small telescope can show you."
       </p>
     }
+    <footer>
+      <button class="primary" on.click={if event.click_count <= 1 { skies.deal_new(@next_level) }}>
+        "Next sky: {@next_level.moon_count.with_noun("moon", "moons")}"
+      </button>
+      <button on.click={await share()}>"Copy a challenge"</button>
+    </footer>
   </section>
 }
 
@@ -32,5 +48,17 @@ fn demand(star: Star, par: Size) -> Text {
     :all_named => "Name every moon"
     :no_misses => "with no wrong orbit"
     :within_par => "in {par} scans or fewer"
+  }
+}
+
+fn share() {
+  notes = game.survey.notes
+  challenge = "I found {notes.moons.size} of {game.survey.moon_count().with_noun("moon", "moons")} "
+    + "at {names.planet(game.sky)} in {notes.scans.size.with_noun("scan", "scans")}. "
+    + "Your turn: {window.location.href}"
+  if await Clipboard.write(challenge) {
+    toasts.show("Copied your score, and a link to this sky.")
+  } else {
+    toasts.show("This browser wouldn't copy it, but the page's address leads to this sky.")
   }
 }

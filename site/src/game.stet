@@ -3,7 +3,7 @@ import ./motion
 import ./names
 import ./paint/scene { Scene }
 import ./rules/bench { Bench }
-import ./rules/dealer { Deal }
+import ./rules/dealer { Deal, SkyId }
 import ./rules/resonance { Orbit, Place, Ratio, suspect }
 import ./rules/score
 import ./rules/strip { Strip }
@@ -42,6 +42,14 @@ pub live scene = Scene {
   },
   is_over: @is_over,
   sweep: @sweep,
+}
+
+pub fn open(next: SkyId) {
+  play_sweep.stop()
+  @sky = next
+  @survey = Survey(@dealt.system, next.level.scan_limit)
+  @bench = Bench(@survey.moon_count())
+  (@news, @pointed_at, @sweep) = ("", none, 1.0)
 }
 
 pub fn point_at(place: Place?) { @pointed_at = place }

@@ -17,11 +17,21 @@ pub table Level | title: Str | moon_count: Size | smudge_count: Size | par: Size
   quartet | "Quartet" | 4 | 6 | 11 | 14
 }
 
+pub fn Level.harder(self) -> Level { Level.all.get(Int(self) + 1) else self }
+
 pub const last_sky_number = 9999
 
 pub type SkyNumber = Int where 0 <= it <= last_sky_number
 
 pub data SkyId { level: Level, number: SkyNumber }
+
+// How a sky is written in a link, as in "trio-42".
+pub fn SkyId.code(self) -> Text { "{@level.name}-{@number}" }
+
+pub fn SkyId.read(code: Str) -> SkyId? {
+  (level, some(number)) = code.cut('-') else return none
+  SkyId { level: try Level.from_name(level), number: try SkyNumber.of(try number.to_int()) }
+}
 
 // The first sky that anyone sees has Saturn, and Mimas at its real period.
 pub const saturn = SkyId { level: :solo, number: 0 }

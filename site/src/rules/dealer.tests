@@ -36,3 +36,7 @@ test "the assistant finds Mimas with four scans, but not with three" {
     == some([:scan(67_800), :scan(75_400), :scan(81_432), :scan(45_240), :name(2262)])
   expect assistant.solve(Survey(system, 3), smudges) is none
 }
+
+test "a sky's code reads back" (sky: SkyId) { expect SkyId.read(sky.code()) == some(sky) }
+
+expect SkyId.read(each("", "trio", "trio-", "trio--1", "trio-10000", "octet-1")) is none

@@ -1,0 +1,48 @@
+import test_tabs { css }
+import ./helpers { check_prediction, open_sky, press_ring, text_of, try_ratio }
+
+with test_tabs
+
+// This sky's moons are at 22.43 and 29.47 hours. If they change, so have people's shared links.
+test "a linked sky with two moons is played to the end" {
+  tab = open_sky("/?sky=duet-1")
+  expect text_of(tab, "#planet") == "Vega 1 · 2 moons"
+  press_ring(tab, 7.47)
+  try_ratio(tab, "3:1")
+  check_prediction(tab, "11.22")
+  press_ring(tab, 9.82)
+  expect text_of(tab, "#question") == "Which rhythm cleared 9.82 h? Try moon B at:"
+  try_ratio(tab, "3:1")
+  expect text_of(tab, ".moon > .ghost") == "A 22.43 h 2 of 5 gaps seen | B 29.47 h 1 of 3 gaps seen"
+
+  tab.double_click("Name this orbit")
+  expect text_of(tab, ".moon > .ghost") == "A 22.43 h 2 of 5 gaps seen | B Minuet 29.47 h"
+  expect text_of(tab, "#gaps button:enabled") == "7.48 | 11.22"
+  tab.click("Name this orbit")
+  tab.click("Copy a challenge")
+  copied = tab.copied() else ""
+  expect copied.starts_with("I found 2 of 2 moons at Vega 1 in 3 scans. Your turn: http")
+  expect copied.ends_with("/?sky=duet-1")
+
+  tab.click("Next sky: 3 moons")
+  expect text_of(tab, "#scans-left") == "12 scans left"
+  expect tab.count(css(".moon"), showing: "Not placed yet") == 3
+}
+
+test "a new sky starts afresh, and Back returns to the one before" {
+  tab = open_sky()
+  press_ring(tab, 11.3)
+  tab.click("New sky")
+  tab.click(css(".levels button", showing: "Quartet"))
+  expect tab.address().starts_with("/?sky=quartet-")
+  expect text_of(tab, "#scans-left") == "14 scans left"
+  expect text_of(tab, "#gaps button") == ""
+  tab.back()
+  expect text_of(tab, "#planet") == "Saturn · 1 moon"
+}
+
+test "a broken link opens Saturn" {
+  tab = open_sky("/?sky=octet-3")
+  expect tab.address() == "/?sky=solo-0"
+  expect text_of(tab, "#planet") == "Saturn · 1 moon"
+}

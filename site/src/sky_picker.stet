@@ -1,0 +1,26 @@
+import widgets/dialog
+import ./rules/dealer { Level }
+import ./skies
+
+pub view SkyPicker(on.close) {
+  <dialog.Dialog aria-label="Choose a sky" on.close={on.close()}>
+    <h2>"Choose a sky"</h2>
+    <div class="levels">
+      for level in Level.all {
+        <button
+          on.click={
+            skies.deal_new(level)
+            on.close()
+          }
+        >
+          <span class="beads" aria-hidden="true">
+            for index in 0..level.moon_count { <i class="moon-{index}"></i> }
+          </span>
+          <b>{level.title}</b>
+          <small>"{level.moon_count.with_noun("moon", "moons")}, {level.scan_limit} scans"</small>
+        </button>
+      }
+    </div>
+    <footer><button class="ghost" on.click={on.close()}>"Stay here"</button></footer>
+  </dialog.Dialog>
+}
