@@ -1,21 +1,13 @@
-import router
 import widgets/dialog
 import widgets/toasts
 import ./chart { Chart }
 import ./game
 import ./names
 import ./panel { Panel }
-import ./skies
 import ./sky { Sky }
 import ./sky_picker { SkyPicker }
 
 var is_picking = false
-
-task follow_address {
-  restart on router.url
-
-  skies.follow_address()
-}
 
 view Page() {
   <main class="observatory dark">

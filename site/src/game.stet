@@ -3,7 +3,8 @@ import ./motion
 import ./names
 import ./paint/scene { Scene }
 import ./rules/bench { Bench }
-import ./rules/dealer { Deal, SkyId }
+import ./rules/dealer { Deal }
+import ./rules/journal { Record, Step }
 import ./rules/resonance { Orbit, Place, Ratio, suspect }
 import ./rules/score
 import ./rules/strip { Strip }
@@ -19,6 +20,7 @@ live dealt: Deal = dealer.deal(@sky)
 pub var survey = Survey(@dealt.system, @sky.level.scan_limit)
 pub var bench = Bench(@survey.moon_count())
 pub var news = ""
+var steps: List<Step> = []
 var pointed_at: Place? = none
 var sweep = 1.0
 
@@ -28,6 +30,14 @@ pub live can_scan = not @is_over and @survey.scans_left() > 0
 
 // A right orbit is never ruled out, so this only ever saves the player from a miss.
 pub live can_name = @bench.held_trial() is some(trial) and not @survey.notes.rules_out(trial)
+
+pub live progress = Record {
+  sky: @sky,
+  steps: @steps,
+  trials: @bench.slots.map(slot => if slot.is_open() { slot.orbit() } else { none }),
+  held: @bench.held,
+  gap: @bench.gap,
+}
 
 pub live scene = Scene {
   seed: @sky.number,
@@ -44,11 +54,11 @@ pub live scene = Scene {
   sweep: @sweep,
 }
 
-pub fn open(next: SkyId) {
+pub fn open(record: Record) {
   play_sweep.stop()
-  @sky = next
-  @survey = Survey(@dealt.system, next.level.scan_limit)
-  @bench = Bench(@survey.moon_count())
+  (@sky, @steps) = (record.sky, record.steps)
+  @survey = Survey(@dealt.system, @sky.level.scan_limit)
+  @bench = record.replay(edit @survey)
   (@news, @pointed_at, @sweep) = ("", none, 1.0)
 }
 
@@ -71,6 +81,7 @@ pub fn scan(aim: Place) {
   outcome = @survey.scan(aim)
   @news = words.scan_news(outcome, aim)
   :measured(gaps) = outcome else return
+  @steps.push(:scanned(aim))
   if gaps.first() is some(gap) { @bench.notice(gap, Strip.around(aim), @survey.notes) }
   play_sweep(scan_sweep)
 }
@@ -104,6 +115,7 @@ pub fn name_orbit() {
   if not @can_name { return }
 
   verdict = @survey.name_orbit(guess)
+  @steps.push(:named(@bench.held, guess))
   @news = words.verdict_news(verdict, guess, names.moon(@sky, @bench.held))
   if verdict is :discovered(moon) {
     @bench.settle(moon, @survey.notes)
@@ -117,6 +129,7 @@ pub fn name_orbit() {
 pub fn give_up() {
   if @is_over { return }
   @survey.give_up()
+  @steps.push(:gave_up)
   @news = ""
   finish()
 }

@@ -1,14 +1,41 @@
-// Going from one sky to another. The address says which is open, so a link shares it.
+// Going from one sky to another, and keeping each one's game. The address says which is open, so a
+// link shares it.
 import router
+import storage
 import ./game
 import ./rules/dealer { Level, SkyId, last_sky_number }
+import ./rules/journal { Journal }
 
-pub fn follow_address() {
+live saved = storage.slot("journal", Journal {}, on.outside_change: catch_up())
+
+// Until this is true the game is only a stand-in, which mustn't be saved.
+var has_opened = false
+
+task follow_address {
+  restart on router.url
+
   linked = if router.query("sky") is some(code) { SkyId.read(code) } else { none }
-  sky = linked else dealer.saturn
-  game.open(sky)
+  sky = linked else @saved.value.games.last()?.sky else dealer.saturn
+  game.open(@saved.value.record_of(sky))
+  @has_opened = true
   if linked is none { router.replace("?sky={sky.code()}") }
 }
+
+task save {
+  run while @has_opened
+  restart on game.progress
+
+  (progress, stars) = (game.progress, game.stars.size)
+  @saved.change(journal => journal.keep(progress, stars))
+}
+
+// Another tab may be playing the same sky, and a save from this one would undo its moves.
+fn catch_up() {
+  record = @saved.value.games.first_where(other => other.sky == game.sky) else return
+  if record != game.progress { game.open(record) }
+}
+
+pub fn best_stars(level: Level) -> Size { @saved.value.best(level) }
 
 // The step from the current number is never 0, so this is never the sky that's already open.
 pub fn deal_new(level: Level) {

@@ -38,6 +38,7 @@ test "a new sky starts afresh, and Back returns to the one before" {
   expect text_of(tab, "#scans-left") == "14 scans left"
   expect text_of(tab, "#gaps button") == ""
   tab.back()
+  expect text_of(tab, "#gaps button") == "11.31"
   expect text_of(tab, "#planet") == "Saturn · 1 moon"
 }
 
@@ -45,4 +46,49 @@ test "a broken link opens Saturn" {
   tab = open_sky("/?sky=octet-3")
   expect tab.address() == "/?sky=solo-0"
   expect text_of(tab, "#planet") == "Saturn · 1 moon"
+}
+
+test "a game is as it was left on the next visit" {
+  tab = open_sky("/?sky=duet-1")
+  press_ring(tab, 7.47)
+  try_ratio(tab, "5:2")
+  tab.click("Name this orbit")
+  try_ratio(tab, "3:1")
+  press_ring(tab, 9.82)
+  try_ratio(tab, "3:1")
+  tab.click("Name this orbit")
+  before = text_of(tab, "aside")
+  tab.visit("/")
+  expect text_of(tab, "aside") == before
+  expect text_of(tab, ".moon > .ghost") == "A 22.43 h 1 of 5 gaps seen | B Minuet 29.47 h"
+}
+
+test "giving up can't be undone by reloading" {
+  tab = open_sky()
+  tab.click("Give up")
+  tab.click("Show the moons")
+  tab.reload()
+  expect text_of(tab, ".moon > .ghost") == "A Mimas was at 22.62 h"
+}
+
+test "two tabs on one sky share its scans, and a third keeps its own" {
+  (first, second, third) = (open_sky(), open_sky(), open_sky("/?sky=duet-1"))
+  press_ring(first, 11.3)
+  press_ring(third, 7.47)
+  press_ring(second, 7.5)
+  for tab in [first, second] { expect text_of(tab, "#gaps button") == "7.54 | 11.31" }
+  third.reload()
+  expect text_of(third, "#gaps button") == "7.48"
+}
+
+test "each level shows its best result" {
+  tab = open_sky()
+  press_ring(tab, 11.3)
+  for ratio in ["3:1", "2:1"] {
+    try_ratio(tab, ratio)
+    tab.click("Name this orbit")
+  }
+
+  tab.click("New sky")
+  expect text_of(tab, ".best") == "★★☆ | ☆☆☆ | ☆☆☆ | ☆☆☆"
 }

@@ -18,6 +18,12 @@ pub view SkyPicker(on.close) {
           </span>
           <b>{level.title}</b>
           <small>"{level.moon_count.with_noun("moon", "moons")}, {level.scan_limit} scans"</small>
+          best = skies.best_stars(level)
+          <span class="best" role="img" aria-label="Your best is {best} of 3 stars">
+            for star in 0..3 {
+              if star < best { "★" } else { "☆" }
+            }
+          </span>
         </button>
       }
     </div>

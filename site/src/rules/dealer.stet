@@ -1,4 +1,5 @@
 // Makes a sky from its level and its number, the same way every time.
+import json { Json }
 import random { Rng }
 import ./assistant
 import ./resonance {
@@ -17,6 +18,8 @@ pub table Level | title: Str | moon_count: Size | smudge_count: Size | par: Size
   quartet | "Quartet" | 4 | 6 | 11 | 14
 }
 
+pub Level is Json
+
 pub fn Level.harder(self) -> Level { Level.all.get(Int(self) + 1) else self }
 
 pub const last_sky_number = 9999
@@ -24,6 +27,7 @@ pub const last_sky_number = 9999
 pub type SkyNumber = Int where 0 <= it <= last_sky_number
 
 pub data SkyId { level: Level, number: SkyNumber }
+pub SkyId is Json
 
 // How a sky is written in a link, as in "trio-42".
 pub fn SkyId.code(self) -> Text { "{@level.name}-{@number}" }

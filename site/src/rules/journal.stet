@@ -1,0 +1,67 @@
+// What's kept between visits. A game is saved as its moves, and restored by playing them again, so
+// that no saved text can get round the survey's rules or give its moons away.
+import json { Json }
+import ./bench { Bench }
+import ./dealer { Level, SkyId }
+import ./resonance { Orbit, Place }
+import ./survey { Survey }
+
+const games_kept = 30
+
+pub type Step = scanned(Place) | named(slot: Size, guess: Orbit) | gave_up
+pub Step is Json
+
+pub data Record {
+  sky: SkyId,
+  steps: List<Step> = [],
+  trials: List<Orbit?> = [],
+  held: Size = 0,
+  gap: Place? = none,
+}
+
+pub Record is Json
+
+// Plays the record on a fresh survey of its sky, and returns the bench as it was left.
+pub fn Record.replay(self, edit survey: Survey) -> Bench {
+  var bench = Bench(survey.moon_count())
+  for step in @steps {
+    match step {
+      :scanned(aim) => _ = survey.scan(aim)
+      :named(slot, guess) => if survey.name_orbit(guess) is :discovered(moon) {
+        bench.hold(slot)
+        bench.settle(moon, survey.notes)
+      }
+      :gave_up => survey.give_up()
+    }
+  }
+
+  if @gap is some(gap) and survey.notes.unexplained_gaps().has(gap) {
+    bench.study(gap, survey.notes)
+  }
+
+  for slot, trial in @trials {
+    bench.hold(slot)
+    if trial is some(orbit) { bench.place(orbit) }
+  }
+
+  bench.hold(@held)
+  if survey.stage() != :searching { bench.close(survey.revealed_moons()) }
+  bench
+}
+
+// The game that was played last comes last.
+pub data Journal { games: List<Record> = [], best_stars: Map<Level, Size> = Map() }
+pub Journal is Json
+
+pub fn Journal.record_of(self, sky: SkyId) -> Record {
+  @games.first_where(game => game.sky == sky) else Record { sky }
+}
+
+pub fn Journal.best(self, level: Level) -> Size { @best_stars.get(level) else 0 }
+
+pub fn Journal.keep(edit self, take record: Record, stars: Size) {
+  @best_stars[record.sky.level] = max(@best(record.sky.level), stars)
+  @games.retain(game => game.sky != record.sky)
+  @games.push(record)
+  if @games.size > games_kept { _ = @games.remove(0) }
+}

@@ -1,0 +1,18 @@
+import ./dealer { deal }
+
+test "any record at all leaves a bench that agrees with its survey" (record: Record) {
+  var survey = Survey(deal(record.sky).system, record.sky.level.scan_limit)
+  bench = record.replay(edit survey)
+  expect bench.slots.count(slot => slot is :named(_)) == survey.notes.moons.size
+  expect bench.slots.any(slot => slot.is_open()) == (survey.stage() == :searching)
+}
+
+test "the oldest game is dropped, but its stars are kept" {
+  var journal = Journal {}
+  for number in 1..=31 {
+    journal.keep(Record { sky: SkyId { level: :trio, number } }, if number == 1 { 3 } else { 1 })
+  }
+
+  expect journal.games.size == 30 and journal.games[0].sky.number == 2
+  expect journal.best(:trio) == 3 and journal.best(:duet) == 0
+}
