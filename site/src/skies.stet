@@ -26,6 +26,9 @@ task save {
   restart on game.progress
 
   (progress, stars) = (game.progress, game.stars.size)
+
+  // Saving back what another tab has just saved could overwrite its next move.
+  if @saved.value.games.has(progress) { return }
   @saved.change(journal => journal.keep(progress, stars))
 }
 

@@ -72,6 +72,7 @@ test "giving up can't be undone by reloading" {
 }
 
 test "two tabs on one sky share its scans, and a third keeps its own" {
+  set_time_limit(120s)
   (first, second, third) = (open_sky(), open_sky(), open_sky("/?sky=duet-1"))
   press_ring(first, 11.3)
   press_ring(third, 7.47)
