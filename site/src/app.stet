@@ -1,5 +1,6 @@
 import widgets/dialog
 import widgets/toasts
+import ./advice { advice }
 import ./chart { Chart }
 import ./game
 import ./names
@@ -23,7 +24,11 @@ view Page() {
         <nav><button on.click={@is_picking = true}>"New sky"</button></nav>
       </header>
     </div>
-    <p class="coach" role="status"><strong id="news">{game.news}</strong></p>
+    <p class="coach" role="status">
+      <strong id="news">{game.news}</strong>
+      " "
+      <span id="advice">{advice(game.survey, game.bench, game.scene.smudges)}</span>
+    </p>
     <Chart/>
     <Panel/>
     if @is_picking { <SkyPicker on.close={@is_picking = false}/> }

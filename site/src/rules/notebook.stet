@@ -1,6 +1,8 @@
 // What the player has seen so far, and what that says about a trial moon. Nothing here knows where
 // the hidden moons are.
-import ./resonance { Orbit, Place, Ratio, clears, dust_lap, inner_edge, outer_edge, ticks_per_step }
+import ./resonance {
+  Orbit, Place, Ratio, clears, dust_lap, inner_edge, outer_edge, suspects, ticks_per_step,
+}
 import ./strip { Strip }
 
 // An orbit counts as right if it's within this many hundredths of an hour.
@@ -59,4 +61,15 @@ pub fn Notebook.match_count(self, trial: Orbit) -> Int {
 // Whether what's been seen shows that no moon is still hiding at this orbit.
 pub fn Notebook.rules_out(self, trial: Orbit) -> Bool {
   @misses.has(trial) or Ratio.all.any(ratio => @finding(trial, ratio) is some(:solid | :taken(_)))
+}
+
+// Another orbit that isn't ruled out, and that would clear all the gaps that this one matches.
+pub fn Notebook.rival(self, trial: Orbit) -> Orbit? {
+  matched = @predictions(trial).filter(prediction => prediction.finding is :matched(_))
+  suspects((try matched.first()).place).first_where(other => {
+    findings = @predictions(other).map(prediction => prediction.finding)
+    not is_near(other, trial)
+      and not @rules_out(other)
+      and matched.all(mine => findings.has(mine.finding))
+  })
 }

@@ -1,0 +1,77 @@
+// A sentence on what to do next. It goes by the notebook, so it knows no more than the player.
+import ./rules/assistant { open_smudges }
+import ./rules/bench { Bench }
+import ./rules/notebook { Notebook }
+import ./rules/resonance { Orbit, Place, orbit_text, place_text }
+import ./rules/survey { Survey }
+import ./words
+
+pub fn advice(survey: Survey, bench: Bench, smudges: [Place]) -> Text {
+  if survey.stage() != :searching {
+    return "Here's the whole ring, with a thread from each gap to the moon that cleared it."
+  }
+
+  (notes, can_scan) = (survey.notes, survey.scans_left() > 0)
+  if bench.held_trial() is some(trial) {
+    moon = "moon {words.letter(bench.held)}"
+    return objection(notes, trial, moon) else support(notes, trial, moon, can_scan)
+  }
+
+  if bench.gap is not none {
+    return "Several moons could have cleared this gap. Pick a ratio, or a gold dot, to try one."
+  }
+
+  if not can_scan {
+    return "With no scans left, you can only guess at an orbit, or give up."
+  }
+
+  if notes.scans.is_empty() {
+    return "Unseen moons have cut gaps in this ring, too fine to see without a scan. Start with a dark smudge."
+  }
+
+  if open_smudges(notes, smudges).is_empty() {
+    return "A moon is still hiding. Scan beside a smudge that you only partly covered."
+  }
+
+  "Every moon still hiding shows through a smudge. Scan another."
+}
+
+fn objection(notes: Notebook, trial: Orbit, moon: Str) -> Text? {
+  if notes.misses.has(trial) {
+    return "You've named that orbit before, and nothing was there."
+  }
+
+  for prediction in notes.predictions(trial) {
+    need = "On this orbit, {moon} would clear a gap at {place_text(prediction.place)} h"
+    match prediction.finding {
+      :solid => return "{need}, but the ring is solid. Try another orbit."
+      :taken(_) => return "{need}, but that's a named moon's, and moons never share a gap."
+      else => continue
+    }
+  }
+
+  none
+}
+
+fn support(notes: Notebook, trial: Orbit, moon: Str, can_scan: Bool) -> Text {
+  matches = notes.match_count(trial)
+  can_check = can_scan and matches < notes.predictions(trial).size
+  if matches == 0 {
+    return "No gap that you've measured keeps time with {moon}. Drag it until one does, or scan for more."
+  }
+
+  if matches == 1 and can_check {
+    return "If {moon} is real, there's a gap at each of its question marks too. Scan one to find out."
+  }
+
+  if notes.rival(trial) is some(rival) {
+    return "That fits, but a moon at {orbit_text(rival)} h would clear the same {if matches == 1 { "gap" } else { "gaps" }}."
+  }
+
+  agreement = "{matches.with_noun("gap keeps", "gaps keep")} time with {moon}."
+  if can_check {
+    "{agreement} Name its orbit, or check one more in case that's a coincidence."
+  } else {
+    "{agreement} Name its orbit when you're ready."
+  }
+}
