@@ -79,6 +79,7 @@ button:not(.primary, .ghost, .danger):enabled:hover { border-color: var(--faint)
 .chips { display: flex; flex-wrap: wrap; align-items: center; gap: 0.375rem }
 .chips button { min-height: 1.875rem; padding: 0 0.5rem; font-size: 0.8125rem }
 
+.chips button.lead:enabled { color: var(--beam) }
 .chips h2 { margin-right: 0.375rem }
 .chips button[aria-pressed=true] { border-color: var(--gold); background: var(--gold); color: var(--night) }
 

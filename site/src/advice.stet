@@ -1,8 +1,8 @@
 // A sentence on what to do next. It goes by the notebook, so it knows no more than the player.
-import ./rules/assistant { open_smudges }
 import ./rules/bench { Bench }
 import ./rules/notebook { Notebook }
 import ./rules/resonance { Orbit, Place, orbit_text, place_text }
+import ./rules/smudge { leads }
 import ./rules/survey { Survey }
 import ./words
 
@@ -29,8 +29,8 @@ pub fn advice(survey: Survey, bench: Bench, smudges: [Place]) -> Text {
     return "Unseen moons have cut gaps in this ring, too fine to see without a scan. Start with a dark smudge."
   }
 
-  if open_smudges(notes, smudges).is_empty() {
-    return "A moon is still hiding. Scan beside a smudge that you only partly covered."
+  if leads(smudges, notes).is_empty() {
+    return "A smudge that you haven't wholly scanned is hiding a second gap."
   }
 
   "Every moon still hiding shows through a smudge. Scan another."

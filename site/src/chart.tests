@@ -107,3 +107,21 @@ test "a prediction is marked green where there's a gap, and red where there's no
   expect badge_color(tab, 9.43).2 > badge_color(tab, 9.43).0
   expect badge_color(tab, 13.57) == (0, 0, 0)
 }
+
+test "a prediction on the edge of a scan can still be checked by pressing it" {
+  tab = open_sky()
+  press_ring(tab, 9.86)
+  press_track(tab, 30.0)
+  expect text_of(tab, "#predictions button").starts_with("3:1 10.00 Scan")
+  for _ in 0..2 { press_ring(tab, 9.98) }
+  expect text_of(tab, "#predictions button").starts_with("3:1 10.00 no gap")
+  expect text_of(tab, "#scans-left") == "5 scans left"
+}
+
+test "a smudge that's only partly scanned can still be scanned from its button" {
+  tab = open_sky()
+  press_ring(tab, 11.14)
+  expect text_of(tab, "#gaps button") == ""
+  tab.click("Scan the smudge at 11.30 h")
+  expect text_of(tab, "#gaps button") == "11.31"
+}

@@ -64,7 +64,8 @@ pub fn open(record: Record) {
 
 pub fn point_at(place: Place?) { @pointed_at = place }
 
-// A press on a part that's been scanned never costs a scan, so a double click is harmless.
+// A press on a part that's been scanned is free, so a double click is harmless. The exception is a
+// prediction that an earlier scan only half covered.
 pub fn press_ring(place: Place) {
   if @is_over { return }
   if not @survey.notes.has_scanned(place) { return scan(place) }
@@ -72,9 +73,18 @@ pub fn press_ring(place: Place) {
   nearby = @survey.notes.unexplained_gaps().filter(gap => Strip.around(place).has(gap))
   if nearby.min_by(gap => (gap - place).abs()) is some(gap) {
     study(gap)
+  } else if open_prediction_at(place) is some(predicted) {
+    scan(predicted)
   } else {
     @news = words.scan_news(:already_scanned, place)
   }
+}
+
+fn open_prediction_at(place: Place) -> Place? {
+  @survey.notes.predictions(try @bench.held_trial())
+    .first_where(prediction => {
+      prediction.finding == :unscanned and (prediction.place - place).abs() < place / 125
+    })?.place
 }
 
 pub fn scan(aim: Place) {
@@ -82,7 +92,7 @@ pub fn scan(aim: Place) {
   @news = words.scan_news(outcome, aim)
   :measured(gaps) = outcome else return
   @steps.push(:scanned(aim))
-  if gaps.first() is some(gap) { @bench.notice(gap, Strip.around(aim), @survey.notes) }
+  for gap in gaps { @bench.notice(gap, Strip.around(aim), @survey.notes) }
   play_sweep(scan_sweep)
 }
 

@@ -3,8 +3,8 @@ import ./ending { Ending }
 import ./game
 import ./gap_panel { Gaps }
 import ./moon_panel { Moons }
-import ./rules/assistant { open_smudges }
 import ./rules/resonance { place_text }
+import ./rules/smudge { is_resolved, leads }
 
 pub view Panel() {
   <aside aria-label="Notebook" tabindex="-1">
@@ -16,7 +16,7 @@ pub view Panel() {
 
 view Scans() {
   live left = game.survey.scans_left()
-  live smudges = open_smudges(game.survey.notes, game.scene.smudges)
+  live best_leads = leads(game.scene.smudges, game.survey.notes)
 
   <section>
     <header>
@@ -33,7 +33,8 @@ view Scans() {
           aria-label="Scan the smudge at {place_text(smudge)} h"
           on.pointerenter={game.point_at(smudge)}
           on.pointerleave={game.point_at(none)}
-          disabled={not game.can_scan or not @smudges.has(smudge)}
+          class.lead={@best_leads.has(smudge)}
+          disabled={not game.can_scan or is_resolved(smudge, game.survey.notes)}
           on.click={game.scan(smudge)}
         >
           "≈{place_text(smudge)}"

@@ -1,6 +1,7 @@
 // A methodical player, who tries each sky before it's dealt. It sees only what a person would.
 import ./notebook { Notebook }
-import ./resonance { Orbit, Place, gaps_of, suspects }
+import ./resonance { Orbit, Place, suspects }
+import ./smudge
 import ./strip { Strip }
 import ./survey { Survey }
 
@@ -25,7 +26,7 @@ pub fn solve(take survey: Survey, smudges: [Place]) -> List<Move>? {
 }
 
 fn next_move(notes: Notebook, smudges: [Place]) -> Move? {
-  leads = open_smudges(notes, smudges)
+  leads = smudge.leads(smudges, notes)
   gap = notes.unexplained_gaps().first() else return Move.scan(try leads.first())
   ranked = suspects(gap)
     .filter(trial => not notes.rules_out(trial))
@@ -37,18 +38,10 @@ fn next_move(notes: Notebook, smudges: [Place]) -> Move? {
 }
 
 // A prediction that falls on a smudge is the likeliest to come true.
-fn place_to_check(notes: Notebook, trials: [Orbit], smudges: [Place]) -> Place? {
+fn place_to_check(notes: Notebook, trials: [Orbit], leads: [Place]) -> Place? {
   places = trials
     .flat_map(trial => notes.predictions(trial))
     .filter(prediction => prediction.finding == :unscanned)
     .map(prediction => prediction.place)
-  places.min_by(place => if smudges.any(smudge => Strip.around(smudge).has(place)) { 0 } else { 1 })
-}
-
-// The smudges that haven't been scanned, and that no named moon accounts for.
-pub fn open_smudges(notes: Notebook, smudges: [Place]) -> List<Place> {
-  known_gaps = notes.gaps + notes.moons.flat_map(gaps_of)
-  smudges.filter(smudge => {
-    not notes.has_scanned(smudge) and not known_gaps.any(gap => Strip.around(smudge).has(gap))
-  })
+  places.min_by(place => if leads.any(lead => Strip.around(lead).has(place)) { 0 } else { 1 })
 }

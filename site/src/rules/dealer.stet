@@ -6,6 +6,7 @@ import ./resonance {
   Orbit, Place, Ratio, dust_lap, gaps_of, inner_edge, innermost_orbit, outer_edge, outermost_orbit,
   ticks_per_hour, ticks_per_hundredth,
 }
+import ./smudge { blur }
 import ./survey { Survey }
 import ./system { System }
 
@@ -41,7 +42,6 @@ pub fn SkyId.read(code: Str) -> SkyId? {
 pub const saturn = SkyId { level: :solo, number: 0 }
 const mimas = 2262
 
-// A smudge is a dark patch that shows without a scan. It hides a gap, or else it's only thin dust.
 pub data Deal { system: System, smudges: List<Place> }
 
 pub fn deal(id: SkyId) -> Deal {
@@ -111,10 +111,9 @@ fn propose_smudges(edit rng: Rng, system: System, count: Size) -> List<Place>? {
   none
 }
 
-// A smudge is up to 0.7% off its gap, which is too rough to name an orbit by.
 fn smudge_over(edit rng: Rng, gaps: [Place]) -> Place? {
   gap = gaps[rng.below(gaps.size)]
-  Place.of(gap + gap * (rng.below(141) - 70) / 10_000)
+  Place.of(gap + gap * (rng.below(2 * blur + 1) - blur) / 10_000)
 }
 
 fn thin_dust(edit rng: Rng, gaps: [Place]) -> Place? {
