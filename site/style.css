@@ -136,6 +136,12 @@ button:not(.primary, .ghost, .danger):enabled:hover { border-color: var(--faint)
 dialog { border: 1px solid var(--rule); color: var(--ink); background: var(--panel) }
 dialog h2 { font-family: var(--font-heading); font-size: 1.5rem; font-weight: 400 }
 
+.help { width: min(35rem, 100vw - 1.5rem); max-width: none }
+.help h2 { outline: none }
+.help p { color: var(--ink) }
+.help li b { color: var(--gold) }
+#example > div { display: grid; justify-items: center; gap: 0.125rem; padding: 0.375rem 0; border-radius: 0.375rem; background: var(--raised) }
+
 .levels { display: grid; grid-template-columns: 1fr 1fr; gap: 0.625rem }
 .levels button { display: grid; justify-items: center; gap: 0.25rem; height: auto; padding: 1rem 0.25rem }
 .levels b { font-family: var(--font-heading); font-size: 1.375rem; font-weight: 400 }

@@ -1,17 +1,26 @@
+import icons { Icon }
 import widgets/dialog
+import widgets/shortcuts
 import widgets/toasts
 import ./advice { advice }
 import ./chart { Chart }
 import ./game
+import ./help { Help }
+import ./keys
 import ./names
 import ./panel { Panel }
 import ./sky { Sky }
 import ./sky_picker { SkyPicker }
 
 var is_picking = false
+var shows_help = false
+var listener = shortcuts.Listener()
 
 view Page() {
-  <main class="observatory dark">
+  <main
+    class="observatory dark"
+    on.keydown={if @listener.press(event, keys.commands) is some(command) { keys.perform(command) }}
+  >
     <div class="stage">
       <Sky/>
       <header>
@@ -21,7 +30,12 @@ view Page() {
             "{names.planet(game.sky)} · {game.survey.moon_count().with_noun("moon", "moons")}"
           </p>
         </hgroup>
-        <nav><button on.click={@is_picking = true}>"New sky"</button></nav>
+        <nav>
+          <button class="ghost" aria-label="How to play" on.click={@shows_help = true}>
+            <Icon name={icons.book_open}/><span class="wide-only">"How to play"</span>
+          </button>
+          <button on.click={@is_picking = true}>"New sky"</button>
+        </nav>
       </header>
     </div>
     <p class="coach" role="status">
@@ -32,6 +46,7 @@ view Page() {
     <Chart/>
     <Panel/>
     if @is_picking { <SkyPicker on.close={@is_picking = false}/> }
+    if @shows_help { <Help on.close={@shows_help = false}/> }
     <dialog.ConfirmDialog/>
     <toasts.ToastList/>
   </main>

@@ -21,7 +21,7 @@ pub var survey = Survey(@dealt.system, @sky.level.scan_limit)
 pub var bench = Bench(@survey.moon_count())
 pub var news = ""
 var steps: List<Step> = []
-var pointed_at: Place? = none
+pub var pointed_at: Place? = none
 var sweep = 1.0
 
 pub live is_over = @survey.stage() != :searching

@@ -1,0 +1,41 @@
+import widgets/shortcuts { Command }
+import ./game
+import ./paint/scale
+import ./rules/resonance { Orbit, Ratio, suspect }
+
+pub type Action = aim(Int) | scan | next_ratio | slide(Int)
+
+pub const commands: List<Command<Action>> = [
+  Command { id: :aim(-1), label: "Aim further in", keys: "left" },
+  Command { id: :aim(1), label: "Aim further out", keys: "right" },
+  Command { id: :scan, label: "Scan there", keys: "s" },
+  Command { id: :next_ratio, label: "Try the next ratio", keys: "r" },
+  Command { id: :slide(-1), label: "Slide the trial moon in", keys: "," },
+  Command { id: :slide(1), label: "Slide it out", keys: "." },
+]
+
+// A step of the aim is a hundredth of the ring, and a step of a moon is 0.05 hours.
+const aim_step = 0.01
+const slide_step = 5
+
+pub fn perform(command: Action) {
+  match command {
+    :aim(direction) => {
+      across = game.pointed_at.map(place => scale.across_ring(place)) else 0.5
+      game.point_at(scale.place_at(across + aim_step * F64(direction)))
+    }
+    :scan => if game.pointed_at is some(place) { game.press_ring(place) }
+    :next_ratio => try_next_ratio()
+    :slide(direction) => {
+      orbit = game.bench.held_trial() else scale.orbit_at(0.5)
+      if Orbit.of(orbit + slide_step * direction) is some(next) { game.place_trial(next) }
+    }
+  }
+}
+
+fn try_next_ratio() {
+  gap = game.bench.gap else return
+  ratios = Ratio.all.filter(ratio => suspect(gap, ratio) is not none)
+  current = ratios.find_where(ratio => suspect(gap, ratio) == game.bench.held_trial()) else -1
+  game.try_ratio(ratios[(current + 1) % ratios.size])
+}

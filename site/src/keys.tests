@@ -1,0 +1,29 @@
+import test_tabs
+import ./helpers { open_sky, text_of }
+
+with test_tabs
+
+test "the keys aim, scan, try each ratio in turn and slide the moon" {
+  tab = open_sky()
+  for _ in 0..8 { tab.press("right") }
+  tab.press("s")
+  tab.press("s")
+  expect text_of(tab, "#gaps button") == "11.31" and text_of(tab, "#scans-left") == "6 scans left"
+  for orbit in ["33.93 h", "28.28 h", "22.62 h", "18.85 h", "33.93 h"] {
+    tab.press("r")
+    expect text_of(tab, ".moon > .ghost b") == orbit
+  }
+
+  tab.press(",")
+  expect text_of(tab, ".moon > .ghost b") == "33.88 h"
+}
+
+test "the help works an example, and keys don't reach the game behind it" {
+  tab = open_sky()
+  tab.press("right")
+  tab.click("How to play")
+  expect text_of(tab, "#example span") == "8.00 h | 9.60 h | 12.00 h | 14.40 h | 16.00 h"
+  tab.press("s")
+  tab.click("Back to the sky")
+  expect text_of(tab, "#scans-left") == "7 scans left"
+}
