@@ -11,6 +11,7 @@ import ./names
 import ./panel { Panel }
 import ./sky { Sky }
 import ./sky_picker { SkyPicker }
+import ./sound { SoundSwitch }
 
 var is_picking = false
 var shows_help = false
@@ -31,6 +32,7 @@ view Page() {
           </p>
         </hgroup>
         <nav>
+          <SoundSwitch/>
           <button class="ghost" aria-label="How to play" on.click={@shows_help = true}>
             <Icon name={icons.book_open}/><span class="wide-only">"How to play"</span>
           </button>

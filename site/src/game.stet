@@ -1,5 +1,6 @@
 // The game that's on the screen, and everything that a player can do to it.
 import ./motion
+import ./music
 import ./names
 import ./paint/scene { Scene }
 import ./rules/bench { Bench }
@@ -9,6 +10,7 @@ import ./rules/resonance { Orbit, Place, Ratio, suspect }
 import ./rules/score
 import ./rules/strip { Strip }
 import ./rules/survey { Survey }
+import ./sound
 import ./words
 
 const scan_sweep = 600ms
@@ -93,6 +95,7 @@ pub fn scan(aim: Place) {
   :measured(gaps) = outcome else return
   @steps.push(:scanned(aim))
   for gap in gaps { @bench.notice(gap, Strip.around(aim), @survey.notes) }
+  sound.play(music.chime(gaps))
   play_sweep(scan_sweep)
 }
 
@@ -117,7 +120,9 @@ pub fn remove_trial() { @bench.remove_trial() }
 // Puts the moon in hand where it would clear the gap being studied by this ratio.
 pub fn try_ratio(ratio: Ratio) {
   gap = @bench.gap else return
-  if suspect(gap, ratio) is some(orbit) { place_trial(orbit) }
+  orbit = suspect(gap, ratio) else return
+  place_trial(orbit)
+  sound.play(music.rhythm(orbit, ratio))
 }
 
 pub fn name_orbit() {
@@ -129,6 +134,7 @@ pub fn name_orbit() {
   @news = words.verdict_news(verdict, guess, names.moon(@sky, @bench.held))
   if verdict is :discovered(moon) {
     @bench.settle(moon, @survey.notes)
+    sound.play(music.fanfare(moon))
   } else {
     @bench.remove_trial()
   }
