@@ -69,6 +69,8 @@ aside header { display: flex; justify-content: space-between; align-items: basel
 aside h2 { margin: 0; font-family: var(--font-heading); font-size: 1.25rem; font-weight: 400 }
 aside p { margin: 0; color: var(--faint) }
 
+aside .ghost.small { justify-self: center; color: var(--faint) }
+
 .pips { display: flex; gap: 4px }
 .pips i { flex: 1; height: 6px; border-radius: 3px; background: var(--beam); transition: background 0.6s }
 .pips .spent { background: var(--rule) }
@@ -79,6 +81,8 @@ button:not(.primary, .ghost, .danger):enabled:hover { border-color: var(--faint)
 .chips { display: flex; flex-wrap: wrap; align-items: center; gap: 0.375rem }
 .chips button { min-height: 1.875rem; padding: 0 0.5rem; font-size: 0.8125rem }
 
+#smudges { gap: 0.25rem }
+#smudges button { padding: 0 0.25rem; font-size: 0.75rem; min-width: 2.5rem }
 .chips button.lead:enabled { color: var(--beam) }
 .chips h2 { margin-right: 0.375rem }
 .chips button[aria-pressed=true] { border-color: var(--gold); background: var(--gold); color: var(--night) }
@@ -152,9 +156,18 @@ dialog h2 { font-family: var(--font-heading); font-size: 1.5rem; font-weight: 40
 /* Small screens */
 
 @media (max-width: 860px) {
-  .observatory { grid-template: "stage" min(64vw, 340px) "coach" auto "chart" auto "panel" 1fr / minmax(0, 1fr); height: auto; min-height: 100dvh }
+  .observatory { display: flex; flex-direction: column; height: auto; min-height: 100dvh }
+  .stage { height: min(64vw, 340px) }
+  .stage nav { gap: 0 }
+  .stage nav button { padding-inline: 0.5rem }
   .stage > header { inset: 0.625rem 0.5rem auto 1rem }
-  .stage h1 { font-size: 1.125rem }
+  .stage h1 { font-size: 1.0625rem }
   .coach { min-height: 6.25rem; padding-inline: 1rem; font-size: 0.875rem }
-  aside { border-top: 1px solid var(--rule); border-left: 0 }
+  aside { flex: 1; border-top: 1px solid var(--rule); border-left: 0 }
+}
+
+/* If there's room, the chart stays in view while the notebook scrolls under it. */
+@media (max-width: 860px) and (min-height: 600px) {
+  .chart { position: sticky; top: 0; z-index: 1; padding-top: 0.25rem; background: var(--night); box-shadow: 0 1px var(--rule) }
+  aside :is(button, h2) { scroll-margin-top: 20rem }
 }

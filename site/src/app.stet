@@ -24,21 +24,7 @@ view Page() {
   >
     <div class="stage">
       <Sky/>
-      <header>
-        <hgroup>
-          <h1>"Moons Between the Rings"</h1>
-          <p id="planet">
-            "{names.planet(game.sky)} · {game.survey.moon_count().with_noun("moon", "moons")}"
-          </p>
-        </hgroup>
-        <nav>
-          <SoundSwitch/>
-          <button class="ghost" aria-label="How to play" on.click={@shows_help = true}>
-            <Icon name={icons.book_open}/><span class="wide-only">"How to play"</span>
-          </button>
-          <button on.click={@is_picking = true}>"New sky"</button>
-        </nav>
-      </header>
+      <Masthead/>
     </div>
     <p class="coach" role="status">
       <strong id="news">{game.news}</strong>
@@ -52,4 +38,22 @@ view Page() {
     <dialog.ConfirmDialog/>
     <toasts.ToastList/>
   </main>
+}
+
+view Masthead() {
+  <header>
+    <hgroup>
+      <h1>"Moons Between the Rings"</h1>
+      <p id="planet">
+        "{names.planet(game.sky)} · {game.survey.moon_count().with_noun("moon", "moons")}"
+      </p>
+    </hgroup>
+    <nav>
+      <SoundSwitch/>
+      <button class="ghost" aria-label="How to play" on.click={@shows_help = true}>
+        <Icon name={icons.book_open}/><span class="wide-only">"How to play"</span>
+      </button>
+      <button on.click={@is_picking = true}>"New sky"</button>
+    </nav>
+  </header>
 }

@@ -16,7 +16,8 @@ var gesture = Gesture.idle
 pub view Chart() {
   <div class="chart">
     <small>
-      <b>"The ring"</b>", by the hours that its dust takes to make a lap. Press to scan."
+      <b>"The ring"</b>", by its dust's hours per lap."
+      if game.can_scan { " Press to scan." }
     </small>
     <Canvas
       id="chart"
@@ -30,7 +31,10 @@ pub view Chart() {
       on.pointercancel={cancel()}
       on.pointerleave={game.point_at(none)}
     />
-    <small><b>"Beyond the ring"</b>", by a moon's lap. Press or drag to place a trial moon."</small>
+    <small>
+      <b>"Moons"</b>", by their hours per lap."
+      if not game.is_over { " Press or drag to try one." }
+    </small>
   </div>
 }
 

@@ -19,12 +19,12 @@ test "a scan sharpens just its own strip, and shows the gap in it" {
 
 test "a smudge is dark, but may turn out to be only dust" {
   tab = open_sky()
-  expect text_of(tab, "#smudges button") == "≈11.30 | ≈12.45"
+  expect text_of(tab, "#smudges button") == "11.30 | 12.45"
   expect ring_light(tab, 12.45) < 70 and ring_light(tab, 11.9) > 90
   tab.click("Scan the smudge at 12.45 h")
   wait(1s)
   expect text_of(tab, "#news") == "No gap near 12.45 h, only dust."
-  expect text_of(tab, "#smudges button:enabled") == "≈11.30"
+  expect text_of(tab, "#smudges button:enabled") == "11.30"
   expect ring_light(tab, 12.45) > 190
 }
 

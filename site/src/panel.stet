@@ -1,4 +1,4 @@
-// The notebook beside the pictures. All of the game can be played from its buttons.
+// The notebook beside the pictures. A whole game can be played from its buttons.
 import ./ending { Ending }
 import ./game
 import ./gap_panel { Gaps }
@@ -16,7 +16,6 @@ pub view Panel() {
 
 view Scans() {
   live left = game.survey.scans_left()
-  live best_leads = leads(game.scene.smudges, game.survey.notes)
 
   <section>
     <header>
@@ -26,20 +25,26 @@ view Scans() {
     <div class="pips" aria-hidden="true">
       for pip in 0..game.survey.scan_limit { <i class.spent={pip >= @left}></i> }
     </div>
-    <div class="chips" id="smudges">
-      <small>"Smudges"</small>
-      for smudge in game.scene.smudges {
-        <button
-          aria-label="Scan the smudge at {place_text(smudge)} h"
-          on.pointerenter={game.point_at(smudge)}
-          on.pointerleave={game.point_at(none)}
-          class.lead={@best_leads.has(smudge)}
-          disabled={not game.can_scan or is_resolved(smudge, game.survey.notes)}
-          on.click={game.scan(smudge)}
-        >
-          "≈{place_text(smudge)}"
-        </button>
-      }
-    </div>
+    if not game.is_over { <Smudges/> }
   </section>
+}
+
+view Smudges() {
+  live best_leads = leads(game.scene.smudges, game.survey.notes)
+
+  <div class="chips" id="smudges">
+    <small>"Smudges"</small>
+    for smudge in game.scene.smudges {
+      <button
+        aria-label="Scan the smudge at {place_text(smudge)} h"
+        on.pointerenter={game.point_at(smudge)}
+        on.pointerleave={game.point_at(none)}
+        class.lead={@best_leads.has(smudge)}
+        disabled={not game.can_scan or is_resolved(smudge, game.survey.notes)}
+        on.click={game.scan(smudge)}
+      >
+        {place_text(smudge)}
+      </button>
+    }
+  </div>
 }

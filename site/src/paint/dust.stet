@@ -21,11 +21,13 @@ pub fn blurred(gradient: CanvasGradient, scene: Scene) -> CanvasGradient {
 }
 
 // A scan shows fine ringlets, none of which is dark enough to be taken for a gap.
-pub fn sharp(gradient: CanvasGradient, scene: Scene) -> CanvasGradient {
-  for stop in 0..=400 {
-    across = F64(stop) / 400.0
+pub fn sharp(gradient: CanvasGradient, scene: Scene, pixels: F64) -> CanvasGradient {
+  // Ringlets that are finer than the pixels would shimmer.
+  stops = (pixels / 2.5).to_int_clamped(20, 500)
+  for stop in 0..=stops {
+    across = F64(stop) / F64(stops)
     ringlets = 5.0 * ripple(across, 70.0, scene.seed) + 8.0 * ripple(across, 430.0, scene.seed)
-    light = 76.0 + ringlets - 9.0 * smudging(across, scene)
+    light = 75.0 + 3.0 * ripple(across, 7.0, scene.seed) + ringlets - 9.0 * smudging(across, scene)
     gradient.add_color_stop(across, "hsl(39 58% {light.to_fixed(1)}%)")
   }
 

@@ -1,6 +1,7 @@
 // The bottom of the chart: the track that moons sit on, with threads up to the gaps they'd clear.
 import browser
 import math { tau }
+import ../rules/bench { Bench }
 import ../rules/notebook { Finding, Prediction }
 import ../rules/resonance { Orbit, Place, Ratio, dust_lap, gaps_of, orbit_text, suspect }
 import ../words
@@ -27,16 +28,26 @@ pub fn paint(pen: Pen, ruler: Ruler, scene: Scene) {
   }
 
   if scene.bench.gap is some(gap) { paint_suspects(pen, ruler, gap, scene.bench.held_trial()) }
-  for index, slot in scene.bench.slots {
+  paint_moons(pen, ruler, scene.bench)
+}
+
+// Where moons crowd together, the one in hand keeps its label, and then the earliest.
+fn paint_moons(pen: Pen, ruler: Ruler, bench: Bench) {
+  var labeled = List<F64>()
+  if bench.held_trial() is some(trial) { labeled.push(ruler.x_of_orbit(trial)) }
+  for index, slot in bench.slots {
     orbit = slot.orbit() else continue
-    x = ruler.x_of_orbit(orbit)
+    (x, is_held) = (ruler.x_of_orbit(orbit), index == bench.held and slot.is_open())
     if slot.is_open() {
-      paint_trial(pen, x, index, index == scene.bench.held)
+      paint_trial(pen, x, index, is_held)
     } else {
       globe(pen, x, track, 11.0, colors.moons[index])
     }
 
-    label(pen, orbit_text(orbit), x, track_axis, colors.moons[index])
+    if is_held or labeled.all(other => (other - x).abs() >= 36.0) {
+      label(pen, orbit_text(orbit), x, track_axis, colors.moons[index])
+      labeled.push(x)
+    }
   }
 }
 

@@ -15,6 +15,10 @@ pub data Scene {
   sweep: F64,  // How much of the latest exposure has been drawn, from 0 to 1.
 }
 
+pub fn Scene.is_untouched(self) -> Bool {
+  @notes.scans.is_empty() and @bench.slots.all(slot => slot == :empty)
+}
+
 // A part of the ring that's drawn sharp.
 pub data Exposure { strip: Strip, gaps: List<Place>, sweep: F64 = 1.0 }
 

@@ -27,7 +27,8 @@ fn paint_ring(pen: Pen, camera: Camera, scene: Scene) {
   pen.fill_style = dust.blurred(ring_gradient(pen, camera), scene)
   fill_strip(pen, camera, Strip { from: inner_edge, to: outer_edge }, 1.0)
 
-  sharp = dust.sharp(ring_gradient(pen, camera), scene)
+  ring_width = camera.ring_radius(1.0) - camera.ring_radius(0.0)
+  sharp = dust.sharp(ring_gradient(pen, camera), scene, ring_width)
   half_gap = max(0.6, camera.reach / 400.0)
   for exposure in scene.exposures() {
     pen.fill_style = sharp

@@ -1,0 +1,22 @@
+import test_tabs { css }
+import ./helpers { chart, open_sky, ring_x, text_of, try_ratio }
+
+with test_tabs
+
+test "on a phone, a finger slides to its aim, and the chart stays in view above the buttons" {
+  tab = open_sky("/?sky=quartet-42")
+  tab.resize(360, 740)
+  tab.finger_down(chart(), ring_x(tab, 8.0), 60.0)
+  tab.finger_move(chart(), ring_x(tab, 10.5), 60.0)
+  tab.finger_up()
+  expect text_of(tab, "#gaps button") == "10.52"
+  try_ratio(tab, "3:1")
+  tab.click("Name this orbit")
+  expect tab.bounding_box(chart()).y >= 0.0
+  expect not tab.overflows_horizontally(css("html"))
+}
+
+test "random play doesn't break the page" {
+  set_time_limit(120s)
+  open_sky("/?sky=trio-7").run_random_steps(80)
+}
