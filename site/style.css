@@ -105,6 +105,7 @@ button:not(.primary, .ghost, .danger):enabled:hover { border-color: var(--faint)
 .moon-beat { fill: var(--moon) }
 
 .moon { display: grid; gap: 0.375rem; padding: 0.25rem; border: 1px solid var(--rule); border-radius: 0.625rem }
+.at-risk { color: var(--bad) }
 .moon.held { border-color: var(--moon) }
 .moon > .ghost { justify-content: start; gap: 0.5rem; padding-inline: 0.375rem; color: var(--ink); background: none; opacity: 1 }
 .moon > .ghost b + small { margin-left: auto }
@@ -143,6 +144,7 @@ dialog h2 { font-family: var(--font-heading); font-size: 1.5rem; font-weight: 40
 .help { width: min(35rem, 100vw - 1.5rem); max-width: none }
 .help h2 { outline: none }
 .help p { color: var(--ink) }
+.help li + li { margin-top: 0.375rem }
 .help li b { color: var(--gold) }
 #example > div { display: grid; justify-items: center; gap: 0.125rem; padding: 0.375rem 0; border-radius: 0.375rem; background: var(--raised) }
 

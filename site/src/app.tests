@@ -16,6 +16,20 @@ test "on a phone, a finger slides to its aim, and the chart stays in view above 
   expect not tab.overflows_horizontally(css("html"))
 }
 
+test "a double click that closes a dialog doesn't scan the ring behind it" {
+  tab = open_sky()
+  tab.click("How to play")
+  tab.double_click("Back to the sky")
+  expect text_of(tab, "#scans-left") == "7 scans left"
+  tab.click("New sky")
+  tab.double_click(css(".levels button", showing: "Solo"))
+  expect text_of(tab, "#scans-left") == "7 scans left"
+  tab.click("New sky")
+  tab.point_at(css(".levels button", showing: "Duet"), 20.0, 20.0)
+  tab.double_click(css(".levels button", showing: "Duet"))
+  expect text_of(tab, "#scans-left") == "9 scans left"
+}
+
 test "random play doesn't break the page" {
   set_time_limit(120s)
   open_sky("/?sky=trio-7").run_random_steps(80)

@@ -1,4 +1,5 @@
 // The chart, on which the ring is scanned and trial moons are dragged.
+import ./clicks { is_deliberate }
 import ./game
 import ./paint/canvas { Canvas, Frame, Pen }
 import ./paint/chart_layout { Ruler, ratio_row }
@@ -26,6 +27,7 @@ pub view Chart() {
       scene={game.scene}
       on.paint={paint(value.0, value.1, game.scene)}
       on.pointerdown={press(event)}
+      on.mousedown={if @gesture == :aiming and not is_deliberate(event) { cancel() }}
       on.pointermove={move(event)}
       on.pointerup={release(event)}
       on.pointercancel={cancel()}

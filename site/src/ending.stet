@@ -1,6 +1,7 @@
 // How the survey came out.
 import browser
 import widgets/toasts
+import ./clicks { is_deliberate }
 import ./game
 import ./names
 import ./rules/dealer { saturn }
@@ -35,7 +36,7 @@ pub view Ending() {
       </p>
     }
     <footer>
-      <button class="primary" on.click={if event.click_count <= 1 { skies.deal_new(@next_level) }}>
+      <button class="primary" on.click={if is_deliberate(event) { skies.deal_new(@next_level) }}>
         "Next sky: {@next_level.moon_count.with_noun("moon", "moons")}"
       </button>
       <button on.click={await share()}>"Copy a challenge"</button>

@@ -1,5 +1,6 @@
 // A card for each moon. The one in hand is open, and lists the gaps that it predicts.
 import widgets/dialog
+import ./clicks { is_deliberate }
 import ./game
 import ./names
 import ./rules/bench { Slot }
@@ -12,7 +13,7 @@ pub view Moons() {
     <header>
       <h2>"Moons"</h2>
       if not game.is_over {
-        <small id="misses">
+        <small id="misses" class.at-risk={not game.survey.notes.misses.is_empty()}>
           if game.survey.notes.misses.is_empty() {
             "One miss is forgiven"
           } else {
@@ -23,7 +24,7 @@ pub view Moons() {
     </header>
     for index, slot in game.bench.slots key index { <MoonCard index={index} slot={slot}/> }
     if not game.is_over {
-      <button class="ghost small" on.click={if event.click_count <= 1 { await give_up() }}>
+      <button class="ghost small" on.click={if is_deliberate(event) { await give_up() }}>
         "Give up"
       </button>
     }
@@ -71,11 +72,10 @@ view MoonCard(index: Size, slot: Slot) {
           <PredictionTile prediction={prediction}/>
         }
       </div>
-      // Naming a moon opens the next card, which mustn't get the second half of a double click.
       <button
         class="primary"
         disabled={not game.can_name}
-        on.click={if event.click_count <= 1 { game.name_orbit() }}
+        on.click={if is_deliberate(event) { game.name_orbit() }}
       >
         "Name this orbit"
       </button>
@@ -93,7 +93,7 @@ view PredictionTile(prediction: Prediction) {
     disabled={not @can_check}
     on.pointerenter={game.point_at(prediction.place)}
     on.pointerleave={game.point_at(none)}
-    on.click={if event.click_count <= 1 { game.scan(prediction.place) }}
+    on.click={if is_deliberate(event) { game.scan(prediction.place) }}
   >
     <span>{prediction.ratio.label()}</span>
     <b>{place_text(prediction.place)}</b>

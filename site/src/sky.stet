@@ -1,5 +1,6 @@
 // The planet and its ring. A click on the ring scans it, as one on the chart does.
 import browser
+import ./clicks { is_deliberate }
 import ./game
 import ./motion
 import ./paint/canvas { Canvas, Frame, fresh_pen, measure }
@@ -18,7 +19,9 @@ pub view Sky() {
     on.paint={sky_picture.paint(value.0, value.1, game.scene)}
     on.pointermove={game.point_at(place_under(event))}
     on.pointerleave={game.point_at(none)}
-    on.click={if place_under(event) is some(place) { game.press_ring(place) }}
+    on.click={
+      if is_deliberate(event) and place_under(event) is some(place) { game.press_ring(place) }
+    }
   />
   <canvas id="sky-motion" aria-hidden="true" on.mount={await keep_turning(element)}></canvas>
 }
