@@ -18,8 +18,11 @@ fn check_deal(id: SkyId) {
   }
 }
 
+// Nothing proves that the dealer's search ends, but there are few enough skies to try them all.
 test "each moon has two clear gaps and a smudge, and the sky can be solved in par" {
-  check_deal(SkyId { level: each(Level.all), number: each(0..25) })
+  set_time_limit(2m)
+  level = each(Level.all)
+  for number in 0..=last_sky_number { check_deal(SkyId { level, number }) }
 }
 
 test "a sky's number decides its moons" {
