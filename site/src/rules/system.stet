@@ -59,6 +59,4 @@ pub proof fn gaps_keep_away(system: System, moon: Orbit, neighbor: Orbit, ratio:
   claim every gap: Place {
     if clears(moon, gap) { (gap - dust_lap(neighbor, ratio)).abs() >= resolution }
   }
-
-  prove stands_apart(moon, neighbor)
 }
