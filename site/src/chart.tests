@@ -125,3 +125,28 @@ test "a smudge that's only partly scanned can still be scanned from its button" 
   tab.click("Scan the smudge at 11.30 h")
   expect text_of(tab, "#gaps button") == "11.31"
 }
+
+test "the track has a gold dot for each suspect, and a moon where it was placed" {
+  tab = open_sky()
+  press_ring(tab, 11.3)
+  press_track(tab, 25.0)
+  wait(1s)
+  for hours in [18.85, 22.62, 28.28, 33.93] {
+    expect tab.color_at(chart(), track_x(tab, hours), 218.0).r == 233
+  }
+
+  expect tab.color_at(chart(), track_x(tab, 25.0), 227.0).a == 255
+  expect tab.color_at(chart(), track_x(tab, 27.0), 227.0).a == 0
+}
+
+test "dragging a moon that isn't in hand moves that one" {
+  tab = open_sky("/?sky=duet-1")
+  press_track(tab, 20.0)
+  tab.click("B Not placed yet")
+  press_track(tab, 30.0)
+  tab.point_at(chart(), track_x(tab, 20.0), 218.0)
+  tab.pointer_down()
+  tab.point_at(chart(), track_x(tab, 25.0), 218.0)
+  tab.pointer_up()
+  expect text_of(tab, ".moon > .ghost b") == "25.00 h | 30.00 h"
+}

@@ -31,6 +31,7 @@ test "the right trial moon predicts more gaps, and a double click checks one jus
   expect text_of(tab, "#gaps button") == "7.54 | 11.31"
   expect text_of(tab, "#scans-left") == "5 scans left"
   expect tab.is_visible("2 used · par 4")
+  expect tab.count(css(".pips i")) == 7 and tab.count(css(".pips .spent")) == 2
 }
 
 test "a gap is studied by pressing it on the chart, or in the list" {

@@ -1,5 +1,5 @@
-import test_tabs { BrowserTab, css, wait }
-import ./helpers { open_sky, text_of }
+import test_tabs { BrowserTab, TestColor, css, wait }
+import ./helpers { open_sky, press_track, text_of }
 import ./rules/resonance { ticks_per_hundredth }
 
 with test_tabs
@@ -42,4 +42,31 @@ test "the planet hides the ring behind it, and a finger can't scan the sky" {
   tab.finger_down(css("#sky"), x, y)
   tab.finger_up()
   expect text_of(tab, "#scans-left") == "7 scans left"
+}
+
+fn moving_color(tab: BrowserTab, radius: F64, laps: F64) -> TestColor {
+  (x, y) = camera_of(tab).project(radius, laps)
+  tab.color_at(css("#sky-motion"), x, y)
+}
+
+// Moon A starts 0.62 of the way round, so dust that makes three laps to its one has made 1.86.
+test "grains of dust keep each rhythm with a moon, and stand still if motion is reduced" {
+  tab = open_sky()
+  tab.set_reduced_motion(true)
+  press_track(tab, 24.0)
+  wait(1s)
+  for (hundredths, laps) in [(800, 1.86), (960, 1.55)] {
+    radius = camera_of(tab).radius_of_lap(hundredths * ticks_per_hundredth)
+    expect moving_color(tab, radius, laps) == TestColor { r: 201, g: 162, b: 255, a: 255 }
+  }
+}
+
+test "a moon with a lap of 24 hours goes a tenth of the way round in two seconds" {
+  tab = open_sky()
+  tab.set_frame_rate(30)
+  wait(250ms)
+  press_track(tab, 24.0)
+  wait(2s)
+  radius = camera_of(tab).radius_of_orbit(2400)
+  expect moving_color(tab, radius, 0.72).a == 255 and moving_color(tab, radius, 0.62).a < 255
 }
