@@ -7,7 +7,7 @@ import ./dust { ripple }
 import ./sky_layout { Camera, roll, tilt }
 
 // Saturn's is first.
-const hues = [38, 205, 14, 168, 262, 340, 188, 26]
+const hues = [38, 205, 14, 168, 235, 4, 188, 26]
 
 pub fn paint_stars(pen: Pen, frame: Frame, seed: Int) {
   var rng = random.new(seed)
@@ -63,7 +63,7 @@ fn paint_bands(pen: Pen, radius: F64, hue: Int, seed: Int) {
     shade = F64(hue) + 6.0 * ripple(latitude, 4.0, seed + 1)
     pen.begin_path()
     pen.ellipse(0, -height, width, width * tilt, 0, 0, tau)
-    outline(pen, "hsl({shade.to_fixed(0)} 52% {light.to_fixed(1)}%)", width: radius / 22.0)
+    outline(pen, "hsl({shade.to_fixed(0)} 40% {light.to_fixed(1)}%)", width: radius / 22.0)
   }
 }
 
