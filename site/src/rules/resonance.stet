@@ -70,7 +70,9 @@ pub fn suspect(gap: Place, ratio: Ratio) -> Orbit? {
 pub fn suspects(gap: Place) -> List<Orbit> {
   // One gap never gives its moon away, since it could belong to several ratios.
   claim result.size >= 2 and result[0] != result[1]
-  claim every moon: Orbit { if clears(moon, gap) { result.has(moon) } }
+  claim every moon: Orbit {
+    if clears(moon, gap) { result.has(moon) }
+  }
 
   Ratio.all.filter_map(ratio => suspect(gap, ratio))
 }
