@@ -1,3 +1,5 @@
+import codec
+import sha256 { Sha256 }
 import ./strip { Strip }
 
 // The brief's rules again, in hours and with none of the page's own arithmetic.
@@ -23,6 +25,32 @@ test "each moon has two clear gaps and a smudge, and the sky can be solved in pa
   set_time_limit(2m)
   level = each(Level.all)
   for number in 0..=last_sky_number { check_deal(SkyId { level, number }) }
+}
+
+// A link or a saved game names its sky by number. If one of these changes, so have people's skies,
+// so mend the dealer and not this table.
+table published_fingerprint(level: Level) -> Str {
+  :solo    => "e70620957aa33e1f"
+  :duet    => "9ad1794bdf8b3013"
+  :trio    => "db5c2d6694b6c573"
+  :quartet => "5af29ddffb996ccb"
+}
+
+fn fingerprint(level: Level) -> Text {
+  var hash = Sha256()
+  for number in 0..=last_sky_number {
+    Deal { system, smudges } = deal(SkyId { level, number })
+    for moon in system.moons { hash.add("moon {moon}\n") }
+    for smudge in smudges { hash.add("smudge {smudge}\n") }
+  }
+
+  codec.hex(hash.digest()[..8])
+}
+
+test "every sky keeps the moons and smudges that it was published with" {
+  set_time_limit(2m)
+  level = each(Level.all)
+  expect fingerprint(level) == published_fingerprint(level)
 }
 
 test "a sky's number decides its moons" {
