@@ -1,5 +1,7 @@
 import test_tabs { wait }
-import ./helpers { open_sky, press_ring, press_track, ring_light, text_of, try_ratio }
+import ./helpers {
+  give_up, name_orbit, open_sky, press_ring, press_track, ring_light, text_of, try_ratio,
+}
 
 with test_tabs
 
@@ -54,4 +56,42 @@ test "giving up asks first" {
   tab.click("Give up")
   tab.click("Show the moons")
   expect tab.is_visible("Survey lost")
+}
+
+// These also show that the browser deals the skies that dealer.tests pins.
+test "giving up lists every moon, at each level" {
+  (code, moons) = each(
+    ("solo-42", "A Vesper was at 18.76 h"),
+    ("duet-42", "A Cadence was at 24.90 h | B Tabla was at 21.95 h"),
+    ("trio-42", "A Presto was at 22.21 h | B Viola was at 30.32 h | C Largo was at 32.66 h"),
+    (
+      "quartet-42",
+      "A Lyra was at 36.75 h | B Calypso was at 19.53 h | C Rondo was at 31.57 h | D Minuet was at 22.81 h",
+    ),
+  )
+  tab = open_sky("/?sky={code}")
+  expect not tab.screen().contains("was at")
+  give_up(tab)
+  expect text_of(tab, ".moon > .ghost") == moons
+}
+
+test "after a loss, a named moon keeps its card, and the others replace the guesses" {
+  tab = open_sky("/?sky=quartet-42")
+  press_track(tab, 25.0)
+  tab.click("C Not placed yet")
+  for hours in [31.6, 28.0, 34.0] { name_orbit(tab, hours) }
+  wait(3s)
+  moons =
+    "A Lyra was at 36.75 h | B Calypso was at 19.53 h | C Rondo 31.57 h | D Minuet was at 22.81 h"
+  expect text_of(tab, "#outcome") == "Survey lost"
+  expect text_of(tab, ".moon > .ghost") == moons
+
+  // These are the four moons' 5:2 gaps, and then the three guesses'.
+  for hours in [14.7, 7.812, 12.628, 9.124] { expect ring_light(tab, hours) < 10 }
+  for hours in [10.0, 11.2, 13.6] { expect ring_light(tab, hours) > 190 }
+
+  tab.reload()
+  expect text_of(tab, ".moon > .ghost") == moons
+  tab.click("Copy a challenge")
+  expect (tab.copied() else "").starts_with("I found 1 of 4 moons at Spica 42 in 0 scans.")
 }

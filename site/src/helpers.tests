@@ -42,3 +42,13 @@ pub fn try_ratio(tab: BrowserTab, ratio: Str) { tab.click(css("#suspects button"
 pub fn check_prediction(tab: BrowserTab, hours: Str) {
   tab.click(css("#predictions button", showing: hours))
 }
+
+pub fn name_orbit(tab: BrowserTab, hours: F64) {
+  press_track(tab, hours)
+  tab.click("Name this orbit")
+}
+
+pub fn give_up(tab: BrowserTab) {
+  tab.click("Give up")
+  tab.click("Show the moons")
+}
