@@ -6,6 +6,7 @@ pub data Strip { from: Int, to: Int }
 // A scan reaches 1.5% to each side of its aim, so that all scans look equally wide on the chart.
 pub fn Strip.around(aim: Place) -> Strip {
   claim inner_edge <= result.from <= aim <= result.to <= outer_edge
+  claim every lap: Place { result.has(lap) == (200 * (lap - aim).abs() <= 3 * aim) }
 
   reach = aim * 15 / 1000
   Strip { from: max(aim - reach, inner_edge), to: min(aim + reach, outer_edge) }

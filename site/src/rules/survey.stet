@@ -30,8 +30,28 @@ pub type Survey {
   claim every miss in @notes.misses {
     every moon in @system.moons { not is_near(miss, moon) }
   }
+  // The moons never move, the limit never grows, and nothing in the notebook is ever lost.
+  claim every method {
+    @system == old @system and @scan_limit == old @scan_limit and adds_to(old @notes, @notes)
+  }
+  // A game that's won or lost stays so, and its notebook is closed.
+  claim every method {
+    if old @stage() != :searching { @stage() == old @stage() and @notes == old @notes }
+  }
 
-pub fn Survey.new(take system: System, scan_limit: Size) -> Survey { Survey { system, scan_limit } }
+spec fn adds_to(before: Notebook, after: Notebook) -> Bool {
+  before.scans.is_prefix_of(after.scans)
+    and before.gaps.is_prefix_of(after.gaps)
+    and before.moons.is_prefix_of(after.moons)
+    and before.misses.is_prefix_of(after.misses)
+}
+
+pub fn Survey.new(take system: System, scan_limit: Size) -> Survey {
+  claim result.system == system and result.notes == Notebook {}
+  claim result.scans_left() == scan_limit and result.stage() == :searching
+
+  Survey { system, scan_limit }
+}
 
 pub fn Survey.moon_count(self) -> Size { @system.moons.size }
 
@@ -39,6 +59,7 @@ pub fn Survey.scans_left(self) -> Size { @scan_limit - @notes.scans.size }
 
 pub fn Survey.stage(self) -> Stage {
   claim (result == :won) == every moon in @system.moons { @notes.moons.has(moon) }
+  claim (result == :lost) == (result != :won and (@has_given_up or @notes.misses.size >= 2))
 
   if @system.moons.all(moon => @notes.moons.has(moon)) { return :won }
   if @has_given_up or @notes.misses.size >= miss_limit { :lost } else { :searching }
@@ -47,6 +68,11 @@ pub fn Survey.stage(self) -> Stage {
 // The moons that were never named, which stay secret until the survey is over.
 pub fn Survey.revealed_moons(self) -> List<Orbit> {
   claim if @stage() == :searching { result.is_empty() }
+  claim if @stage() != :searching {
+    every moon: Orbit {
+      result.has(moon) == (@system.moons.has(moon) and not @notes.moons.has(moon))
+    }
+  }
 
   if @stage() == :searching { return [] }
   @system.moons.filter(moon => not @notes.moons.has(moon))
@@ -62,6 +88,30 @@ pub fn Survey.scan(edit self, aim: Place) -> ScanResult {
 
   claim if old (@stage() == :searching and @scans_left() > 0 and not @notes.has_scanned(aim)) {
     result is :measured(_)
+  }
+
+  // It records the strip that was aimed at and the gaps that it reports, and nothing else changes.
+  claim if result is :measured(gaps) {
+    @notes.scans == old @notes.scans + [Strip.around(aim)] and @notes.gaps == old @notes.gaps + gaps
+  }
+
+  claim @notes.moons == old @notes.moons and @notes.misses == old @notes.misses
+  claim @has_given_up == old @has_given_up
+
+  // It reports only what's new in that strip.
+  claim if result is :measured(gaps) {
+    every gap in gaps {
+      Strip.around(aim).has(gap) and not (old @notes.gaps).has(gap)
+    }
+  }
+
+  // A refusal gives a true reason.
+  claim (result == :too_late) == (old @stage() != :searching)
+  claim if result == :no_scans_left { @scans_left() == 0 }
+  claim if result == :already_scanned {
+    every place: Place {
+      if Strip.around(aim).has(place) { @notes.has_scanned(place) }
+    }
   }
 
   strip = Strip.around(aim)
@@ -86,6 +136,21 @@ pub fn Survey.name_orbit(edit self, guess: Orbit) -> Verdict {
     @notes.moons == old @notes.moons
   }
 
+  // Each wrong orbit counts as one miss, and nothing else does.
+  claim (result == :missed)
+    == old (@stage() == :searching
+      and not @notes.misses.has(guess)
+      and every moon in @system.moons { (guess - moon).abs() > 5 })
+  claim if result == :missed {
+    @notes.misses == old @notes.misses + [guess]
+  } else {
+    @notes.misses == old @notes.misses
+  }
+
+  claim (result == :too_late) == (old @stage() != :searching)
+  claim @notes.scans == old @notes.scans and @notes.gaps == old @notes.gaps
+  claim @has_given_up == old @has_given_up
+
   if @stage() != :searching { return :too_late }
   if @system.moons.first_where(moon => is_near(guess, moon) and not @notes.moons.has(moon))
       is some(moon) {
@@ -101,7 +166,12 @@ pub fn Survey.name_orbit(edit self, guess: Orbit) -> Verdict {
   :missed
 }
 
-pub fn Survey.give_up(edit self) { @has_given_up = true }
+pub fn Survey.give_up(edit self) {
+  claim @stage() == if old @stage() == :won { Stage.won } else { Stage.lost }
+  claim @notes == old @notes
+
+  @has_given_up = true
+}
 
 // The notebook never talks a player out of a right answer.
 pub proof fn right_orbit_is_never_ruled_out(survey: Survey, moon: Orbit, trial: Orbit) {
