@@ -1,7 +1,7 @@
 // Makes a sky from its level and its number, the same way every time.
 import json { Json }
 import random { Rng }
-import ./assistant
+import ./assistant { Move }
 import ./resonance {
   Orbit, Place, Ratio, dust_lap, gaps_of, inner_edge, innermost_orbit, outer_edge, outermost_orbit,
   ticks_per_hour, ticks_per_hundredth,
@@ -51,11 +51,22 @@ pub fn deal(id: SkyId) -> Deal {
   loop {
     system = propose_system(edit rng, id.level.moon_count) else continue
     smudges = propose_smudges(edit rng, system, id.level.smudge_count) else continue
-    moves = assistant.solve(Survey(system, id.level.par), smudges) else continue
+    moves = try_out(system, smudges, id.level.par) else continue
 
     // A sky that gives itself away is no fun either.
     if moves.count(move => move is :scan(_)) >= id.level.par - 1 { return Deal { system, smudges } }
   }
+}
+
+// The published skies were chosen with ties broken in the system's order, so another order would
+// move some of them.
+fn try_out(system: System, smudges: [Place], par: Size) -> List<Move>? {
+  gaps = system.gaps()
+  assistant.solve(
+    Survey(system, par),
+    smudges,
+    gap => gaps.find(gap) else panic("every gap has a moon"),
+  )
 }
 
 fn deal_saturn() -> Deal {

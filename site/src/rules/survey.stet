@@ -119,7 +119,8 @@ pub fn Survey.scan(edit self, aim: Place) -> ScanResult {
   if strip.is_covered_by(@notes.scans) { return :already_scanned }
   if @scans_left() == 0 { return :no_scans_left }
 
-  new_gaps = @system.gaps().filter(gap => strip.has(gap) and not @notes.gaps.has(gap))
+  // The system lists its gaps moon by moon, and that order would hint at who cleared them.
+  new_gaps = @system.gaps().filter(gap => strip.has(gap) and not @notes.gaps.has(gap)).sorted()
   @notes.scans.push(strip)
   @notes.gaps.extend(new_gaps)
   :measured(new_gaps)

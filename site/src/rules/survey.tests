@@ -51,3 +51,9 @@ test "nothing more can be done after giving up" {
   expect survey.scan(at(850)) == :too_late
   expect survey.name_orbit(1700) == :too_late
 }
+
+test "two gaps in one strip come from the inside out, whichever moon was dealt first" {
+  (first, second) = each((1800, 3660), (3660, 1800))
+  var survey = Survey(System.of([first, second]) else panic("their gaps are 0.2 hours apart"), 1)
+  expect survey.scan(at(1210)) == :measured([at(1200), at(1220)])
+}
