@@ -52,6 +52,7 @@ pub fn clears(moon: Orbit, gap: Place) -> Bool {
 
 pub fn gaps_of(moon: Orbit) -> List<Place> {
   claim every gap: Place { result.has(gap) == clears(moon, gap) }
+  claim result.all_distinct(gap => gap)
 
   Ratio.all.filter_map(ratio => Place.of(dust_lap(moon, ratio)))
 }

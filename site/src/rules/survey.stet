@@ -3,7 +3,9 @@
 import ./notebook { Notebook, is_near, leeway }
 import ./resonance { Orbit, Place, Ratio, clears, dust_lap }
 import ./strip { Strip }
-import ./system { System, gaps_keep_away, resolution }
+import ./system { System, gaps_keep_away, moons_keep_apart, resolution }
+
+part proofs/secrecy
 
 // The survey is lost when this many wrong orbits have been named.
 pub const miss_limit = 2
@@ -27,6 +29,7 @@ pub type Survey {
       == (@notes.has_scanned(gap) and any moon in @system.moons { clears(moon, gap) })
   }
   claim every moon in @notes.moons { @system.moons.has(moon) }
+  claim @notes.moons.all_distinct(moon => moon)
   claim every miss in @notes.misses {
     every moon in @system.moons { not is_near(miss, moon) }
   }
@@ -98,12 +101,15 @@ pub fn Survey.scan(edit self, aim: Place) -> ScanResult {
   claim @notes.moons == old @notes.moons and @notes.misses == old @notes.misses
   claim @has_given_up == old @has_given_up
 
-  // It reports only what's new in that strip.
+  // It reports just the new gaps in that strip, once each and from the inside out.
   claim if result is :measured(gaps) {
-    every gap in gaps {
-      Strip.around(aim).has(gap) and not (old @notes.gaps).has(gap)
+    every gap: Place {
+      gaps.has(gap)
+        == (Strip.around(aim).has(gap) and @system.has_gap(gap) and not (old @notes.gaps).has(gap))
     }
   }
+
+  claim if result is :measured(gaps) { gaps.strictly_sorted((inner, outer) => inner < outer) }
 
   // A refusal gives a true reason.
   claim (result == :too_late) == (old @stage() != :searching)

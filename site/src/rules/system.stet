@@ -30,13 +30,54 @@ fn stands_apart(moon: Orbit, neighbor: Orbit) -> Bool {
   })
 }
 
+pub spec fn System.has_gap(self, gap: Place) -> Bool {
+  any moon in @moons { clears(moon, gap) }
+}
+
 pub fn System.gaps(self) -> List<Place> {
   // Every gap has a moon behind it, and every rhythm that falls in the ring has its gap.
   claim every gap: Place {
     result.has(gap) == any moon in @moons { clears(moon, gap) }
   }
 
-  @moons.flat_map(gaps_of)
+  claim result.all_distinct(gap => gap)
+
+  gaps = @moons.flat_map(gaps_of)
+  proof no_gap_is_listed_twice(self, @moons.size)
+  gaps
+}
+
+proof fn no_gap_is_listed_twice(system: System, count: Int) {
+  require 0 <= count <= system.moons.size
+  require every moon in system.moons { gaps_of(moon) returns _ }
+  claim system.moons[..count].flat_map(gaps_of).all_distinct(gap => gap)
+
+  if count == 0 { return }
+  no_gap_is_listed_twice(system, count - 1)
+  moons_keep_apart(system)
+  spec (earlier, last) = (system.moons[..count - 1], system.moons[count - 1])
+  prove every moon in earlier {
+    every gap: Place { not (clears(moon, gap) and clears(last, gap)) }
+  }
+
+  prove every gap in earlier.flat_map(gaps_of) { not gaps_of(last).has(gap) }
+  prove system.moons[..count].flat_map(gaps_of) == earlier.flat_map(gaps_of) + gaps_of(last)
+}
+
+// No guess is within 0.05 hours of two moons, and no gap belongs to two.
+pub proof fn moons_keep_apart(system: System) {
+  claim system.moons.all_distinct(moon => moon)
+  claim every moon in system.moons {
+    every other in system.moons { moon == other or (moon - other).abs() > 10 }
+  }
+
+  claim every moon in system.moons {
+    every other in system.moons {
+      every gap: Place {
+        if clears(moon, gap) and clears(other, gap) { moon == other }
+      }
+    }
+  }
 }
 
 spec fn can_be_told_apart(gap: Place, moon: Orbit, system: System) -> Bool {
