@@ -3,13 +3,12 @@ import ./motion
 import ./music
 import ./names
 import ./paint/scene { Scene }
-import ./rules/bench { Bench }
 import ./rules/dealer { Deal }
-import ./rules/journal { Record, Step }
+import ./rules/journal { Record }
+import ./rules/play { Play }
 import ./rules/resonance { Orbit, Place, Ratio, suspect }
 import ./rules/score
 import ./rules/strip { Strip }
-import ./rules/survey { Survey }
 import ./sound
 import ./words
 
@@ -19,27 +18,18 @@ const final_sweep = 1.6s
 pub var sky = dealer.saturn
 live dealt: Deal = dealer.deal(@sky)
 
-pub var survey = Survey(@dealt.system, @sky.level.scan_limit)
-pub var bench = Bench(@survey.moon_count())
+var play = Play.resume(Record { sky: @sky }, @dealt.system)
 pub var news = ""
-var steps: List<Step> = []
 pub var pointed_at: Place? = none
 var sweep = 1.0
 
-pub live is_over = @survey.stage() != :searching
+pub live survey = @play.survey
+pub live bench = @play.bench
+pub live is_over = @play.is_over()
 pub live stars = score.stars(@survey, @sky.level.par)
 pub live can_scan = not @is_over and @survey.scans_left() > 0
-
-// A right orbit is never ruled out, so this only ever saves the player from a miss.
-pub live can_name = @bench.held_trial() is some(trial) and not @survey.notes.rules_out(trial)
-
-pub live progress = Record {
-  sky: @sky,
-  steps: @steps,
-  trials: @bench.slots.map(slot => if slot.is_open() { slot.orbit() } else { none }),
-  held: @bench.held,
-  gap: @bench.gap,
-}
+pub live can_name = @play.can_name()
+pub live progress = @play.record()
 
 pub live scene = Scene {
   seed: @sky.number,
@@ -56,11 +46,13 @@ pub live scene = Scene {
   sweep: @sweep,
 }
 
+// Page tests try this after every event: a reload would bring back the very same game.
+tested claim Play.resume(@progress, @dealt.system) == @play
+
 pub fn open(record: Record) {
   play_sweep.stop()
-  (@sky, @steps) = (record.sky, record.steps)
-  @survey = Survey(@dealt.system, @sky.level.scan_limit)
-  @bench = record.replay(edit @survey)
+  @sky = record.sky
+  @play = Play.resume(record, @dealt.system)
   (@news, @pointed_at, @sweep) = ("", none, 1.0)
 }
 
@@ -90,32 +82,30 @@ fn open_prediction_at(place: Place) -> Place? {
 }
 
 pub fn scan(aim: Place) {
-  outcome = @survey.scan(aim)
+  outcome = @play.scan(aim)
   @news = words.scan_news(outcome, aim)
   :measured(gaps) = outcome else return
-  @steps.push(:scanned(aim))
-  for gap in gaps { @bench.notice(gap, Strip.around(aim), @survey.notes) }
   sound.play(music.chime(gaps))
   play_sweep(scan_sweep)
 }
 
 pub fn study(gap: Place) {
-  @bench.study(gap, @survey.notes)
+  @play.study(gap)
   @news = ""
 }
 
 pub fn hold(index: Size) {
-  @bench.hold(index)
+  @play.hold(index)
   @news = ""
 }
 
 pub fn place_trial(orbit: Orbit) {
   if @is_over { return }
-  @bench.place(orbit)
+  @play.place_trial(orbit)
   @news = ""
 }
 
-pub fn remove_trial() { @bench.remove_trial() }
+pub fn remove_trial() { @play.remove_trial() }
 
 // Puts the moon in hand where it would clear the gap being studied by this ratio.
 pub fn try_ratio(ratio: Ratio) {
@@ -127,31 +117,17 @@ pub fn try_ratio(ratio: Ratio) {
 
 pub fn name_orbit() {
   guess = @bench.held_trial() else return
-  if not @can_name { return }
-
-  verdict = @survey.name_orbit(guess)
-  @steps.push(:named(@bench.held, guess))
-  @news = words.verdict_news(verdict, guess, names.moon(@sky, @bench.held))
-  if verdict is :discovered(moon) {
-    @bench.settle(moon, @survey.notes)
-    sound.play(music.fanfare(moon))
-  } else {
-    @bench.remove_trial()
-  }
-
-  if @is_over { finish() }
+  name = names.moon(@sky, @bench.held)
+  verdict = @play.name_orbit() else return
+  @news = words.verdict_news(verdict, guess, name)
+  if verdict is :discovered(moon) { sound.play(music.fanfare(moon)) }
+  if @is_over { play_sweep(final_sweep) }
 }
 
 pub fn give_up() {
   if @is_over { return }
-  @survey.give_up()
-  @steps.push(:gave_up)
+  @play.give_up()
   @news = ""
-  finish()
-}
-
-fn finish() {
-  @bench.close(@survey.revealed_moons())
   play_sweep(final_sweep)
 }
 

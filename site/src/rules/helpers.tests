@@ -1,0 +1,50 @@
+// A careless player, whose games the tests look through.
+import random { Rng }
+import ./dealer { Deal, SkyId, deal }
+import ./journal { Record }
+import ./play { Play }
+import ./resonance { Orbit, inner_edge, innermost_orbit, outer_edge, outermost_orbit, suspects }
+
+// The game as it starts, and after each move. It goes on pressing things after the end.
+pub fn random_game(sky: SkyId, seed: u32) -> List<Play> {
+  dealt = deal(sky)
+  var rng = random.stream(seed, sky.number)
+  var play = Play.resume(Record { sky }, dealt.system)
+  var moments: List<Play> = [play]
+  for _ in 0..60 {
+    make_random_move(edit play, dealt, edit rng)
+    moments.push(play)
+  }
+
+  moments
+}
+
+// Most moves follow a clue, and some peek at a moon, or else few games would get anywhere.
+fn make_random_move(edit play: Play, dealt: Deal, edit rng: Rng) {
+  notes = play.survey.notes
+  match rng.below(100) {
+    0..=11 => if rng.choice(dealt.smudges) is some(smudge) { _ = play.scan(smudge) }
+    12..=17 => _ = play.scan(inner_edge + rng.below(outer_edge - inner_edge + 1))
+    18..=32 => {
+      trial = play.bench.held_trial() else return
+      if rng.choice(notes.predictions(trial)) is some(prediction) {
+        _ = play.scan(prediction.place)
+      }
+    }
+    33..=39 => if rng.choice(notes.unexplained_gaps()) is some(gap) { play.study(gap) }
+    40..=59 => {
+      gap = play.bench.gap else return
+      if rng.choice(suspects(gap)) is some(orbit) { play.place_trial(orbit) }
+    }
+    60..=63 => play.place_trial(innermost_orbit + rng.below(outermost_orbit - innermost_orbit + 1))
+    64..=75 => {
+      moon = rng.choice(dealt.system.moons) else return
+      play.place_trial(Orbit.of(moon - 6 + rng.below(13)) else moon)
+      if rng.chance(0.7) { _ = play.name_orbit() }
+    }
+    76..=85 => play.hold(rng.below(play.bench.slots.size))
+    86..=90 => play.remove_trial()
+    91..=98 => _ = play.name_orbit()
+    else => if rng.chance(0.3) { play.give_up() }
+  }
+}

@@ -1,0 +1,84 @@
+// A game in progress: its survey, its bench, and the steps that are saved. Every move goes through
+// here, which keeps the three in step.
+import ./bench { Bench }
+import ./dealer { SkyId }
+import ./journal { Record, Step }
+import ./resonance { Orbit, Place }
+import ./strip { Strip }
+import ./survey { ScanResult, Survey, Verdict }
+import ./system { System }
+
+pub type Play {
+  sky: SkyId,
+  pub readonly survey: Survey,
+  pub readonly bench: Bench,
+  steps: List<Step>,
+}
+
+// The system is the one that's dealt for the record's sky.
+pub fn Play.resume(record: Record, system: System) -> Play {
+  var survey = Survey(system, record.sky.level.scan_limit)
+  bench = record.replay(edit survey)
+  Play { sky: record.sky, survey, bench, steps: record.steps }
+}
+
+pub fn Play.record(self) -> Record {
+  Record {
+    sky: @sky,
+    steps: @steps,
+    trials: @bench.slots.map(slot => if slot.is_open() { slot.orbit() } else { none }),
+    held: @bench.held,
+    gap: @bench.gap,
+  }
+}
+
+pub fn Play.is_over(self) -> Bool { @survey.stage() != :searching }
+
+// A right orbit is never ruled out, so this only ever saves the player from a miss.
+pub fn Play.can_name(self) -> Bool {
+  @bench.held_trial() is some(trial) and not @survey.notes.rules_out(trial)
+}
+
+pub fn Play.scan(edit self, aim: Place) -> ScanResult {
+  outcome = @survey.scan(aim)
+  if outcome is :measured(gaps) {
+    @steps.push(:scanned(aim))
+    for gap in gaps { @bench.notice(gap, Strip.around(aim), @survey.notes) }
+  }
+
+  outcome
+}
+
+pub fn Play.study(edit self, gap: Place) {
+  if not @is_over() { @bench.study(gap, @survey.notes) }
+}
+
+pub fn Play.hold(edit self, index: Size) { @bench.hold(index) }
+
+pub fn Play.place_trial(edit self, orbit: Orbit) { @bench.place(orbit) }
+
+pub fn Play.remove_trial(edit self) { @bench.remove_trial() }
+
+// Names the orbit of the trial moon in hand. It's none if that can't be named.
+pub fn Play.name_orbit(edit self) -> Verdict? {
+  guess = try @bench.held_trial()
+  if not @can_name() { return none }
+
+  verdict = @survey.name_orbit(guess)
+  @steps.push(:named(@bench.held, guess))
+  if verdict is :discovered(moon) {
+    @bench.settle(moon, @survey.notes)
+  } else {
+    @bench.remove_trial()
+  }
+
+  if @is_over() { @bench.close(@survey.revealed_moons()) }
+  verdict
+}
+
+pub fn Play.give_up(edit self) {
+  if @is_over() { return }
+  @survey.give_up()
+  @steps.push(:gave_up)
+  @bench.close(@survey.revealed_moons())
+}
