@@ -7,11 +7,20 @@ import ./chart { Chart }
 import ./game
 import ./help { Help }
 import ./keys
+import ./moon_panel
 import ./names
 import ./panel { Panel }
+import ./rules/dealer
+import ./rules/play
 import ./sky { Sky }
 import ./sky_picker { SkyPicker }
 import ./sound { SoundSwitch }
+
+// The only way to give up is the one that asks first.
+claim never uses play.Play.give_up except [moon_panel.give_up]
+
+// Only game.stet is dealt the hidden moons.
+claim never uses dealer.deal except [game.dealt]
 
 var is_picking = false
 var shows_help = false

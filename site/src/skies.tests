@@ -93,3 +93,15 @@ test "each level shows its best result" {
   tab.click("New sky")
   expect text_of(tab, ".best") == "★★☆ | ☆☆☆ | ☆☆☆ | ☆☆☆"
 }
+
+test "going Back while asked about giving up doesn't give up the other sky" {
+  tab = open_sky()
+  tab.click("New sky")
+  tab.click(css(".levels button", showing: "Duet"))
+  tab.click("Give up")
+  expect tab.is_visible("Show the moons")
+  tab.back()
+  expect not tab.is_visible("Show the moons")
+  expect text_of(tab, "#planet") == "Saturn · 1 moon"
+  expect text_of(tab, ".moon > .ghost") == "A Not placed yet"
+}
