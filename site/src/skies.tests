@@ -1,4 +1,4 @@
-import test_tabs { css }
+import test_tabs { css, open_blank_tab }
 import ./helpers { check_prediction, open_sky, press_ring, text_of, try_ratio }
 
 with test_tabs
@@ -104,4 +104,32 @@ test "going Back while asked about giving up doesn't give up the other sky" {
   expect not tab.is_visible("Show the moons")
   expect text_of(tab, "#planet") == "Saturn · 1 moon"
   expect text_of(tab, ".moon > .ghost") == "A Not placed yet"
+}
+
+// The first release saved this, so people's browsers hold text like it.
+const first_journal = `{"games":[{"sky":{"level":"solo","number":0},"steps":["gave_up"],`
+  + `"trials":[null],"held":0},{"sky":{"level":"duet","number":1},"steps":[{"scanned":44820},`
+  + `{"named":[0,1869]},{"scanned":58920},{"named":[1,2947]}],"trials":[2243,null],"held":0,`
+  + `"gap":44860}],"best_stars":[["solo",0],["duet",2]]}`
+
+test "games that the first release saved still open" {
+  tab = open_blank_tab()
+  tab.store(:local, "journal", first_journal)
+  tab.visit("/")
+  expect text_of(tab, ".moon > .ghost") == "A 22.43 h 1 of 5 gaps seen | B Minuet 29.47 h"
+  expect text_of(tab, "#question") == "Which rhythm cleared 7.48 h? Try moon A at:"
+  expect text_of(tab, "#scans-left, #misses") == "7 scans left | The next miss loses"
+  tab.visit("/?sky=solo-0")
+  expect text_of(tab, "#outcome") == "Survey lost"
+  tab.click("New sky")
+  expect text_of(tab, ".best") == "☆☆☆ | ★★☆ | ☆☆☆ | ☆☆☆"
+}
+
+test "saved text that can't be read doesn't stop a new game from being kept" {
+  tab = open_blank_tab()
+  tab.store(:local, "journal", first_journal.replace("44820", "7"))
+  tab.visit("/")
+  press_ring(tab, 11.3)
+  tab.reload()
+  expect text_of(tab, "#planet, #gaps button") == "Saturn · 1 moon | 11.31"
 }

@@ -60,6 +60,18 @@ pub fn Journal.record_of(self, sky: SkyId) -> Record {
 pub fn Journal.best(self, level: Level) -> Size { @best_stars.get(level) else 0 }
 
 pub fn Journal.keep(edit self, take record: Record, stars: Size) {
+  spec kept = old record
+  claim @record_of(kept.sky) == kept and @games.last() == some(kept)
+
+  // The other skies' games stay as they were, except that the oldest goes to make room.
+  spec others = (old @games).filter(game => game.sky != kept.sky)
+  claim @games == if others.size < 30 { others + [kept] } else { others[1..] + [kept] }
+
+  // A worse game never costs a level its stars, and no game changes another level's.
+  claim every level: Level {
+    @best(level) == if level == kept.sky.level { max((old self).best(level), stars) } else { (old self).best(level) }
+  }
+
   @best_stars[record.sky.level] = max(@best(record.sky.level), stars)
   @games.retain(game => game.sky != record.sky)
   @games.push(record)
