@@ -21,10 +21,34 @@ pub data Record {
 
 pub Record is Json
 
+// The survey that these steps lead to.
+pub spec fn played(start: Survey, steps: [Step]) -> Survey? {
+  last = steps.last() else return start
+  after_step(try played(start, steps[..steps.size - 1]), last)
+}
+
+// The result is optional only so that a recursive spec can call this.
+fn after_step(survey: Survey, step: Step) -> Survey? {
+  var next = survey
+  match step {
+    :scanned(aim) => _ = next.scan(aim)
+    :named(_, guess) => _ = next.name_orbit(guess)
+    :gave_up => next.give_up()
+  }
+
+  next
+}
+
 // Plays the record on a fresh survey of its sky, and returns the bench as it was left.
 pub fn Record.replay(self, edit survey: Survey) -> Bench {
+  claim played(old survey, @steps) == some(survey)
+  claim survey.as_dealt() == (old survey).as_dealt()
+
   var bench = Bench(survey.moon_count())
-  for step in @steps {
+  for done, step in @steps {
+    invariant played(old survey, @steps[..done]) == some(survey)
+    invariant survey.as_dealt() == (old survey).as_dealt()
+
     match step {
       :scanned(aim) => _ = survey.scan(aim)
       :named(slot, guess) => if survey.name_orbit(guess) is :discovered(moon) {
@@ -69,7 +93,12 @@ pub fn Journal.keep(edit self, take record: Record, stars: Size) {
 
   // A worse game never costs a level its stars, and no game changes another level's.
   claim every level: Level {
-    @best(level) == if level == kept.sky.level { max((old self).best(level), stars) } else { (old self).best(level) }
+    @best(level)
+      == if level == kept.sky.level {
+        max((old self).best(level), stars)
+      } else {
+        (old self).best(level)
+      }
   }
 
   @best_stars[record.sky.level] = max(@best(record.sky.level), stars)

@@ -2,7 +2,7 @@
 // here, which keeps the three in step.
 import ./bench { Bench }
 import ./dealer { SkyId }
-import ./journal { Record, Step }
+import ./journal { Record, Step, played }
 import ./resonance { Orbit, Place }
 import ./strip { Strip }
 import ./survey { ScanResult, Survey, Verdict }
@@ -14,6 +14,8 @@ pub type Play {
   pub readonly bench: Bench,
   steps: List<Step>,
 }
+  // No move changes the survey without being saved.
+  claim played(@survey.as_dealt(), @steps) == some(@survey)
 
 // The system is the one that's dealt for the record's sky.
 pub fn Play.resume(record: Record, system: System) -> Play {
@@ -81,4 +83,12 @@ pub fn Play.give_up(edit self) {
   @survey.give_up()
   @steps.push(:gave_up)
   @bench.close(@survey.revealed_moons())
+}
+
+// So a reload never gives back a scan or a miss, and never loses a gap or a moon.
+pub fn resuming_restores_the_survey(play: Play, system: System) -> Bool {
+  proved require play.survey.as_dealt() == Survey(system, play.sky.level.scan_limit)
+  claim result
+
+  Play.resume(play.record(), system).survey == play.survey
 }

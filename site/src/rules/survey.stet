@@ -56,6 +56,8 @@ pub fn Survey.new(take system: System, scan_limit: Size) -> Survey {
   Survey { system, scan_limit }
 }
 
+pub spec fn Survey.as_dealt(self) -> Survey { Survey { system: @system, scan_limit: @scan_limit } }
+
 pub fn Survey.moon_count(self) -> Size { @system.moons.size }
 
 pub fn Survey.scans_left(self) -> Size { @scan_limit - @notes.scans.size }
