@@ -57,7 +57,8 @@ fn support(notes: Notebook, trial: Orbit, moon: Str, can_scan: Bool) -> Text {
   matches = notes.match_count(trial)
   can_check = can_scan and matches < notes.predictions(trial).size
   if matches == 0 {
-    return "No gap that you've measured keeps time with {moon}. Drag it until one does, or scan for more."
+    remedy = way_to_a_match(not notes.unexplained_gaps().is_empty(), can_scan)
+    return "No gap that you've measured keeps time with {moon}. {remedy}"
   }
 
   if matches == 1 and can_check {
@@ -74,4 +75,11 @@ fn support(notes: Notebook, trial: Orbit, moon: Str, can_scan: Bool) -> Text {
   } else {
     "{agreement} Name its orbit when you're ready."
   }
+}
+
+table way_to_a_match(has_gap_to_explain: Bool, can_scan: Bool) -> Str {
+  true  | true  => "Drag it until one does, or scan for more."
+  true  | false => "Drag it until one does."
+  false | true  => "Scan a smudge to find one."
+  false | false => "With no scans left, naming it would be a guess."
 }

@@ -1,5 +1,7 @@
 import test_tabs
-import ./helpers { check_prediction, open_sky, press_ring, text_of, try_ratio }
+import ./helpers {
+  check_prediction, give_up, name_orbit, open_sky, press_ring, press_track, text_of, try_ratio,
+}
 
 with test_tabs
 
@@ -21,4 +23,91 @@ test "the advice leads a newcomer past Saturn's two false moons to Mimas" {
   expect text_of(tab, "#advice") == "That fits, but a moon at 33.93 h would clear the same gaps."
   check_prediction(tab, "7.54")
   expect text_of(tab, "#advice").starts_with("3 gaps keep time with moon A.")
+}
+
+// This sky's moons are at 22.43 and 29.47 hours.
+test "the advice follows the moon in hand, and goes on after one is named" {
+  tab = open_sky("/?sky=duet-1")
+  press_ring(tab, 7.47)
+  try_ratio(tab, "3:1")
+  check_prediction(tab, "8.97")
+  about_a =
+    "gaps keep time with moon A. Name its orbit, or check one more in case that's a coincidence."
+  expect text_of(tab, "#advice") == "2 {about_a}"
+  press_ring(tab, 9.82)
+  try_ratio(tab, "3:1")
+  expect text_of(tab, "#advice").starts_with("If moon B is real")
+  for hours in ["11.79", "14.74"] { check_prediction(tab, hours) }
+  expect text_of(tab, "#advice")
+    == "3 gaps keep time with moon B. Name its orbit when you're ready."
+  tab.click("Name this orbit")
+
+  // The scan at 14.74 hours also caught A's gap at 14.95.
+  expect text_of(tab, "#advice") == "3 {about_a}"
+  tab.click("Name this orbit")
+  expect text_of(tab, "#advice").starts_with("Here's the whole ring")
+}
+
+test "after a miss, the advice goes back to the gap and remembers the orbit" {
+  tab = open_sky()
+  press_ring(tab, 11.3)
+  try_ratio(tab, "3:1")
+  tab.click("Name this orbit")
+  expect text_of(tab, "#advice").starts_with("Several moons could have cleared this gap.")
+  try_ratio(tab, "3:1")
+  expect text_of(tab, "#advice") == "You've named that orbit before, and nothing was there."
+  give_up(tab)
+  expect text_of(tab, "#advice").starts_with("Here's the whole ring")
+}
+
+test "a trial moon that needs a named moon's gap is turned down" {
+  tab = open_sky("/?sky=duet-1")
+  press_ring(tab, 7.47)
+  try_ratio(tab, "3:1")
+  tab.click("Name this orbit")
+  press_track(tab, 18.69)
+  expect text_of(tab, "#advice")
+    == "On this orbit, moon B would clear a gap at 7.48 h, but that's a named moon's, and moons never share a gap."
+  expect text_of(tab, "#predictions .refuted") == "5:2 7.48 taken"
+  expect tab.is_disabled("Name this orbit")
+}
+
+test "with no scans left, the advice doesn't ask for one" {
+  tab = open_sky()
+  for hours in [11.3, 8.0, 10.0, 12.0, 13.0, 15.6] { press_ring(tab, hours) }
+  press_track(tab, 37.0)
+  no_match = "No gap that you've measured keeps time with moon A."
+  expect text_of(tab, "#advice") == "{no_match} Drag it until one does, or scan for more."
+  press_ring(tab, 8.5)
+  expect text_of(tab, "#advice") == "{no_match} Drag it until one does."
+  try_ratio(tab, "2:1")
+  expect text_of(tab, "#advice") == "That fits, but a moon at 33.93 h would clear the same gap."
+}
+
+test "with no gap to explain, the advice doesn't ask for a drag" {
+  tab = open_sky()
+  for hours in [8.0, 8.5, 10.0, 10.5, 12.0, 13.0, 15.6] { press_ring(tab, hours) }
+  expect text_of(tab, "#advice")
+    == "With no scans left, you can only guess at an orbit, or give up."
+  press_track(tab, 37.0)
+  no_match = "No gap that you've measured keeps time with moon A."
+  expect text_of(tab, "#advice") == "{no_match} With no scans left, naming it would be a guess."
+  tab.visit("/?sky=duet-1")
+  press_track(tab, 37.0)
+  expect text_of(tab, "#advice") == "{no_match} Scan a smudge to find one."
+}
+
+// This sky's moons are at 18.00 and 36.72 hours, and the first shows only beside the second's gap.
+test "the advice points out a moon that hides behind a named moon's gap" {
+  tab = open_sky("/?sky=duet-6")
+  name_orbit(tab, 36.72)
+  tab.click("Scan the smudge at 11.47 h")
+  expect text_of(tab, "#advice") == "Every moon still hiding shows through a smudge. Scan another."
+  expect text_of(tab, "#smudges .lead") == "13.93"
+  tab.click("Scan the smudge at 13.93 h")
+  expect text_of(tab, "#advice")
+    == "A smudge that you haven't wholly scanned is hiding a second gap."
+  tab.click("Scan the smudge at 12.08 h")
+  expect text_of(tab, "#news") == "Gaps at 12.00 h and 12.24 h!"
+  expect text_of(tab, "#question") == "Which rhythm cleared 12.00 h? Try moon B at:"
 }
