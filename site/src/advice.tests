@@ -2,10 +2,15 @@ import test_tabs
 import ./helpers {
   check_prediction, give_up, name_orbit, open_sky, press_ring, press_track, text_of, try_ratio,
 }
+import ./rules/dealer { Deal, Level, SkyId, deal }
+import ./rules/helpers as games { random_game }
+import ./rules/journal { Record }
+import ./rules/play { Play }
+import ./rules/resonance { gaps_of }
+import ./rules/smudge { is_resolved }
+import ./rules/strip { Strip }
 
-with test_tabs
-
-test "the advice leads a newcomer past Saturn's two false moons to Mimas" {
+test "the advice leads a newcomer past Saturn's two false moons to Mimas" with test_tabs {
   tab = open_sky()
   expect text_of(tab, "#advice").ends_with("Start with a dark smudge.")
   press_ring(tab, 12.5)
@@ -26,7 +31,7 @@ test "the advice leads a newcomer past Saturn's two false moons to Mimas" {
 }
 
 // This sky's moons are at 22.43 and 29.47 hours.
-test "the advice follows the moon in hand, and goes on after one is named" {
+test "the advice follows the moon in hand, and goes on after one is named" with test_tabs {
   tab = open_sky("/?sky=duet-1")
   press_ring(tab, 7.47)
   try_ratio(tab, "3:1")
@@ -48,7 +53,7 @@ test "the advice follows the moon in hand, and goes on after one is named" {
   expect text_of(tab, "#advice").starts_with("Here's the whole ring")
 }
 
-test "after a miss, the advice goes back to the gap and remembers the orbit" {
+test "after a miss, the advice goes back to the gap and remembers the orbit" with test_tabs {
   tab = open_sky()
   press_ring(tab, 11.3)
   try_ratio(tab, "3:1")
@@ -60,7 +65,7 @@ test "after a miss, the advice goes back to the gap and remembers the orbit" {
   expect text_of(tab, "#advice").starts_with("Here's the whole ring")
 }
 
-test "a trial moon that needs a named moon's gap is turned down" {
+test "a trial moon that needs a named moon's gap is turned down" with test_tabs {
   tab = open_sky("/?sky=duet-1")
   press_ring(tab, 7.47)
   try_ratio(tab, "3:1")
@@ -72,7 +77,7 @@ test "a trial moon that needs a named moon's gap is turned down" {
   expect tab.is_disabled("Name this orbit")
 }
 
-test "with no scans left, the advice doesn't ask for one" {
+test "with no scans left, the advice doesn't ask for one" with test_tabs {
   tab = open_sky()
   for hours in [11.3, 8.0, 10.0, 12.0, 13.0, 15.6] { press_ring(tab, hours) }
   press_track(tab, 37.0)
@@ -84,7 +89,7 @@ test "with no scans left, the advice doesn't ask for one" {
   expect text_of(tab, "#advice") == "That fits, but a moon at 33.93 h would clear the same gap."
 }
 
-test "with no gap to explain, the advice doesn't ask for a drag" {
+test "with no gap to explain, the advice doesn't ask for a drag" with test_tabs {
   tab = open_sky()
   for hours in [8.0, 8.5, 10.0, 10.5, 12.0, 13.0, 15.6] { press_ring(tab, hours) }
   expect text_of(tab, "#advice")
@@ -98,7 +103,7 @@ test "with no gap to explain, the advice doesn't ask for a drag" {
 }
 
 // This sky's moons are at 18.00 and 36.72 hours, and the first shows only beside the second's gap.
-test "the advice points out a moon that hides behind a named moon's gap" {
+test "the advice points out a moon that hides behind a named moon's gap" with test_tabs {
   tab = open_sky("/?sky=duet-6")
   name_orbit(tab, 36.72)
   tab.click("Scan the smudge at 11.47 h")
@@ -110,4 +115,76 @@ test "the advice points out a moon that hides behind a named moon's gap" {
   tab.click("Scan the smudge at 12.08 h")
   expect text_of(tab, "#news") == "Gaps at 12.00 h and 12.24 h!"
   expect text_of(tab, "#question") == "Which rhythm cleared 12.00 h? Try moon B at:"
+}
+
+// The advice can't see the moons. This can, and checks whatever it states as a fact.
+fn check_truth(play: Play, dealt: Deal) {
+  said = advice(play.survey, play.bench, dealt.smudges)
+  expect said.starts_with("Here's the whole ring") == play.is_over()
+  if said.contains("no scans left") { expect play.survey.scans_left() == 0 }
+  if ["Scan ", "scan for", "check one", "Start with"].any(request => said.contains(request)) {
+    expect play.survey.scans_left() > 0
+  }
+
+  notes = play.survey.notes
+  hidden = dealt.system.moons.filter(moon => not notes.moons.has(moon))
+  if play.bench.held_trial() is some(trial) {
+    check_trial_advice(said, trial, notes, hidden)
+    if said.contains("Name its orbit") { expect play.can_name() }
+  } else {
+    check_smudge_advice(said, dealt.smudges, notes, hidden)
+  }
+}
+
+fn check_trial_advice(said: Str, trial: Orbit, notes: Notebook, hidden: [Orbit]) {
+  is_right = hidden.any(moon => (moon - trial).abs() <= 5)
+  objects = said.starts_with("On this orbit") or said.starts_with("You've named")
+  expect objects == notes.rules_out(trial) and not (objects and is_right)
+  if said.contains("Scan one") or said.contains("check one more") {
+    expect notes.predictions(trial).any(prediction => prediction.finding == :unscanned)
+  }
+
+  // One gap is only enough when its other suspects have all been ruled out.
+  if said.starts_with("1 gap keeps") { expect is_right }
+}
+
+fn check_smudge_advice(said: Str, smudges: [Place], notes: Notebook, hidden: [Orbit]) {
+  on_offer = smudges.filter(smudge => not is_resolved(smudge, notes)).map(Strip.around)
+  known_gaps = notes.gaps + notes.moons.flat_map(gaps_of)
+  for moon in hidden {
+    unseen = gaps_of(moon).filter(gap => not notes.gaps.has(gap))
+    finders = on_offer.filter(strip => unseen.any(gap => strip.has(gap)))
+    if said.contains("shows through a smudge") { expect not finders.is_empty() }
+    if said.contains("hiding a second gap") {
+      expect finders.any(strip => known_gaps.any(gap => strip.has(gap)))
+    }
+  }
+}
+
+test "the advice is true at every moment of a random game" (sky: SkyId, seed: u32) {
+  dealt = deal(sky)
+  for play in random_game(sky, seed) { check_truth(play, dealt) }
+}
+
+// Random games seldom get this advice, so this names all but one moon, and scans every lead.
+test "when the advice says that a smudge hides a second gap, one does" {
+  level = each(Level.duet, Level.trio, Level.quartet)
+  var times_said = 0
+  for number in 0..2000 {
+    sky = SkyId { level, number }
+    dealt = deal(sky)
+    for last in dealt.system.moons {
+      var play = Play.resume(Record { sky }, dealt.system)
+      for moon in dealt.system.moons.filter(other => other != last) {
+        play.place_trial(moon)
+        _ = play.name_orbit()
+      }
+
+      for lead in leads(dealt.smudges, play.survey.notes) { _ = play.scan(lead) }
+      check_truth(play, dealt)
+      if advice(play.survey, play.bench, dealt.smudges).contains("second gap") { times_said += 1 }
+    }
+  }
+
+  expect times_said >= 5
 }
