@@ -1,6 +1,5 @@
 import codec
 import sha256 { Sha256 }
-import ./strip { Strip }
 
 // The brief's rules again, in hours and with none of the page's own arithmetic.
 fn plain_gaps(moon: Int) -> List<F64> {
@@ -24,7 +23,7 @@ fn check_deal(id: SkyId) {
   for moon in system.moons {
     others = system.moons.filter(other => other != moon).flat_map(other => plain_gaps(other))
     expect plain_gaps(moon).count(gap => others.all(other => (gap - other).abs() > 0.1999)) >= 2
-    expect smudges.any(smudge => gaps_of(moon).any(gap => Strip.around(smudge).has(gap)))
+    expect smudges.any(smudge => gaps_of(moon).any(gap => 1000 * (gap - smudge).abs() <= 7 * gap))
   }
 }
 

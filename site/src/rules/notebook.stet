@@ -1,14 +1,19 @@
 // What the player has seen so far, and what that says about a trial moon. Nothing here knows where
 // the hidden moons are.
 import ./resonance {
-  Orbit, Place, Ratio, clears, dust_lap, inner_edge, outer_edge, suspects, ticks_per_step,
+  Orbit, Place, Ratio, clears, dust_lap, inner_edge, outer_edge, suspects, ticks_per_hundredth,
+  ticks_per_step,
 }
 import ./strip { Strip }
 
 // An orbit counts as right if it's within this many hundredths of an hour.
 pub const tolerance = 5
 
-pub fn is_near(one: Orbit, other: Orbit) -> Bool { (one - other).abs() <= tolerance }
+pub fn is_near(one: Orbit, other: Orbit) -> Bool {
+  claim result == (other - 5 <= one <= other + 5)
+
+  (one - other).abs() <= tolerance
+}
 
 pub data Notebook {
   scans: List<Strip> = [],
@@ -33,10 +38,22 @@ pub fn Notebook.owner(self, gap: Place) -> Orbit? { @moons.first_where(moon => c
 
 pub fn Notebook.unexplained_gaps(self) -> List<Place> { @gaps.filter(gap => @owner(gap) is none) }
 
-pub fn Notebook.has_scanned(self, place: Place) -> Bool { @scans.any(scan => scan.has(place)) }
+pub fn Notebook.has_scanned(self, place: Place) -> Bool {
+  claim result == any scan in @scans { scan.from <= place <= scan.to }
+
+  @scans.any(scan => scan.has(place))
+}
 
 // This is none if the gap might lie off the edge of the ring, where no scan could look for it.
 pub fn Notebook.finding(self, trial: Orbit, ratio: Ratio) -> Finding? {
+  // A match is a measured gap that no named moon clears, and whose moon would be near the trial.
+  claim if result is some(:matched(gap)) {
+    @gaps.has(gap)
+      and (gap * ratio.dust_laps - trial * ticks_per_hundredth * ratio.moon_laps).abs()
+        <= 5 * ticks_per_hundredth * ratio.moon_laps
+      and every moon in @moons { not clears(moon, gap) }
+  }
+
   expected = leeway(trial, ratio)
   if @gaps.first_where(gap => expected.has(gap)) is some(gap) {
     return if @owner(gap) is some(moon) { Finding.taken(moon) } else { Finding.matched(gap) }
@@ -72,4 +89,18 @@ pub fn Notebook.rival(self, trial: Orbit) -> Orbit? {
       and not @rules_out(other)
       and matched.all(mine => findings.has(mine.finding))
   })
+}
+
+// A scan that's aimed at a prediction is never wasted, and if there's no gap, the orbit is out.
+pub proof fn checking_a_prediction_settles_it(
+  before: Notebook,
+  after: Notebook,
+  trial: Orbit,
+  ratio: Ratio,
+  aim: Place,
+) {
+  require before.finding(trial, ratio) == some(:unscanned) and aim == dust_lap(trial, ratio)
+  require after.scans.has(Strip.around(aim))
+  claim after.finding(trial, ratio) is some(:matched(_) | :solid | :taken(_))
+  claim after.rules_out(trial) or any gap in after.gaps { Strip.around(aim).has(gap) }
 }

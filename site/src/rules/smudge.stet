@@ -8,6 +8,15 @@ pub const blur = 70
 
 // Whether scans have covered every place where this smudge's gap could be.
 pub fn is_resolved(smudge: Place, notes: Notebook) -> Bool {
+  // So the page never greys out a smudge while a gap within 0.7% of it could still be unseen.
+  claim if result {
+    every gap: Place {
+      if 1000 * (gap - smudge).abs() <= 7 * gap { notes.has_scanned(gap) }
+    }
+  }
+
+  claim if notes.scans.has(Strip.around(smudge)) { result }
+
   reach = smudge * (blur + 1) / 10_000
   core = Strip { from: max(smudge - reach, inner_edge), to: min(smudge + reach, outer_edge) }
   core.is_covered_by(notes.scans)
