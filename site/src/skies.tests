@@ -133,3 +133,15 @@ test "saved text that can't be read doesn't stop a new game from being kept" {
   tab.reload()
   expect text_of(tab, "#planet, #gaps button") == "Saturn · 1 moon | 11.31"
 }
+
+test "a tab that saves before it hears of another's save keeps that one's skies and stars" {
+  tab = open_sky("/?sky=trio-7")
+  tab.store(:local, "journal", first_journal, is_heard: false)
+  press_ring(tab, 9.05)
+  tab.visit("/?sky=duet-1")
+  expect text_of(tab, "#gaps button") == "7.48 | 9.82"
+  tab.visit("/?sky=trio-7")
+  expect text_of(tab, "#gaps button") == "9.07"
+  tab.click("New sky")
+  expect text_of(tab, ".best") == "☆☆☆ | ★★☆ | ☆☆☆ | ☆☆☆"
+}
