@@ -47,7 +47,6 @@ pub fn Record.replay(self, edit survey: Survey) -> Bench {
   var bench = Bench(survey.moon_count())
   for done, step in @steps {
     invariant played(old survey, @steps[..done]) == some(survey)
-    invariant survey.as_dealt() == (old survey).as_dealt()
 
     match step {
       :scanned(aim) => _ = survey.scan(aim)

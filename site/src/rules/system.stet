@@ -56,12 +56,8 @@ proof fn no_gap_is_listed_twice(system: System, count: Int) {
   no_gap_is_listed_twice(system, count - 1)
   moons_keep_apart(system)
   spec (earlier, last) = (system.moons[..count - 1], system.moons[count - 1])
-  prove every moon in earlier {
-    every gap: Place { not (clears(moon, gap) and clears(last, gap)) }
-  }
 
   prove every gap in earlier.flat_map(gaps_of) { not gaps_of(last).has(gap) }
-  prove system.moons[..count].flat_map(gaps_of) == earlier.flat_map(gaps_of) + gaps_of(last)
 }
 
 // No guess is within 0.05 hours of two moons, and no gap belongs to two.

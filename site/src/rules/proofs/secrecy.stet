@@ -74,15 +74,19 @@ pub fn verdict_tells_only_of_its_orbit(
   proof moons_keep_apart(one.system)
   (first, second) = (one.name_orbit(guess), other.name_orbit(guess))
   prove first == second
-  proof win_follows_from_the_count(one)
-  proof win_follows_from_the_count(other)
+
+  // Both games have named as many moons, so either both are won or neither is.
+  proof {
+    win_follows_from_the_count(one)
+    win_follows_from_the_count(other)
+  }
+
   proof_only(first == second and look_alike(one, other))
 }
 
 proof fn win_follows_from_the_count(survey: Survey) {
   claim (survey.stage() == :won) == (survey.notes.moons.size == survey.moon_count())
 
-  moons_keep_apart(survey.system)
   pigeonhole(survey.notes.moons, moon => moon, survey.system.moons)
   if survey.stage() == :won {
     pigeonhole(survey.system.moons, moon => moon, survey.notes.moons)
