@@ -35,32 +35,62 @@ These hold for the rules in site/src/rules, for every input.
 - **Each moon leaves at least two gaps that can be told apart from its neighbors' gaps.** In fact,
   each of its gaps is at least 0.2 hours from every other moon's. No other system can be made.
 - **Any gap could belong to several ratios.** It has at least two suspects, and its moon is one.
-- You never get more scans than the limit. A scan costs one, a refused scan changes nothing, and
-  while the game is on and you have one left, you can scan any new place.
-- While the game is on, naming an orbit finds a moon exactly when an unnamed one is within 0.05
-  hours of it. You win exactly when all are named, and a game that isn't won has no stars.
-- An orbit that's that close to an unnamed moon is never "ruled out".
-- The survey doesn't give out its unnamed moons until the game is over.
+- **A scan** covers just the ring within 1.5% of its aim, and costs one. It adds that strip and its
+  new gaps to the notebook, and nothing else. A refused scan changes nothing and gives a true reason.
+  You never get more scans than the limit, and while the game is on and you have one left, you can
+  scan any new place.
+- **Naming an orbit** while the game is on finds a moon exactly when an unnamed one is within 0.05
+  hours of it. It counts as a miss exactly when no moon is that close and you haven't missed with
+  that orbit before.
+- **The end.** You win exactly when all are named. Otherwise you lose exactly when you miss twice or
+  give up. Nothing ever leaves the notebook, and a game that's won or lost stays so. Only a win has
+  stars: one for winning, one for no misses, and one for keeping to par.
+- **Predictions.** An orbit within 0.05 hours of an unnamed moon is never "ruled out". A scan that's
+  aimed at an open prediction always settles it, and rules the orbit out if its strip has no gap.
+- **The survey tells no more than it's asked.** A new one tells only how many moons there are. A
+  scan tells only which gaps are in its strip, and a refusal tells nothing. A verdict tells only of
+  a moon within 0.05 hours of the guess. The unnamed moons are given out, all of them, only once the
+  game is over.
+- **A reload gives nothing back and takes nothing away.** Replaying a game's record on the same
+  moons restores its scans, gaps, named moons, misses and ending. Keeping a game leaves the 29
+  latest others as they were, and never lowers your best stars.
+
+The compiler also checks that only game.stet is dealt the hidden moons, and that the page gives up a
+game in play only through the Give up button's code.
+
+The proofs stop at the rules, and say nothing of a call that panics. They don't cover what the page
+passes in, such as the aim, the limit or par, or how it shows the answers. Smudges are hints that
+come from the dealer, so the proofs of secrecy leave them out. And anyone who runs the dealer can
+work out a sky's moons from its number.
 
 ## What's only tested
 
-- Each of the 40,000 skies can be dealt, shows every moon through a smudge, and is solved in par by
-  a program that sees only what you would. The tests try them all. That program sometimes bets on
-  the likelier of two orbits, so par doesn't promise certainty.
-- Wrong orbits do get ruled out, the second miss loses, and the right stars are given.
-- All that the page shows and does: the figures and advice, the canvases (by reading pixels), the
-  mouse, touch and keys, links, saving, and several tabs at once.
+- Each of the 40,000 skies can be dealt, shows every moon through a smudge, and has the moons and
+  smudges that it was published with. The tests try them all.
+- Each is also solved in par by a program that sees only what you would. That program sometimes bets
+  on the likelier of two orbits, so par doesn't promise certainty. When one scan finds two gaps, it
+  starts on the inner one, except in twelve skies where the test has it start on the outer.
+- A game's whole saved text, with its trial moons and the gap being studied, brings back the same
+  game. That's tried after every move of random games, and on text that the first release saved.
+  Page tests also replay the game's record after every event.
+- What the advice says about the hidden moons is true. That's tried after every move of random
+  games, and "hiding a second gap" in 6,000 skies. Each of its sentences is read back from the page.
+- The moons' cards agree with the survey, and list every moon after a loss.
+- All else that the page shows and does: the figures, the canvases (by reading pixels), the mouse,
+  touch and keys, asking before giving up, links, saving, and several tabs at once. If two tabs move
+  in the same sky before either hears of the other, the later save wins.
 - The pitches and timing of the music are tested, but not what comes out of the speaker.
 
 ## The code
 
 - site/src/rules has the rules, with no vars or views. Start with resonance.stet, and then
-  system.stet, notebook.stet and survey.stet.
+  system.stet, notebook.stet, survey.stet and play.stet. proofs/secrecy.stet there proves that the
+  survey keeps its secrets.
 - site/src/paint draws the canvases from a `Scene`, which has only what the player may see.
 - In site/src, game.stet and skies.stet hold the state, and the rest is views, words and sound.
 
-A link or a saved game names its sky by number, so a change to the dealer or its assistant changes
-the moons in both.
+A link or a saved game names its sky by number, so a change to the dealer, its assistant or the
+notebook could move the moons in both. dealer.tests fails if any sky moves.
 
 The page uses Stet's look, icons, dialog, toasts and shortcuts. It leaves out extra/gestures, since
 nothing pans or zooms; extra/data_table, since a moon's predictions are a row of at most five
