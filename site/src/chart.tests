@@ -126,6 +126,14 @@ test "a smudge that's only partly scanned can still be scanned from its button" 
   expect text_of(tab, "#gaps button") == "11.31"
 }
 
+test "a scan that only covers a known gap again doesn't call it dust" {
+  tab = open_sky()
+  press_ring(tab, 11.16)
+  expect text_of(tab, "#gaps button") == "11.31"
+  tab.click("Scan the smudge at 11.30 h")
+  expect text_of(tab, "#news") == "No new gap near 11.30 h."
+}
+
 test "the track has a gold dot for each suspect, and a moon where it was placed" {
   tab = open_sky()
   press_ring(tab, 11.3)
