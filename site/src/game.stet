@@ -70,7 +70,7 @@ pub fn press_ring(place: Place) {
   } else if open_prediction_at(place) is some(predicted) {
     scan(predicted)
   } else {
-    @news = words.scan_news(:already_scanned, place)
+    @news = words.scan_news(:already_scanned, place, @survey.notes)
   }
 }
 
@@ -83,7 +83,7 @@ fn open_prediction_at(place: Place) -> Place? {
 
 pub fn scan(aim: Place) {
   outcome = @play.scan(aim)
-  @news = words.scan_news(outcome, aim)
+  @news = words.scan_news(outcome, aim, @survey.notes)
   :measured(gaps) = outcome else return
   sound.play(music.chime(gaps))
   play_sweep(scan_sweep)

@@ -1,10 +1,13 @@
 // What the page says about the game.
 import ./rules/notebook { Finding, Notebook }
 import ./rules/resonance { Orbit, Place, orbit_text, place_text }
+import ./rules/strip { Strip }
 import ./rules/survey { ScanResult, Verdict }
 
-pub fn scan_news(outcome: ScanResult, aim: Place) -> Text {
+pub fn scan_news(outcome: ScanResult, aim: Place, notes: Notebook) -> Text {
+  covers_a_gap = notes.gaps.any(gap => Strip.around(aim).has(gap))
   match outcome {
+    :measured([]) if covers_a_gap => "No new gap near {place_text(aim)} h."
     :measured([]) => "No gap near {place_text(aim)} h, only dust."
     :measured([gap]) => "A gap! Dust there would lap in {place_text(gap)} h."
     :measured(gaps) => "Gaps at {gaps.sorted().map(place_text).join(" h and ")} h!"

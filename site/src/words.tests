@@ -1,5 +1,4 @@
 import ./rules/dealer { SkyId, deal }
-import ./rules/strip { Strip }
 import ./rules/survey { Survey }
 
 // The scans crowd round one smudge, so that they overlap.
@@ -13,7 +12,7 @@ test "a scan's news is true of its whole strip" (sky: SkyId, offsets: List<i8>) 
     outcome = survey.scan(aim)
     if outcome is not :measured(_) { continue }
 
-    said = scan_news(outcome, aim)
+    said = scan_news(outcome, aim, survey.notes)
     expect said.contains("only dust") == gaps.is_empty()
     expect said.starts_with("No ") == new_gaps.is_empty()
     expect new_gaps.all(gap => said.contains(place_text(gap)))
