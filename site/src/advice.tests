@@ -65,6 +65,20 @@ test "after a miss, the advice goes back to the gap and remembers the orbit" wit
   expect text_of(tab, "#advice").starts_with("Here's the whole ring")
 }
 
+test "a miss just beside a gap's suspect rules that suspect out" with test_tabs {
+  tab = open_sky()
+  press_ring(tab, 11.3)
+  try_ratio(tab, "3:1")
+  check_prediction(tab, "13.57")
+  tab.press(".")
+  tab.click("Name this orbit")
+  try_ratio(tab, "3:1")
+  expect text_of(tab, "#advice") == "You've named nearly that orbit before, and nothing was there."
+  expect tab.is_disabled("Name this orbit")
+  try_ratio(tab, "2:1")
+  expect text_of(tab, "#advice").starts_with("2 gaps keep time with moon A.")
+}
+
 test "a trial moon that needs a named moon's gap is turned down" with test_tabs {
   tab = open_sky("/?sky=duet-1")
   press_ring(tab, 7.47)
