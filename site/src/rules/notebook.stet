@@ -104,3 +104,11 @@ pub proof fn checking_a_prediction_settles_it(
   claim after.finding(trial, ratio) is some(:matched(_) | :solid | :taken(_))
   claim after.rules_out(trial) or any gap in after.gaps { Strip.around(aim).has(gap) }
 }
+
+// One wrong idea never costs two misses: once a gap has been blamed on the wrong ratio, no other
+// orbit that explains it by that ratio is left standing.
+pub proof fn one_mistake_costs_one_miss(notes: Notebook, miss: Orbit, trial: Orbit, ratio: Ratio) {
+  require notes.misses.has(miss) and notes.finding(miss, ratio) is some(:matched(_))
+  require notes.finding(trial, ratio) == notes.finding(miss, ratio)
+  claim notes.rules_out(trial)
+}
