@@ -37,8 +37,9 @@ pub fn advice(survey: Survey, bench: Bench, smudges: [Place]) -> Text {
 }
 
 fn objection(notes: Notebook, trial: Orbit, moon: Str) -> Text? {
-  if notes.misses.has(trial) {
-    return "You've named that orbit before, and nothing was there."
+  if notes.has_missed(trial) {
+    orbit = if notes.misses.has(trial) { "that orbit" } else { "nearly that orbit" }
+    return "You've named {orbit} before, and nothing was there."
   }
 
   for prediction in notes.predictions(trial) {

@@ -75,9 +75,16 @@ pub fn Notebook.match_count(self, trial: Orbit) -> Int {
   @predictions(trial).count(prediction => prediction.finding is :matched(_))
 }
 
+// Whether this orbit has been named in vain, or one so close that it explained a gap the same way.
+pub fn Notebook.has_missed(self, trial: Orbit) -> Bool {
+  @misses.has(trial) or @misses.any(miss => Ratio.all.any(ratio => {
+    @finding(trial, ratio) is some(:matched(gap)) and leeway(miss, ratio).has(gap)
+  }))
+}
+
 // Whether what's been seen shows that no moon is still hiding at this orbit.
 pub fn Notebook.rules_out(self, trial: Orbit) -> Bool {
-  @misses.has(trial) or Ratio.all.any(ratio => @finding(trial, ratio) is some(:solid | :taken(_)))
+  @has_missed(trial) or Ratio.all.any(ratio => @finding(trial, ratio) is some(:solid | :taken(_)))
 }
 
 // Another orbit that isn't ruled out, and that would clear all the gaps that this one matches.

@@ -193,6 +193,28 @@ pub proof fn right_orbit_is_never_ruled_out(survey: Survey, moon: Orbit, trial: 
   } by {
     prediction_holds(survey, moon, trial, ratio)
   }
+
+  prove every ratio: Ratio {
+    if survey.notes.finding(trial, ratio) is some(:matched(gap)) { gap == dust_lap(moon, ratio) }
+  } by {
+    match_is_the_moons_own(survey, moon, trial, ratio)
+  }
+}
+
+proof fn match_is_the_moons_own(survey: Survey, moon: Orbit, trial: Orbit, ratio: Ratio) {
+  require survey.system.moons.has(moon) and is_near(trial, moon)
+  claim if survey.notes.finding(trial, ratio) is some(:matched(gap)) {
+    gap == dust_lap(moon, ratio)
+  }
+
+  if survey.notes.finding(trial, ratio) is some(:matched(gap)) {
+    prove (gap - dust_lap(moon, ratio)).abs() < resolution
+    prove every other in survey.system.moons { other == moon or not clears(other, gap) } by {
+      if other != moon { gaps_keep_away(survey.system, other, moon, ratio) }
+    }
+
+    prove clears(moon, gap)
+  }
 }
 
 proof fn prediction_holds(survey: Survey, moon: Orbit, trial: Orbit, ratio: Ratio) {
