@@ -1,5 +1,5 @@
 import test_tabs
-import ./helpers { open_sky, text_of }
+import ./helpers { open_sky, press_ring, text_of, try_ratio }
 
 with test_tabs
 
@@ -16,6 +16,18 @@ test "the keys aim, scan, try each ratio in turn and slide the moon" {
 
   tab.press(",")
   expect text_of(tab, ".moon > .ghost b") == "33.88 h"
+}
+
+test "sliding a gap's suspects doesn't show which is real" {
+  tab = open_sky()
+  press_ring(tab, 9.05)
+  for ratio in ["3:1", "5:2", "2:1"] {
+    for slide in [",", "."] {
+      try_ratio(tab, ratio)
+      tab.press(slide)
+      expect text_of(tab, ".moon > .ghost small").starts_with("1 of ")
+    }
+  }
 }
 
 test "the help works an example, and keys don't reach the game behind it" {
