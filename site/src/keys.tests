@@ -1,5 +1,7 @@
 import test_tabs
 import ./helpers { open_sky, press_ring, text_of, try_ratio }
+import ./rules/notebook { Notebook }
+import ./rules/resonance { gaps_of, innermost_orbit, outermost_orbit }
 
 with test_tabs
 
@@ -26,6 +28,21 @@ test "sliding a gap's suspects doesn't show which is real" {
       try_ratio(tab, ratio)
       tab.press(slide)
       expect text_of(tab, ".moon > .ghost small").starts_with("1 of ")
+    }
+  }
+}
+
+test "every suspect of every gap matches it after one slide, and none does after two" {
+  for moon in innermost_orbit..=outermost_orbit {
+    for gap in gaps_of(moon) {
+      for ratio in Ratio.all {
+        start = suspect(gap, ratio) else continue
+        for slides in -2..=2 {
+          trial = Orbit.of(start + slides * slide_step) else continue
+          finding = Notebook { gaps: [gap] }.finding(trial, ratio)
+          expect (finding == some(:matched(gap))) == (slides.abs() <= 1)
+        }
+      }
     }
   }
 }
