@@ -14,9 +14,12 @@ pub const commands: List<Command<Action>> = [
   Command { id: :slide(1), label: "Slide it out", keys: "." },
 ]
 
-// A step of the aim is a hundredth of the ring, and a step of a moon is 0.05 hours.
+// A step of the aim is a hundredth of the ring.
 const aim_step = 0.01
-const slide_step = 5
+
+// A step of a moon is 0.04 hours. One that landed right on the tolerance would single out the real
+// suspect, since the others are rounded.
+const slide_step = 4
 
 pub fn perform(command: Action) {
   match command {

@@ -17,7 +17,7 @@ test "the keys aim, scan, try each ratio in turn and slide the moon" {
   }
 
   tab.press(",")
-  expect text_of(tab, ".moon > .ghost b") == "33.88 h"
+  expect text_of(tab, ".moon > .ghost b") == "33.89 h"
 }
 
 test "sliding a gap's suspects doesn't show which is real" {

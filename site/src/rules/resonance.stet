@@ -69,7 +69,7 @@ pub fn suspect(gap: Place, ratio: Ratio) -> Orbit? {
 }
 
 pub fn suspects(gap: Place) -> List<Orbit> {
-  // One gap never gives its moon away, since it could belong to several ratios.
+  // Any gap could belong to several ratios, though only to the nearest hundredth of an hour.
   claim result.size >= 2 and result[0] != result[1]
   claim every moon: Orbit {
     if clears(moon, gap) { result.has(moon) }
