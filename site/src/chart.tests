@@ -1,6 +1,7 @@
 import test_tabs { BrowserTab, wait }
 import ./helpers {
-  chart, open_sky, press_ring, press_track, ring_light, ring_x, text_of, track_x, try_ratio,
+  chart, open_sky, press_ring, press_track, ring_light, ring_x, tap_chart, text_of, track_x,
+  try_ratio,
 }
 
 with test_tabs
@@ -157,4 +158,12 @@ test "dragging a moon that isn't in hand moves that one" {
   tab.point_at(chart(), track_x(tab, 25.0), 218.0)
   tab.pointer_up()
   expect text_of(tab, ".moon > .ghost b") == "25.00 h | 30.00 h"
+}
+
+test "on a phone, a tap on the rim of a question mark checks its prediction" {
+  tab = open_sky()
+  tab.resize(360, 740)
+  press_track(tab, 22.62)
+  tap_chart(tab, ring_x(tab, 9.05) + 6.0, 117.0)
+  expect text_of(tab, "#news") == "A gap! Dust there would lap in 9.05 h."
 }

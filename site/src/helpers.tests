@@ -32,6 +32,11 @@ pub fn press_ring(tab: BrowserTab, hours: F64) {
   tab.pointer_up()
 }
 
+pub fn tap_chart(tab: BrowserTab, x: F64, y: F64) {
+  tab.finger_down(chart(), x, y)
+  tab.finger_up()
+}
+
 // How much red the chart's ring has at a place, which serves for its brightness.
 pub fn ring_light(tab: BrowserTab, hours: F64) -> Int {
   tab.color_at(chart(), ring_x(tab, hours), 60.0).r
