@@ -167,3 +167,31 @@ test "on a phone, a tap on the rim of a question mark checks its prediction" {
   tap_chart(tab, ring_x(tab, 9.05) + 6.0, 117.0)
   expect text_of(tab, "#news") == "A gap! Dust there would lap in 9.05 h."
 }
+
+test "a tap anywhere on a mark below the ring counts as one on its middle" {
+  set_time_limit(120s)
+  (width, offset, y) = each((320, -7.0, 117.0), (320, 7.0, 136.0), (1280, 7.0, 117.0))
+  tab = open_sky()
+  tab.resize(width, 740)
+
+  // The first is the arrow under a smudge. The others are one moon's badges, each tapped twice.
+  tap_chart(tab, ring_x(tab, 11.3) + offset, y)
+  expect text_of(tab, "#gaps button") == "11.31"
+  try_ratio(tab, "5:2")
+  for hours in [9.43, 11.31, 14.14, 9.43, 11.31, 14.14] {
+    tap_chart(tab, ring_x(tab, hours) + offset, y)
+  }
+
+  expect text_of(tab, "#predictions button") == "3:1 9.43 no gap | 5:2 11.31 gap | 2:1 14.14 no gap"
+  expect text_of(tab, "#scans-left") == "4 scans left"
+}
+
+test "a question mark beside a gap checks its prediction, and the gap is still free to press" {
+  tab = open_sky()
+  press_ring(tab, 11.25)
+  press_track(tab, 34.24)
+  press_ring(tab, 11.33)
+  expect text_of(tab, "#scans-left") == "6 scans left"
+  tap_chart(tab, ring_x(tab, 11.41), 117.0)
+  expect text_of(tab, "#predictions button").starts_with("3:1 11.41 no gap")
+}
