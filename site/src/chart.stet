@@ -2,12 +2,15 @@
 import ./clicks { is_deliberate }
 import ./game
 import ./paint/canvas { Canvas, Frame, Pen }
-import ./paint/chart_layout { Ruler, ratio_row }
+import ./paint/chart_layout { Ruler, ratio_row, ring_bottom }
 import ./paint/moon_chart
 import ./paint/ring_chart
 import ./paint/scene { Scene }
 import ./rules/bench { snapped }
 import ./rules/resonance { Orbit, Place }
+
+// A press this many pixels from a moon or a mark is taken to be on it.
+const grab_reach = 16.0
 
 // A scan happens when the pointer is let go, so that a finger can slide to its aim first.
 type Gesture = idle | aiming | dragging(from: Orbit?, grabbed_x: F64?)
@@ -91,11 +94,24 @@ fn ruler_of(event: PointerEvent) -> Ruler { Ruler { width: event.width } }
 // The badges below the ring count as part of it, so a press on one checks its prediction.
 fn place_under(event: PointerEvent) -> Place? {
   if not (0.0 <= event.x <= event.width and 0.0 <= event.y <= ratio_row + 8.0) { return none }
-  ruler_of(event).place_at(event.x)
+  mark_under(event) else ruler_of(event).place_at(event.x)
+}
+
+// A badge, or a smudge's arrow, can be wider than a strip, so all of it stands for one place.
+fn mark_under(event: PointerEvent) -> Place? {
+  if event.y <= ring_bottom { return none }
+  nearest = try marked_places().min_by(place => (place - ruler_of(event).place_at(event.x)).abs())
+  if (ruler_of(event).x_of_lap(nearest) - event.x).abs() < grab_reach { nearest } else { none }
+}
+
+fn marked_places() -> List<Place> {
+  if game.scene.is_untouched() { return game.scene.smudges }
+  trial = game.bench.held_trial() else return []
+  game.survey.notes.predictions(trial).map(prediction => prediction.place)
 }
 
 fn trial_under(event: PointerEvent) -> Size? {
-  var nearest: Size? = none, reach = 16.0
+  var nearest: Size? = none, reach = grab_reach
   for index, slot in game.bench.slots {
     :trial(orbit) = slot else continue
     distance = (ruler_of(event).x_of_orbit(orbit) - event.x).abs()

@@ -62,12 +62,13 @@ pub fn point_at(place: Place?) { @pointed_at = place }
 // prediction that an earlier scan only half covered.
 pub fn press_ring(place: Place) {
   if @is_over { return }
-  if not @survey.notes.has_scanned(place) { return scan(place) }
+  prediction = open_prediction_at(place)
+  if not @survey.notes.has_scanned(place) or prediction == some(place) { return scan(place) }
 
   nearby = @survey.notes.unexplained_gaps().filter(gap => Strip.around(place).has(gap))
   if nearby.min_by(gap => (gap - place).abs()) is some(gap) {
     study(gap)
-  } else if open_prediction_at(place) is some(predicted) {
+  } else if prediction is some(predicted) {
     scan(predicted)
   } else {
     @news = words.scan_news(:already_scanned, place, @survey.notes)
