@@ -1,5 +1,5 @@
-import test_tabs { css }
-import ./helpers { chart, open_sky, ring_x, text_of, try_ratio }
+import test_tabs { css, wait }
+import ./helpers { chart, open_sky, ring_x, tap_chart, text_of, try_ratio }
 
 with test_tabs
 
@@ -28,6 +28,23 @@ test "a double click that closes a dialog doesn't scan the ring behind it" {
   tab.point_at(css(".levels button", showing: "Duet"), 20.0, 20.0)
   tab.double_click(css(".levels button", showing: "Duet"))
   expect text_of(tab, "#scans-left") == "9 scans left"
+}
+
+test "a double tap that picks a sky doesn't spend its first scan" {
+  tab = open_sky()
+  tab.resize(360, 740)
+  tab.click("New sky")
+  trio = css(".levels button", showing: "Trio")
+  (button, behind) = (tab.bounding_box(trio), tab.bounding_box(chart()))
+  (x, y) = (button.x + 50.0 - behind.x, button.y + 40.0 - behind.y)
+  tab.finger_down(trio, 50.0, 40.0)
+  tab.finger_up()
+  wait(150ms)
+  tap_chart(tab, x, y)
+  expect text_of(tab, "#scans-left") == "12 scans left"
+  wait(1s)
+  tap_chart(tab, x, y)
+  expect text_of(tab, "#scans-left") == "11 scans left"
 }
 
 test "random play doesn't break the page" {
