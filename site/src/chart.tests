@@ -195,3 +195,49 @@ test "a question mark beside a gap checks its prediction, and the gap is still f
   tap_chart(tab, ring_x(tab, 11.41), 117.0)
   expect text_of(tab, "#predictions button").starts_with("3:1 11.41 no gap")
 }
+
+type Slip = shaky_double_tap | many_fingers(count: Int) | finger_put_back | double_click_on_dialog
+
+fn make_slip(tab: BrowserTab, slip: Slip) {
+  match slip {
+    :shaky_double_tap => {
+      tap_chart(tab, ring_x(tab, 11.3), 60.0)
+      wait(150ms)
+      tap_chart(tab, ring_x(tab, 11.3) + 18.0, 60.0)
+    }
+    :many_fingers(count) => {
+      for finger in 1..=count {
+        tab.finger_down(chart(), 90.0 * F64(finger), 60.0, finger: finger)
+      }
+
+      for finger in 1..=count { tab.finger_up(finger: finger) }
+    }
+    :finger_put_back => {
+      tab.finger_down(chart(), 90.0, 60.0, finger: 2)
+      for y in [60.0, 218.0] { tap_chart(tab, 600.0, y) }
+      tab.finger_up(finger: 2)
+    }
+    :double_click_on_dialog => {
+      tab.click("How to play")
+      tab.double_click("Back to the sky")
+    }
+  }
+}
+
+// In a window of this size, the help's last button lies over the moons' track.
+test "a slip of the hand neither spends a scan nor moves a moon" {
+  slip = each(
+    Slip.shaky_double_tap,
+    Slip.many_fingers(3),
+    Slip.many_fingers(5),
+    Slip.finger_put_back,
+    Slip.double_click_on_dialog,
+  )
+  tab = open_sky()
+  tab.resize(1280, 650)
+  press_ring(tab, 11.3)
+  try_ratio(tab, "2:1")
+  wait(1s)
+  make_slip(tab, slip)
+  expect text_of(tab, "#scans-left, .moon > .ghost b") == "6 scans left | 22.62 h"
+}
