@@ -4,6 +4,7 @@ import widgets/shortcuts
 import widgets/toasts
 import ./advice { advice }
 import ./chart { Chart }
+import ./clicks
 import ./game
 import ./help { Help }
 import ./keys
@@ -30,6 +31,7 @@ view Page() {
   <main
     class="observatory dark"
     on.keydown={if @listener.press(event, keys.commands) is some(command) { keys.perform(command) }}
+    on.pointerup={clicks.note_release(event)}
   >
     <div class="stage">
       <Sky/>

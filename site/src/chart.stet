@@ -1,5 +1,6 @@
 // The chart, on which the ring is scanned and trial moons are dragged.
-import ./clicks { is_deliberate }
+import browser
+import ./clicks { is_deliberate, is_second_half }
 import ./game
 import ./paint/canvas { Canvas, Frame, Pen }
 import ./paint/chart_layout { Ruler, ratio_row, ring_bottom }
@@ -52,8 +53,9 @@ fn paint(pen: Pen, frame: Frame, scene: Scene) {
 fn press(event: PointerEvent) {
   if event.button != 0 { return }
 
-  // A second finger means a pinch or a slip, and neither should cost a scan.
-  if @gesture != :idle { return cancel() }
+  // Another finger means a pinch or a slip, and neither should cost a scan.
+  if @gesture != :idle or is_extra_finger(event) { return cancel() }
+  if is_second_half(event) { return }
   if place_under(event) is some(place) {
     @gesture = :aiming
     return game.point_at(place)
@@ -63,6 +65,11 @@ fn press(event: PointerEvent) {
   if grabbed is some(index) { game.hold(index) }
   @gesture = :dragging(game.bench.held_trial(), if grabbed is none { none } else { event.x })
   move(event)
+}
+
+fn is_extra_finger(event: PointerEvent) -> Bool {
+  browser.event_of(event.handle)?.as<browser.PointerEvent>() is some(pointer)
+    and not pointer.is_primary
 }
 
 fn move(event: PointerEvent) {
@@ -77,6 +84,9 @@ fn move(event: PointerEvent) {
 fn release(event: PointerEvent) {
   if @gesture == :aiming and place_under(event) is some(place) { game.press_ring(place) }
   @gesture = :idle
+
+  // A mouse may click a moon into place and drag it at once, which isn't a double press.
+  if not event.touch { event.stop_propagation() }
 }
 
 fn cancel() {

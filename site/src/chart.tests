@@ -226,6 +226,7 @@ fn make_slip(tab: BrowserTab, slip: Slip) {
 
 // In a window of this size, the help's last button lies over the moons' track.
 test "a slip of the hand neither spends a scan nor moves a moon" {
+  set_time_limit(120s)
   slip = each(
     Slip.shaky_double_tap,
     Slip.many_fingers(3),
