@@ -82,6 +82,15 @@ test "two tabs on one sky share its scans, and a third keeps its own" {
   expect text_of(third, "#gaps button") == "7.48"
 }
 
+test "looking at 30 other skies doesn't push a game out" {
+  set_time_limit(120s)
+  tab = open_sky()
+  press_ring(tab, 11.3)
+  for number in 1..=30 { tab.visit("/?sky=solo-{number}") }
+  tab.visit("/?sky=solo-0")
+  expect text_of(tab, "#gaps button") == "11.31"
+}
+
 test "each level shows its best result" {
   tab = open_sky()
   press_ring(tab, 11.3)
