@@ -21,6 +21,10 @@ pub data Record {
 
 pub Record is Json
 
+pub fn Record.is_begun(self) -> Bool {
+  not @steps.is_empty() or @trials.any(trial => trial is not none)
+}
+
 // The survey that these steps lead to.
 pub spec fn played(start: Survey, steps: [Step]) -> Survey? {
   last = steps.last() else return start
@@ -89,6 +93,13 @@ pub fn Journal.keep(edit self, take record: Record, stars: Size) {
   // The other skies' games stay as they were, except that the oldest goes to make room.
   spec others = (old @games).filter(game => game.sky != kept.sky)
   claim @games == if others.size < 30 { others + [kept] } else { others[1..] + [kept] }
+
+  // Nobody's play is dropped until 30 other games have been begun.
+  claim every game in others {
+    if game.is_begun() {
+      @games.has(game) or (@games.size >= 30 and every other in @games { other.is_begun() })
+    }
+  }
 
   // A worse game never costs a level its stars, and no game changes another level's.
   claim every level: Level {
