@@ -21,6 +21,7 @@ pub data Record {
 
 pub Record is Json
 
+// A sky that's only been looked at has nothing to keep.
 pub fn Record.is_begun(self) -> Bool {
   not @steps.is_empty() or @trials.any(trial => trial is not none)
 }
@@ -88,17 +89,22 @@ pub fn Journal.best(self, level: Level) -> Size { @best_stars.get(level) else 0 
 
 pub fn Journal.keep(edit self, take record: Record, stars: Size) {
   spec kept = old record
-  claim @record_of(kept.sky) == kept and @games.last() == some(kept)
+  claim if kept.is_begun() { @record_of(kept.sky) == kept and @games.last() == some(kept) }
 
   // The other skies' games stay as they were, except that the oldest goes to make room.
-  spec others = (old @games).filter(game => game.sky != kept.sky)
-  claim @games == if others.size < 30 { others + [kept] } else { others[1..] + [kept] }
+  spec others = (old @games).filter(game => game.sky != kept.sky and game.is_begun())
+  claim @games
+    == if not kept.is_begun() {
+      others
+    } else if others.size < 30 {
+      others + [kept]
+    } else {
+      others[1..] + [kept]
+    }
 
   // Nobody's play is dropped until 30 other games have been begun.
   claim every game in others {
-    if game.is_begun() {
-      @games.has(game) or (@games.size >= 30 and every other in @games { other.is_begun() })
-    }
+    @games.has(game) or (@games.size >= 30 and every other in @games { other.is_begun() })
   }
 
   // A worse game never costs a level its stars, and no game changes another level's.
@@ -112,7 +118,8 @@ pub fn Journal.keep(edit self, take record: Record, stars: Size) {
   }
 
   @best_stars[record.sky.level] = max(@best(record.sky.level), stars)
-  @games.retain(game => game.sky != record.sky)
+  @games.retain(game => game.sky != record.sky and game.is_begun())
+  if not record.is_begun() { return }
   @games.push(record)
   if @games.size > games_kept { _ = @games.remove(0) }
 }

@@ -10,7 +10,8 @@ test "any record at all leaves a bench that agrees with its survey" (record: Rec
 test "the oldest game is dropped, but its stars are kept" {
   var journal = Journal {}
   for number in 1..=31 {
-    journal.keep(Record { sky: SkyId { level: :trio, number } }, if number == 1 { 3 } else { 1 })
+    record = Record { sky: SkyId { level: :trio, number }, steps: [:scanned(60_000)] }
+    journal.keep(record, if number == 1 { 3 } else { 1 })
   }
 
   expect journal.games.size == 30 and journal.games[0].sky.number == 2
