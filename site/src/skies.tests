@@ -1,5 +1,7 @@
+import json
 import test_tabs { css, open_blank_tab }
-import ./helpers { check_prediction, open_sky, press_ring, text_of, try_ratio }
+import ./helpers { check_prediction, open_sky, press_ring, press_track, text_of, try_ratio }
+import ./rules/journal { Record }
 
 with test_tabs
 
@@ -153,4 +155,15 @@ test "a tab that saves before it hears of another's save keeps that one's skies 
   expect text_of(tab, "#gaps button") == "9.07"
   tab.click("New sky")
   expect text_of(tab, ".best") == "☆☆☆ | ★★☆ | ☆☆☆ | ☆☆☆"
+}
+
+test "a win isn't undone by a trial moon in a tab that hadn't been heard from" {
+  tab = open_sky()
+  press_track(tab, 22.62)
+  elsewhere = Journal { games: [Record { sky: dealer.saturn, trials: [2000] }] }
+  tab.store(:local, "journal", json.encode(elsewhere), is_heard: false)
+  tab.click("Name this orbit")
+  expect text_of(tab, "#outcome") == "Survey complete"
+  tab.reload()
+  expect text_of(tab, "#outcome") == "Survey complete"
 }
