@@ -1,7 +1,10 @@
 import json
-import test_tabs { css, open_blank_tab }
-import ./helpers { check_prediction, open_sky, press_ring, press_track, text_of, try_ratio }
-import ./rules/journal { Record }
+import test_tabs { BrowserTab, css, open_blank_tab }
+import ./helpers {
+  check_prediction, give_up, name_orbit, open_sky, press_ring, press_track, text_of, try_ratio,
+}
+import ./rules/journal { Record, Step }
+import ./rules/resonance { place_text }
 
 with test_tabs
 
@@ -166,4 +169,46 @@ test "a win isn't undone by a trial moon in a tab that hadn't been heard from" {
   expect text_of(tab, "#outcome") == "Survey complete"
   tab.reload()
   expect text_of(tab, "#outcome") == "Survey complete"
+}
+
+fn saved_steps(tab: BrowserTab) -> List<Step> {
+  json.decode<Journal>(tab.stored(:local, "journal") else "").games.flat_map(game => game.steps)
+}
+
+fn take_step(tab: BrowserTab, step: Step) {
+  match step {
+    :scanned(aim) => tab.click("Scan the smudge at {place_text(aim)} h")
+    :named(_, guess) => name_orbit(tab, F64(guess) / 100.0)
+    :gave_up => give_up(tab)
+  }
+}
+
+// The other tab's save either goes unheard before this one's move, or lands on top of it.
+test "when two tabs' moves cross in one sky, both are kept and shown" {
+  set_time_limit(4m)
+  (mine, lands_late) =
+    (each(Step.scanned(67_800), Step.named(0, 2000), Step.named(0, 2262)), each(false, true))
+  tab = open_sky()
+  for theirs in [Step.scanned(54_000), Step.named(0, 3000), Step.gave_up] {
+    elsewhere = json.encode(Journal { games: [Record { sky: dealer.saturn, steps: [theirs] }] })
+    if not lands_late { tab.store(:local, "journal", elsewhere, is_heard: false) }
+    take_step(tab, mine)
+    if lands_late { tab.store(:local, "journal", elsewhere) }
+    expect saved_steps(tab) == [theirs, mine]
+    shown = text_of(tab, "aside")
+    tab.reload()
+    expect text_of(tab, "aside") == shown
+    tab.store(:local, "journal", none)
+    tab.reload()
+  }
+}
+
+test "giving up in one tab leaves no stars to win in another that hasn't heard" {
+  tab = open_sky()
+  press_track(tab, 22.62)
+  tab.store(:local, "journal", first_journal, is_heard: false)
+  tab.click("Name this orbit")
+  expect text_of(tab, "#outcome") == "Survey lost"
+  tab.click("New sky")
+  expect text_of(tab, ".best") == "☆☆☆ | ★★☆ | ☆☆☆ | ☆☆☆"
 }
