@@ -1,9 +1,9 @@
 import json
 import test_tabs { BrowserTab, css, open_blank_tab }
 import ./helpers {
-  check_prediction, give_up, name_orbit, open_sky, press_ring, press_track, text_of, try_ratio,
+  check_prediction, give_up, open_sky, press_ring, press_track, text_of, try_ratio,
 }
-import ./rules/journal { Record, Step }
+import ./rules/journal { Step }
 import ./rules/resonance { place_text }
 
 with test_tabs
@@ -178,7 +178,7 @@ fn saved_steps(tab: BrowserTab) -> List<Step> {
 fn take_step(tab: BrowserTab, step: Step) {
   match step {
     :scanned(aim) => tab.click("Scan the smudge at {place_text(aim)} h")
-    :named(_, guess) => name_orbit(tab, F64(guess) / 100.0)
+    :named(_, _) => tab.click("Name this orbit")
     :gave_up => give_up(tab)
   }
 }
@@ -191,6 +191,7 @@ test "when two tabs' moves cross in one sky, both are kept and shown" {
   tab = open_sky()
   for theirs in [Step.scanned(54_000), Step.named(0, 3000), Step.gave_up] {
     elsewhere = json.encode(Journal { games: [Record { sky: dealer.saturn, steps: [theirs] }] })
+    if mine is :named(_, guess) { press_track(tab, F64(guess) / 100.0) }
     if not lands_late { tab.store(:local, "journal", elsewhere, is_heard: false) }
     take_step(tab, mine)
     if lands_late { tab.store(:local, "journal", elsewhere) }
@@ -211,4 +212,21 @@ test "giving up in one tab leaves no stars to win in another that hasn't heard" 
   expect text_of(tab, "#outcome") == "Survey lost"
   tab.click("New sky")
   expect text_of(tab, ".best") == "☆☆☆ | ★★☆ | ☆☆☆ | ☆☆☆"
+}
+
+test "going Back to a sky finds what another tab did there, even if that went unheard" {
+  tab = open_sky("/?sky=duet-1")
+  tab.click("New sky")
+  tab.click(css(".levels button", showing: "Trio"))
+  tab.store(:local, "journal", first_journal, is_heard: false)
+  tab.back()
+  expect text_of(tab, ".moon > .ghost") == "A 22.43 h 1 of 5 gaps seen | B Minuet 29.47 h"
+}
+
+test "a tab that catches up as a trial moon is placed keeps that moon" {
+  tab = open_sky("/?sky=duet-1")
+  tab.store(:local, "journal", first_journal, is_heard: false)
+  press_track(tab, 35.0)
+  expect text_of(tab, ".moon > .ghost") == "A 35.00 h 0 of 2 gaps seen | B Minuet 29.47 h"
+  expect text_of(tab, "#question") == "Which rhythm cleared 7.48 h? Try moon A at:"
 }

@@ -26,6 +26,19 @@ pub fn Record.is_begun(self) -> Bool {
   not @steps.is_empty() or @trials.any(trial => trial is not none)
 }
 
+// Two tabs may each have moved before hearing of the other. Neither one's move is taken back.
+pub fn Record.followed_by(self, steps: [Step]) -> Record {
+  claim @steps.is_prefix_of(result.steps) and result == Record { ..self, steps: result.steps }
+  claim every step: Step {
+    result.steps.has(step) == (@steps.has(step) or steps.has(step))
+  }
+
+  // So tabs that agree stop saving.
+  claim if steps.all(step => @steps.has(step)) { result == self }
+
+  Record { ..self, steps: @steps + steps.filter(step => not @steps.has(step)) }
+}
+
 // The survey that these steps lead to.
 pub spec fn played(start: Survey, steps: [Step]) -> Survey? {
   last = steps.last() else return start
@@ -63,9 +76,10 @@ pub fn Record.replay(self, edit survey: Survey) -> Bench {
     }
   }
 
-  if @gap is some(gap) and survey.notes.unexplained_gaps().has(gap) {
-    bench.study(gap, survey.notes)
-  }
+  // Another tab's steps may have explained the gap that was being studied, or found the first one.
+  unexplained = survey.notes.unexplained_gaps()
+  studied = if @gap is some(gap) and unexplained.has(gap) { @gap } else { unexplained.first() }
+  if studied is some(gap) { bench.study(gap, survey.notes) }
 
   for slot, trial in @trials {
     bench.hold(slot)

@@ -5,6 +5,8 @@ test "any record at all leaves a bench that agrees with its survey" (record: Rec
   bench = record.replay(edit survey)
   expect bench.slots.count(slot => slot is :named(_)) == survey.notes.moons.size
   expect bench.slots.any(slot => slot.is_open()) == (survey.stage() == :searching)
+  has_work = survey.stage() == :searching and not survey.notes.unexplained_gaps().is_empty()
+  expect (bench.gap is not none) == has_work
 }
 
 test "the oldest game is dropped, but its stars are kept" {
