@@ -39,7 +39,8 @@ pub fn Bench.hold(edit self, index: Size) {
 
 pub fn Bench.place(edit self, orbit: Orbit) {
   claim every index, slot in old @slots {
-    if slot is :named(_) { @slots[index] == slot }
+    @slots[index]
+      == if index == @held and slot is :empty | :trial(_) { Slot.trial(orbit) } else { slot }
   }
 
   if @slots[@held].is_open() { @slots[@held] = :trial(orbit) }

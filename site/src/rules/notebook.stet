@@ -46,6 +46,13 @@ pub fn Notebook.has_scanned(self, place: Place) -> Bool {
 
 // This is none if the gap might lie off the edge of the ring, where no scan could look for it.
 pub fn Notebook.finding(self, trial: Orbit, ratio: Ratio) -> Finding? {
+  // A rhythm that's 0.04 hours or more inside the ring always has a finding.
+  claim if inner_edge + 4 * ticks_per_hundredth
+      <= dust_lap(trial, ratio)
+      <= outer_edge - 4 * ticks_per_hundredth {
+    result is not none
+  }
+
   // A match is a measured gap that no named moon clears, and whose moon would be near the trial.
   claim if result is some(:matched(gap)) {
     @gaps.has(gap)

@@ -24,6 +24,8 @@ pub fn Strip.is_covered_by(self, scans: [Strip]) -> Bool {
     }
   }
 
+  claim if any scan in scans { scan.from <= @from <= @to <= scan.to } { result }
+
   scans.any(
     left => left.has(@from) and scans.any(right => right.has(@to) and right.from - 1 <= left.to)
   )

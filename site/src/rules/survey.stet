@@ -95,6 +95,9 @@ pub fn Survey.scan(edit self, aim: Place) -> ScanResult {
     result is :measured(_)
   }
 
+  // Nobody pays twice for the same strip.
+  claim if (old @notes.scans).has(Strip.around(aim)) { result is not :measured(_) }
+
   // It records the strip that was aimed at and the gaps that it reports, and nothing else changes.
   claim if result is :measured(gaps) {
     @notes.scans == old @notes.scans + [Strip.around(aim)] and @notes.gaps == old @notes.gaps + gaps
