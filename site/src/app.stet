@@ -18,6 +18,7 @@ import ./sky_picker { SkyPicker }
 import ./sound { SoundSwitch }
 
 // The only way to give up is the one that asks first.
+claim before game.give_up() { dialog.confirm returned true }
 claim never uses play.Play.give_up except [moon_panel.give_up]
 
 // Only game.stet is dealt the hidden moons.

@@ -5,7 +5,7 @@ import ./rules/resonance { Orbit, Ratio, suspect }
 
 pub type Action = aim(Int) | scan | next_ratio | slide(Int)
 
-pub const commands: List<Command<Action>> = [
+pub live commands: List<Command<Action>> = [
   Command { id: :aim(-1), label: "Aim further in", keys: "left" },
   Command { id: :aim(1), label: "Aim further out", keys: "right" },
   Command { id: :scan, label: "Scan there", keys: "s" },
