@@ -10,14 +10,32 @@ those gaps, and to work out every moon's orbit from their rhythm.
 4. **Name the orbit.** Name them all to win. A second wrong orbit loses.
 
 The first sky is Saturn's, with Mimas. The others have one to four moons, and each has its own
-address to share. The browser keeps your last 30 games and your best stars. With the sound on, you
-can hear each ratio as a rhythm and a musical interval. "How to play" lists the keys.
+address to share. The browser keeps your best stars, and the last 30 games in which you made a move
+or placed a trial moon. With the sound on, you can hear each ratio as a rhythm and a musical
+interval. "How to play" lists the keys.
 
     stet run --watch                  # serves the page, and needs Node 22.15 or later
     stet prove --thorough
     stet test --thorough --scripts    # needs Chromium
 
 It's written in Stet. Stet's pages are experimental, and this one has only been tried in Chromium.
+
+## Open questions for the owner
+
+1. **Should one gap be ambiguous even to someone with a calculator?** Moons orbit in whole
+   hundredths of an hour, and false suspects are rounded to that. A gap at 9.05 offers 27.14, 22.62
+   and 18.10, and only 22.62 gives back the other two. For 1,839 of the 6,921 gaps that moons can
+   leave, the figures single out the moon in this way. So can the exact edge at which a trial moon
+   stops matching. Working from the rounded reading would hide both, but a matching orbit could
+   then be a miss, and the dealer would need the old rules to keep the published skies.
+2. **Should the advice warn of a false moon that fits perfectly?** In 950 of the 10,000 Quartet
+   skies, gaps from different moons match every prediction of an orbit that has no moon, such as
+   36.10 in quartet-14. The advice says "Name its orbit when you're ready", which costs a miss. It
+   could warn of that whenever several moons are hiding. Dealing those skies again would spoil
+   their links.
+3. **Should par be reachable without luck?** The solver that sets it sometimes bets. If it always
+   starts on the inner of two gaps, it needs one scan over par in eleven skies, and has no clean win
+   in trio-7840. They're kept, again for their links.
 
 ## The sky is simplified
 
@@ -34,11 +52,12 @@ These hold for the rules in site/src/rules, for every input.
   clears in the strips that you've scanned, so none is made up and none is overlooked.
 - **Each moon leaves at least two gaps that can be told apart from its neighbors' gaps.** In fact,
   each of its gaps is at least 0.2 hours from every other moon's. No other system can be made.
-- **Any gap could belong to several ratios.** It has at least two suspects, and its moon is one.
+- **Any gap could belong to several ratios.** It has at least two suspects, to the nearest 0.01
+  hours, and its moon is one. It isn't proved that they look alike (see question 1).
 - **A scan** covers just the ring within 1.5% of its aim, and costs one. It adds that strip and its
   new gaps to the notebook, and nothing else. A refused scan changes nothing and gives a true reason.
-  You never get more scans than the limit, and while the game is on and you have one left, you can
-  scan any new place.
+  You never get more scans than the limit, or pay twice for the same strip. While the game is on and
+  you have one left, you can scan any new place.
 - **Naming an orbit** while the game is on finds a moon exactly when an unnamed one is within 0.05
   hours of it. It counts as a miss exactly when no moon is that close and you haven't missed with
   that orbit before.
@@ -47,21 +66,24 @@ These hold for the rules in site/src/rules, for every input.
   stars: one for winning, one for no misses, and one for keeping to par.
 - **Predictions.** An orbit within 0.05 hours of an unnamed moon is never "ruled out". A scan that's
   aimed at an open prediction always settles it, and rules the orbit out if its strip has no gap.
+  A miss rules out every orbit that matches one of its gaps by the same ratio.
 - **The survey tells no more than it's asked.** A new one tells only how many moons there are. A
   scan tells only which gaps are in its strip, and a refusal tells nothing. A verdict tells only of
   a moon within 0.05 hours of the guess. The unnamed moons are given out, all of them, only once the
   game is over.
 - **A reload gives nothing back and takes nothing away.** Replaying a game's record on the same
   moons restores its scans, gaps, named moons, misses and ending. Keeping a game leaves the 29
-  latest others as they were, and never lowers your best stars.
+  latest others that you've begun as they were, and never lowers your best stars. A sky that you've
+  only looked at pushes none out. Joining two tabs' records keeps every step of both.
 
-The compiler also checks that only game.stet is dealt the hidden moons, and that the page gives up a
-game in play only through the Give up button's code.
+It's also proved that the Give up button gives up only after a yes. The compiler checks that no
+other control can, and that only game.stet is dealt the hidden moons.
 
-The proofs stop at the rules, and say nothing of a call that panics. They don't cover what the page
-passes in, such as the aim, the limit or par, or how it shows the answers. Smudges are hints that
-come from the dealer, so the proofs of secrecy leave them out. And anyone who runs the dealer can
-work out a sky's moons from its number.
+Otherwise the proofs stop at the rules, and say nothing of a call that panics. They don't cover what
+the page passes in, such as the aim, the limit or par, or how it shows the answers. Smudges are
+hints that come from the dealer, so the proofs of secrecy leave them out. For example, one within
+about 4.5% of the ring's edge always hides a gap. And anyone who runs the dealer can work out a
+sky's moons from its number.
 
 ## What's only tested
 
@@ -77,8 +99,9 @@ work out a sky's moons from its number.
   games, and "hiding a second gap" in 6,000 skies. Each of its sentences is read back from the page.
 - The moons' cards agree with the survey, and list every moon after a loss.
 - All else that the page shows and does: the figures, the canvases (by reading pixels), the mouse,
-  touch and keys, asking before giving up, links, saving, and several tabs at once. If two tabs move
-  in the same sky before either hears of the other, the later save wins.
+  touch and keys, links and saving.
+- If two tabs move in the same sky before either hears of the other, the saved moves are played
+  first and the others follow, as far as the rules allow. Only one tab's trial moons are kept.
 - The pitches and timing of the music are tested, but not what comes out of the speaker.
 
 ## The code
