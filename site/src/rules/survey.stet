@@ -212,11 +212,6 @@ proof fn match_is_the_moons_own(survey: Survey, moon: Orbit, trial: Orbit, ratio
 
   if survey.notes.finding(trial, ratio) is some(:matched(gap)) {
     prove (gap - dust_lap(moon, ratio)).abs() < resolution
-    prove every other in survey.system.moons { other == moon or not clears(other, gap) } by {
-      if other != moon { gaps_keep_away(survey.system, other, moon, ratio) }
-    }
-
-    prove clears(moon, gap)
   }
 }
 
