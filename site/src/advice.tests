@@ -131,6 +131,37 @@ test "the advice points out a moon that hides behind a named moon's gap" with te
   expect text_of(tab, "#question") == "Which rhythm cleared 12.00 h? Try moon B at:"
 }
 
+// The gaps at 12.03 and 14.44 hours belong to different moons, and no moon is at 36.10.
+test "the advice doesn't vouch for a false moon that matches all its predictions" with test_tabs {
+  tab = open_sky("/?sky=quartet-14")
+  for hours in ["8.11", "14.42"] { tab.click("Scan the smudge at {hours} h") }
+  try_ratio(tab, "5:2")
+  check_prediction(tab, "12.03")
+  doubt = "2 gaps keep time with moon A, but other moons could have cleared them."
+  expect text_of(tab, "#advice") == "{doubt} Rule out one gap's other ratios to be sure."
+  tab.click("Name this orbit")
+  expect text_of(tab, "#news") == "No moon orbits at 36.10 h."
+}
+
+test "one gap is enough once its other ratios are ruled out" with test_tabs {
+  tab = open_sky("/?sky=duet-1")
+  tab.click("Scan the smudge at 7.47 h")
+  try_ratio(tab, "5:2")
+  check_prediction(tab, "9.35")
+  try_ratio(tab, "3:1")
+  expect text_of(tab, "#advice")
+    == "1 gap keeps time with moon A. Name its orbit when you're ready."
+}
+
+test "the last moon needs no more scans once it has no rival" with test_tabs {
+  tab = open_sky()
+  tab.click("Scan the smudge at 11.30 h")
+  try_ratio(tab, "2:1")
+  check_prediction(tab, "9.05")
+  expect text_of(tab, "#advice")
+    == "2 gaps keep time with moon A. Name its orbit when you're ready."
+}
+
 // The advice can't see the moons. This can, and checks whatever it states as a fact.
 fn check_truth(play: Play, dealt: Deal) {
   said = advice(play.survey, play.bench, dealt.smudges)
