@@ -1,6 +1,7 @@
 // A sentence on what to do next. It goes by the notebook, so it knows no more than the player.
 import ./rules/bench { Bench }
 import ./rules/notebook { Notebook }
+import ./rules/play { Play }
 import ./rules/resonance { Orbit, Place, orbit_text, place_text }
 import ./rules/smudge { leads }
 import ./rules/survey { Survey }
@@ -83,4 +84,13 @@ table way_to_a_match(has_gap_to_explain: Bool, can_scan: Bool) -> Str {
   true  | false => "Drag it until one does."
   false | true  => "Scan a smudge to find one."
   false | false => "With no scans left, naming it would be a guess."
+}
+
+// The advice never talks the player into a miss.
+pub fn ready_orbit_finds_a_moon(edit play: Play, smudges: [Place]) -> Bool {
+  claim result
+
+  said = advice(play.survey, play.bench, smudges)
+  if not said.ends_with("Name its orbit when you're ready.") { return true }
+  play.name_orbit() is some(:discovered(_))
 }

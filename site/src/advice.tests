@@ -6,7 +6,7 @@ import ./rules/dealer { Deal, Level, SkyId, deal }
 import ./rules/helpers as games { random_game }
 import ./rules/journal { Record }
 import ./rules/play { Play }
-import ./rules/resonance { gaps_of }
+import ./rules/resonance { gaps_of, suspects }
 import ./rules/smudge { is_resolved }
 import ./rules/strip { Strip }
 
@@ -173,12 +173,33 @@ fn check_truth(play: Play, dealt: Deal) {
 
   notes = play.survey.notes
   hidden = dealt.system.moons.filter(moon => not notes.moons.has(moon))
+  is_ready = said.ends_with("Name its orbit when you're ready.")
+  expect is_ready
+    == (play.bench.held_trial() is some(held) and is_beyond_doubt(held, notes, hidden.size))
+  if is_ready {
+    var obedient = copy play
+    expect obedient.name_orbit() is some(:discovered(_))
+  }
+
   if play.bench.held_trial() is some(trial) {
     check_trial_advice(said, trial, notes, hidden)
     if said.contains("Name its orbit") { expect play.can_name() }
   } else {
     check_smudge_advice(said, dealt.smudges, notes, hidden)
   }
+}
+
+// A gap's suspects are well over an hour apart, so the far ones are those by its other ratios.
+fn is_beyond_doubt(trial: Orbit, notes: Notebook, moons_hiding: Size) -> Bool {
+  matched =
+    notes.gaps.filter(gap => notes.predictions(trial).any(it => it.finding == :matched(gap)))
+  if notes.rules_out(trial) or matched.is_empty() { return false }
+  for gap in matched {
+    others = suspects(gap).filter(other => (other - trial).abs() > 100)
+    if others.all(other => notes.rules_out(other)) { return true }
+  }
+
+  moons_hiding == 1 and notes.rival(trial) is none
 }
 
 fn check_trial_advice(said: Str, trial: Orbit, notes: Notebook, hidden: [Orbit]) {
@@ -209,6 +230,26 @@ fn check_smudge_advice(said: Str, smudges: [Place], notes: Notebook, hidden: [Or
 test "the advice is true at every moment of a random game" (sky: SkyId, seed: u32) {
   dealt = deal(sky)
   for play in random_game(sky, seed) { check_truth(play, dealt) }
+}
+
+// Random games seldom follow a false moon to its last question mark.
+test "the advice is true as each suspect of each gap has its predictions checked" {
+  set_time_limit(2m)
+  level = each(Level.all)
+  for number in 0..100 {
+    sky = SkyId { level, number }
+    dealt = deal(sky)
+    for gap in dealt.system.gaps() {
+      for trial in suspects(gap) {
+        var play =
+          Play.resume(Record { sky, steps: [:scanned(gap)], trials: [trial] }, dealt.system)
+        for prediction in play.survey.notes.predictions(trial) {
+          _ = play.scan(prediction.place)
+          check_truth(play, dealt)
+        }
+      }
+    }
+  }
 }
 
 // Random games seldom get this advice, so this names all but one moon, and scans every lead.
