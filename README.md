@@ -20,22 +20,28 @@ interval. "How to play" lists the keys.
 
 It's written in Stet. Stet's pages are experimental, and this one has only been tried in Chromium.
 
-## Open questions for the owner
+## What the page tells you
 
-1. **Should one gap be ambiguous even to someone with a calculator?** Moons orbit in whole
-   hundredths of an hour, and false suspects are rounded to that. A gap at 9.05 offers 27.14, 22.62
-   and 18.10, and only 22.62 gives back the other two. For 1,839 of the 6,921 gaps that moons can
-   leave, the figures single out the moon in this way. So can the exact edge at which a trial moon
-   stops matching. Working from the rounded reading would hide both, but a matching orbit could
-   then be a miss, and the dealer would need the old rules to keep the published skies.
-2. **Should the advice warn of a false moon that fits perfectly?** In 950 of the 10,000 Quartet
-   skies, gaps from different moons match every prediction of an orbit that has no moon, such as
-   36.10 in quartet-14. The advice says "Name its orbit when you're ready", which costs a miss. It
-   could warn of that whenever several moons are hiding. Dealing those skies again would spoil
-   their links.
-3. **Should par be reachable without luck?** The solver that sets it sometimes bets. If it always
-   starts on the inner of two gaps, it needs one scan over par in eleven skies, and has no clean win
-   in trio-7840. They're kept, again for their links.
+- **The advice ends "Name its orbit when you're ready" exactly when the orbit is certain,** even with
+  question marks left. A certain orbit isn't ruled out, and matches a gap. Also, either some gap that
+  it matches has had its suspects by all the other ratios ruled out, or just one moon is hiding and
+  no rival would clear the same gaps. An uncertain orbit can still be named.
+
+## Limits
+
+- **A calculator can single out a moon from one gap,** for 1,839 of the 6,921 gaps that moons can
+  leave, since false suspects are rounded to hundredths of an hour. A gap at 9.05 offers 27.14,
+  22.62 and 18.10, and only 22.62 gives back the other two.
+- **Some skies have a false moon.** In 950 of the 10,000 Quartet skies, gaps from different moons
+  match every prediction of an orbit that has no moon, such as 36.10 in quartet-14.
+- **Par can take luck.** The solver that sets it sometimes bets. If it always starts on the inner of
+  two gaps, it needs one scan over par in eleven skies, and has no clean win in trio-7840.
+- **An orbit is "ruled out" only by solid ring, a named moon's gap or a miss.** Further deductions
+  are yours.
+- **When two tabs' saves cross,** both tabs' moves are kept, but only one tab's trial moons.
+- **A smudge within about 4.5% of the ring's edge always hides a gap.**
+- **The backdrop changes shade** in a very short window.
+- **A browser that's killed can lose its last minute of saves.**
 
 ## The sky is simplified
 
@@ -53,7 +59,7 @@ These hold for the rules in site/src/rules, for every input.
 - **Each moon leaves at least two gaps that can be told apart from its neighbors' gaps.** In fact,
   each of its gaps is at least 0.2 hours from every other moon's. No other system can be made.
 - **Any gap could belong to several ratios.** It has at least two suspects, to the nearest 0.01
-  hours, and its moon is one. It isn't proved that they look alike (see question 1).
+  hours, and its moon is one. It isn't proved that they look alike (see Limits).
 - **A scan** covers just the ring within 1.5% of its aim, and costs one. It adds that strip and its
   new gaps to the notebook, and nothing else. A refused scan changes nothing and gives a true reason.
   You never get more scans than the limit, or pay twice for the same strip. While the game is on and
@@ -67,6 +73,8 @@ These hold for the rules in site/src/rules, for every input.
 - **Predictions.** An orbit within 0.05 hours of an unnamed moon is never "ruled out". A scan that's
   aimed at an open prediction always settles it, and rules the orbit out if its strip has no gap.
   A miss rules out every orbit that matches one of its gaps by the same ratio.
+- **Naming an orbit that the advice calls ready always finds a moon.** That the advice says so of
+  every certain orbit, as defined above, is only tested.
 - **The survey tells no more than it's asked.** A new one tells only how many moons there are. A
   scan tells only which gaps are in its strip, and a refusal tells nothing. A verdict tells only of
   a moon within 0.05 hours of the guess. The unnamed moons are given out, all of them, only once the
@@ -81,9 +89,8 @@ other control can, and that only game.stet is dealt the hidden moons.
 
 Otherwise the proofs stop at the rules, and say nothing of a call that panics. They don't cover what
 the page passes in, such as the aim, the limit or par, or how it shows the answers. Smudges are
-hints that come from the dealer, so the proofs of secrecy leave them out. For example, one within
-about 4.5% of the ring's edge always hides a gap. And anyone who runs the dealer can work out a
-sky's moons from its number.
+hints that come from the dealer, so the proofs of secrecy leave them out. And anyone who runs the
+dealer can work out a sky's moons from its number.
 
 ## What's only tested
 
@@ -96,7 +103,8 @@ sky's moons from its number.
   game. That's tried after every move of random games, and on text that the first release saved.
   Page tests also replay the game's record after every event.
 - What the advice says about the hidden moons is true. That's tried after every move of random
-  games, and "hiding a second gap" in 6,000 skies. Each of its sentences is read back from the page.
+  games, on every suspect of every gap in 400 skies, and "hiding a second gap" in 6,000 skies. Each
+  of its sentences is read back from the page.
 - The moons' cards agree with the survey, and list every moon after a loss.
 - All else that the page shows and does: the figures, the canvases (by reading pixels), the mouse,
   touch and keys, links and saving.
@@ -108,7 +116,7 @@ sky's moons from its number.
 
 - site/src/rules has the rules, with no vars or views. Start with resonance.stet, and then
   system.stet, notebook.stet, survey.stet and play.stet. proofs/secrecy.stet there proves that the
-  survey keeps its secrets.
+  survey keeps its secrets, and proofs/certainty.stet that a certain orbit has a moon.
 - site/src/paint draws the canvases from a `Scene`, which has only what the player may see.
 - In site/src, game.stet and skies.stet hold the state, and the rest is views, words and sound.
 

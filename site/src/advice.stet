@@ -4,7 +4,7 @@ import ./rules/notebook { Notebook }
 import ./rules/play { Play }
 import ./rules/resonance { Orbit, Place, orbit_text, place_text }
 import ./rules/smudge { leads }
-import ./rules/survey { Survey }
+import ./rules/survey { Survey, certain_orbit_has_a_moon }
 import ./words
 
 pub fn advice(survey: Survey, bench: Bench, smudges: [Place]) -> Text {
@@ -15,7 +15,8 @@ pub fn advice(survey: Survey, bench: Bench, smudges: [Place]) -> Text {
   (notes, can_scan) = (survey.notes, survey.scans_left() > 0)
   if bench.held_trial() is some(trial) {
     moon = "moon {words.letter(bench.held)}"
-    return objection(notes, trial, moon) else support(notes, trial, moon, can_scan)
+    return objection(notes, trial, moon)
+      else support(notes, trial, moon, survey.moon_count(), can_scan)
   }
 
   if bench.gap is not none {
@@ -38,6 +39,8 @@ pub fn advice(survey: Survey, bench: Bench, smudges: [Place]) -> Text {
 }
 
 fn objection(notes: Notebook, trial: Orbit, moon: Str) -> Text? {
+  claim if result is some(said) { not said.ends_with("ready.") }
+
   if notes.has_missed(trial) {
     orbit = if notes.misses.has(trial) { "that orbit" } else { "nearly that orbit" }
     return "You've named {orbit} before, and nothing was there."
@@ -55,13 +58,19 @@ fn objection(notes: Notebook, trial: Orbit, moon: Str) -> Text? {
   none
 }
 
-fn support(notes: Notebook, trial: Orbit, moon: Str, can_scan: Bool) -> Text {
+fn support(notes: Notebook, trial: Orbit, moon: Str, moon_count: Size, can_scan: Bool) -> Text {
+  claim result.ends_with("ready.") == notes.is_certain(trial, moon_count)
+
   matches = notes.match_count(trial)
   can_check = can_scan and matches < notes.predictions(trial).size
   if matches == 0 {
     remedy = way_to_a_match(not notes.unexplained_gaps().is_empty(), can_scan)
+    prove remedy.size >= 6 and not remedy.ends_with("ready.")
     return "No gap that you've measured keeps time with {moon}. {remedy}"
   }
+
+  agreement = "{matches.with_noun("gap keeps", "gaps keep")} time with {moon}"
+  if notes.is_certain(trial, moon_count) { return "{agreement}. Name its orbit when you're ready." }
 
   if matches == 1 and can_check {
     return "If {moon} is real, there's a gap at each of its question marks too. Scan one to find out."
@@ -71,12 +80,17 @@ fn support(notes: Notebook, trial: Orbit, moon: Str, can_scan: Bool) -> Text {
     return "That fits, but a moon at {orbit_text(rival)} h would clear the same {if matches == 1 { "gap" } else { "gaps" }}."
   }
 
-  agreement = "{matches.with_noun("gap keeps", "gaps keep")} time with {moon}."
   if can_check {
-    "{agreement} Name its orbit, or check one more in case that's a coincidence."
-  } else {
-    "{agreement} Name its orbit when you're ready."
+    return "{agreement}. Name its orbit, or check one more in case that's a coincidence."
   }
+
+  caution = if can_scan {
+    "Rule out one gap's other ratios to be sure."
+  } else {
+    "Naming it would be a bet."
+  }
+
+  "{agreement}, but other moons could have cleared them. {caution}"
 }
 
 table way_to_a_match(has_gap_to_explain: Bool, can_scan: Bool) -> Str {
@@ -91,6 +105,9 @@ pub fn ready_orbit_finds_a_moon(edit play: Play, smudges: [Place]) -> Bool {
   claim result
 
   said = advice(play.survey, play.bench, smudges)
-  if not said.ends_with("Name its orbit when you're ready.") { return true }
+  if not said.ends_with("ready.") { return true }
+  trial = play.bench.held_trial() else return false
+  prove play.survey.notes.is_certain(trial, play.survey.moon_count())
+  proof certain_orbit_has_a_moon(play.survey, trial)
   play.name_orbit() is some(:discovered(_))
 }

@@ -33,22 +33,22 @@ test "the advice leads a newcomer past Saturn's two false moons to Mimas" with t
 // This sky's moons are at 22.43 and 29.47 hours.
 test "the advice follows the moon in hand, and goes on after one is named" with test_tabs {
   tab = open_sky("/?sky=duet-1")
-  press_ring(tab, 7.47)
+  tab.click("Scan the smudge at 7.47 h")
   try_ratio(tab, "3:1")
   check_prediction(tab, "8.97")
-  about_a =
-    "gaps keep time with moon A. Name its orbit, or check one more in case that's a coincidence."
-  expect text_of(tab, "#advice") == "2 {about_a}"
+  expect text_of(tab, "#advice")
+    == "2 gaps keep time with moon A. Name its orbit, or check one more in case that's a coincidence."
   press_ring(tab, 9.82)
   try_ratio(tab, "3:1")
   expect text_of(tab, "#advice").starts_with("If moon B is real")
   for hours in ["11.79", "14.74"] { check_prediction(tab, hours) }
   expect text_of(tab, "#advice")
-    == "3 gaps keep time with moon B. Name its orbit when you're ready."
+    == "3 gaps keep time with moon B, but other moons could have cleared them. Rule out one gap's other ratios to be sure."
   tab.click("Name this orbit")
 
-  // The scan at 14.74 hours also caught A's gap at 14.95.
-  expect text_of(tab, "#advice") == "3 {about_a}"
+  // The scan at 14.74 hours also caught A's gap at 14.95, and now no other moon is hiding.
+  expect text_of(tab, "#advice")
+    == "3 gaps keep time with moon A. Name its orbit when you're ready."
   tab.click("Name this orbit")
   expect text_of(tab, "#advice").starts_with("Here's the whole ring")
 }
@@ -139,6 +139,14 @@ test "the advice doesn't vouch for a false moon that matches all its predictions
   check_prediction(tab, "12.03")
   doubt = "2 gaps keep time with moon A, but other moons could have cleared them."
   expect text_of(tab, "#advice") == "{doubt} Rule out one gap's other ratios to be sure."
+  expect not tab.is_disabled("Name this orbit")
+
+  for hours in [7.1, 7.4, 7.7, 8.5, 8.8, 9.1, 9.9, 10.3, 10.7, 11.1, 13.0] {
+    press_ring(tab, hours)
+  }
+
+  tab.click("Study the gap at 14.44 h")
+  expect text_of(tab, "#advice") == "{doubt} Naming it would be a bet."
   tab.click("Name this orbit")
   expect text_of(tab, "#news") == "No moon orbits at 36.10 h."
 }
@@ -211,7 +219,7 @@ fn check_trial_advice(said: Str, trial: Orbit, notes: Notebook, hidden: [Orbit])
   }
 
   // One gap is only enough when its other suspects have all been ruled out.
-  if said.starts_with("1 gap keeps") { expect is_right }
+  if said.starts_with("1 gap keeps") { expect is_right and said.ends_with("ready.") }
 }
 
 fn check_smudge_advice(said: Str, smudges: [Place], notes: Notebook, hidden: [Orbit]) {

@@ -33,7 +33,8 @@ pub view Help(on.close) {
       </li>
       <li>
         <b>"Check a prediction. "</b>
-        "Solid ring rules that orbit out, and another gap supports it. No two moons share a gap."
+        "Solid ring rules that orbit out, and another gap supports it. No two moons share a gap. "
+        "But gaps from different moons can mimic one moon, so rule out a gap's other ratios to be sure."
       </li>
       <li>
         <b>"Name the orbit, "</b>

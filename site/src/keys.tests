@@ -52,6 +52,7 @@ test "the help works an example, and keys don't reach the game behind it" {
   tab.press("right")
   tab.click("How to play")
   expect text_of(tab, "#example span") == "8.00 h | 9.60 h | 12.00 h | 14.40 h | 16.00 h"
+  expect text_of(tab, ".help li").contains("gaps from different moons can mimic one")
   tab.press("s")
   tab.click("Back to the sky")
   expect text_of(tab, "#scans-left") == "7 scans left"

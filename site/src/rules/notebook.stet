@@ -1,8 +1,8 @@
 // What the player has seen so far, and what that says about a trial moon. Nothing here knows where
 // the hidden moons are.
 import ./resonance {
-  Orbit, Place, Ratio, clears, dust_lap, inner_edge, outer_edge, suspects, ticks_per_hundredth,
-  ticks_per_step,
+  Orbit, Place, Ratio, clears, dust_lap, inner_edge, outer_edge, suspect, suspects,
+  ticks_per_hundredth, ticks_per_step,
 }
 import ./strip { Strip }
 
@@ -102,6 +102,21 @@ pub fn Notebook.rival(self, trial: Orbit) -> Orbit? {
     not is_near(other, trial)
       and not @rules_out(other)
       and matched.all(mine => findings.has(mine.finding))
+  })
+}
+
+// Whether what's been seen leaves no doubt that a moon is hiding at this orbit.
+pub fn Notebook.is_certain(self, trial: Orbit, moon_count: Size) -> Bool {
+  if @rules_out(trial) or @match_count(trial) == 0 { return false }
+  Ratio.all.any(ratio => @finding(trial, ratio) is some(:matched(gap)) and @leaves_only(ratio, gap))
+    or (moon_count - @moons.size == 1 and @rival(trial) is none)
+}
+
+// Whether the gap's suspects by all the other ratios are ruled out.
+pub fn Notebook.leaves_only(self, ratio: Ratio, gap: Place) -> Bool {
+  Ratio.all.all(other => {
+    orbit = suspect(gap, other) else return true
+    other == ratio or @rules_out(orbit)
   })
 }
 

@@ -1,7 +1,7 @@
 import ./resonance { Place, inner_edge, outer_edge }
 
 // A stretch of the ring, in ticks, with both of its ends.
-pub data Strip { from: Int, to: Int }
+pub data Strip { from: Size, to: Size }
 
 // A scan reaches 1.5% to each side of its aim, so that all scans look equally wide on the chart.
 pub fn Strip.around(aim: Place) -> Strip {

@@ -1,10 +1,11 @@
 // One game. The system is private to this file, so the rest of the page learns about it only by
 // scanning, by naming an orbit, or once the game is over.
 import ./notebook { Notebook, is_near, leeway }
-import ./resonance { Orbit, Place, Ratio, clears, dust_lap }
+import ./resonance { Orbit, Place, Ratio, clears, dust_lap, suspects }
 import ./strip { Strip }
 import ./system { System, gaps_keep_away, moons_keep_apart, resolution }
 
+part proofs/certainty
 part proofs/secrecy
 
 // The survey is lost when this many wrong orbits have been named.
