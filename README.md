@@ -78,7 +78,7 @@ These hold for the rules in site/src/rules, for every input.
 - **The survey tells no more than it's asked.** A new one tells only how many moons there are. A
   scan tells only which gaps are in its strip, and a refusal tells nothing. A verdict tells only of
   a moon within 0.05 hours of the guess. The unnamed moons are given out, all of them, only once the
-  game is over.
+  game is over. Two games that have shown you the same things get the same advice.
 - **A reload gives nothing back and takes nothing away.** Replaying a game's record on the same
   moons restores its scans, gaps, named moons, misses and ending. Keeping a game leaves the 29
   latest others that you've begun as they were, and never lowers your best stars. A sky that you've

@@ -4,7 +4,7 @@ import ./rules/notebook { Notebook }
 import ./rules/play { Play }
 import ./rules/resonance { Orbit, Place, orbit_text, place_text }
 import ./rules/smudge { leads }
-import ./rules/survey { Survey, certain_orbit_has_a_moon }
+import ./rules/survey { Survey, certain_orbit_has_a_moon, look_alike }
 import ./words
 
 pub fn advice(survey: Survey, bench: Bench, smudges: [Place]) -> Text {
@@ -110,4 +110,14 @@ pub fn ready_orbit_finds_a_moon(edit play: Play, smudges: [Place]) -> Bool {
   prove play.survey.notes.is_certain(trial, play.survey.moon_count())
   proof certain_orbit_has_a_moon(play.survey, trial)
   play.name_orbit() is some(:discovered(_))
+}
+
+pub proof fn advice_keeps_the_moons_secret(
+  one: Survey,
+  other: Survey,
+  bench: Bench,
+  smudges: [Place],
+) {
+  require look_alike(one, other)
+  claim advice(one, bench, smudges) == advice(other, bench, smudges)
 }

@@ -3,7 +3,7 @@
 part of survey
 
 // This is all that a survey shows, apart from the moons that it reveals once it's over.
-spec fn look_alike(one: Survey, other: Survey) -> Bool {
+pub spec fn look_alike(one: Survey, other: Survey) -> Bool {
   one.notes == other.notes
     and one.scan_limit == other.scan_limit
     and one.scans_left() == other.scans_left()
