@@ -95,3 +95,21 @@ test "after a loss, a named moon keeps its card, and the others replace the gues
   tab.click("Copy a challenge")
   expect (tab.copied() else "").starts_with("I found 1 of 4 moons at Spica 42 in 0 scans.")
 }
+
+test "a loss gives a right trial's letter to its moon, and so does a reload" {
+  gives_up = each(true, false)
+  tab = open_sky("/?sky=quartet-42")
+  tab.click("Scan the smudge at 11.33 h")
+  try_ratio(tab, "2:1")
+  if gives_up {
+    give_up(tab)
+  } else {
+    tab.click("B Not placed yet")
+    for hours in [25.0, 30.0] { name_orbit(tab, hours) }
+  }
+
+  moons = "A Lyra was at 22.81 h | B Calypso was at 19.53 h | C Rondo was at 31.57 h | D Minuet was at 36.75 h"
+  expect text_of(tab, ".moon > .ghost") == moons
+  tab.reload()
+  expect text_of(tab, ".moon > .ghost") == moons
+}
