@@ -1,5 +1,6 @@
 import json
-import ./dealer { deal }
+import ./bench { Slot }
+import ./dealer { SkyNumber, deal }
 import ./helpers { random_game }
 
 test "a game that's saved after any move is restored just as it was" (sky: SkyId, seed: u32) {
@@ -34,4 +35,56 @@ test "random games end in every way, even with four moons" {
   expect endings.count(survey => survey.notes.misses.size == 2) >= 10
   expect endings.count(survey => survey.stage() == :lost and survey.notes.misses.size < 2) >= 10
   expect endings.count(survey => survey.scans_left() == 0) >= 5
+}
+
+// Where a slot's trial is put, by one of the sky's moons. An error of 6 is just too far.
+data Guess { moon: Index, error: Error }
+type Index = Int where 0 <= it < 4
+type Error = Int where -6 <= it <= 6
+
+fn check_letters(before: [Slot], lost: Play, moons: [Orbit]) {
+  expect lost.survey.stage() == :lost
+  shown = lost.bench.slots.filter_map(slot => slot.orbit())
+  expect shown.sorted() == moons.sorted()
+  var guessed = List<Orbit>()
+  for letter, slot in before {
+    orbit = slot.orbit() else continue
+    moon = moons.first_where(moon => (moon - orbit).abs() <= 5) else continue
+    if slot is :trial(_) and (before.has(:named(moon)) or guessed.has(moon)) { continue }
+    expect shown[letter] == moon
+    guessed.push(moon)
+  }
+
+  others = shown.filter(moon => not guessed.has(moon))
+  expect others == others.sorted()
+}
+
+test "a random game's loss letters its moons by the trials that stood" (sky: SkyId, seed: u32) {
+  moments = random_game(sky, seed)
+  end = moments.find_where(play => play.survey.stage() == :lost) else return
+  for play in moments[end..] {
+    check_letters(moments[end - 1].bench.slots, play, deal(sky).system.moons)
+  }
+}
+
+// The named moon's slot may have a trial too, as it does when another tab named it.
+test "any saved loss letters its moons by its trials" (
+  number: SkyNumber,
+  guesses: [Guess?; 4],
+  named: (Index, Index)?,
+) {
+  sky = SkyId { level: :quartet, number }
+  system = deal(sky).system
+  trials = guesses.map(guess => Orbit.of(system.moons[(try guess).moon] + (try guess).error))
+  var steps = List<Step>()
+  if named is some((slot, moon)) { steps.push(:named(slot, system.moons[moon])) }
+  before = Play.resume(Record { sky, steps, trials }, system).bench.slots
+  for letter, trial in trials {
+    if trial is some(orbit) and before[letter].is_open() { expect before[letter] == :trial(orbit) }
+  }
+
+  steps.push(:gave_up)
+  lost = Play.resume(Record { sky, steps, trials }, system)
+  check_letters(before, lost, system.moons)
+  expect Play.resume(lost.record(), system) == lost
 }
