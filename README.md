@@ -26,6 +26,10 @@ It's written in Stet. Stet's pages are experimental, and this one has only been 
   question marks left. A certain orbit isn't ruled out, and matches a gap. Also, either some gap that
   it matches has had its suspects by all the other ratios ruled out, or just one moon is hiding and
   no rival would clear the same gaps. An uncertain orbit can still be named.
+- **After a loss, an unnamed moon takes the letter of a trial within 0.05 hours of it,** the earliest
+  if there are several. The other unnamed moons take the remaining letters, shortest lap first, and
+  named moons keep theirs. A reload shows the same letters. Losses that earlier releases saved open
+  as if they had no trials.
 
 ## Limits
 
@@ -105,7 +109,7 @@ dealer can work out a sky's moons from its number.
 - What the advice says about the hidden moons is true. That's tried after every move of random
   games, on every suspect of every gap in 400 skies, and "hiding a second gap" in 6,000 skies. Each
   of its sentences is read back from the page.
-- The moons' cards agree with the survey, and list every moon after a loss.
+- The moons' cards agree with the survey, and list every moon under the right letter after a loss.
 - All else that the page shows and does: the figures, the canvases (by reading pixels), the mouse,
   touch and keys, links and saving.
 - If two tabs move in the same sky before either hears of the other, the saved moves are played

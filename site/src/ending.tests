@@ -62,11 +62,11 @@ test "giving up asks first" {
 test "giving up lists every moon, at each level" {
   (code, moons) = each(
     ("solo-42", "A Vesper was at 18.76 h"),
-    ("duet-42", "A Cadence was at 24.90 h | B Tabla was at 21.95 h"),
+    ("duet-42", "A Cadence was at 21.95 h | B Tabla was at 24.90 h"),
     ("trio-42", "A Presto was at 22.21 h | B Viola was at 30.32 h | C Largo was at 32.66 h"),
     (
       "quartet-42",
-      "A Lyra was at 36.75 h | B Calypso was at 19.53 h | C Rondo was at 31.57 h | D Minuet was at 22.81 h",
+      "A Lyra was at 19.53 h | B Calypso was at 22.81 h | C Rondo was at 31.57 h | D Minuet was at 36.75 h",
     ),
   )
   tab = open_sky("/?sky={code}")
@@ -82,7 +82,7 @@ test "after a loss, a named moon keeps its card, and the others replace the gues
   for hours in [31.6, 28.0, 34.0] { name_orbit(tab, hours) }
   wait(3s)
   moons =
-    "A Lyra was at 36.75 h | B Calypso was at 19.53 h | C Rondo 31.57 h | D Minuet was at 22.81 h"
+    "A Lyra was at 19.53 h | B Calypso was at 22.81 h | C Rondo 31.57 h | D Minuet was at 36.75 h"
   expect text_of(tab, "#outcome") == "Survey lost"
   expect text_of(tab, ".moon > .ghost") == moons
 

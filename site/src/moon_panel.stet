@@ -54,7 +54,7 @@ view MoonCard(index: Size, slot: Slot) {
       <i class="token" class.named={slot is :named(_)}>{words.letter(index)}</i>
       match slot {
         :empty => <small>"Not placed yet"</small>
-        :named(orbit) | :overlooked(orbit) => {
+        :named(orbit) | :overlooked(orbit, _) => {
           <b>{names.moon(game.sky, index)}</b>
           <small>
             if slot is :named(_) { "{orbit_text(orbit)} h" } else { "was at {orbit_text(orbit)} h" }

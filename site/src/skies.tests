@@ -139,6 +139,15 @@ test "games that the first release saved still open" {
   expect text_of(tab, ".best") == "☆☆☆ | ★★☆ | ☆☆☆ | ☆☆☆"
 }
 
+test "a loss that was saved without its trials lists the unnamed moons by their laps" {
+  tab = open_blank_tab()
+  loss = `{"games":[{"sky":{"level":"quartet","number":42},"steps":[{"named":[1,3157]},"gave_up"],`
+    + `"trials":[null,null,null,null],"held":0}],"best_stars":[["quartet",0]]}`
+  tab.store(:local, "journal", loss)
+  tab.visit("/")
+  expect text_of(tab, ".moon small") == "was at 19.53 h | 31.57 h | was at 22.81 h | was at 36.75 h"
+}
+
 test "saved text that can't be read doesn't stop a new game from being kept" {
   tab = open_blank_tab()
   tab.store(:local, "journal", first_journal.replace("44820", "7"))
@@ -229,4 +238,15 @@ test "a tab that catches up as a trial moon is placed keeps that moon" {
   press_track(tab, 35.0)
   expect text_of(tab, ".moon > .ghost") == "A 35.00 h 0 of 2 gaps seen | B Minuet 29.47 h"
   expect text_of(tab, "#question") == "Which rhythm cleared 7.48 h? Try moon A at:"
+}
+
+test "a right trial keeps its letter when another tab names the moon after it, and gives up" {
+  tab = open_sky("/?sky=quartet-42")
+  press_track(tab, 22.81)
+  tab.click("B Not placed yet")
+  sky = SkyId { level: :quartet, number: 42 }
+  elsewhere = Journal { games: [Record { sky, steps: [:named(1, 3157), :gave_up] }] }
+  tab.store(:local, "journal", json.encode(elsewhere), is_heard: false)
+  press_track(tab, 31.57)
+  expect text_of(tab, ".moon small") == "was at 22.81 h | 31.57 h | was at 19.53 h | was at 36.75 h"
 }

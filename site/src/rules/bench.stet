@@ -1,15 +1,24 @@
 // The player's working guesses: a slot for each moon, the slot that's in hand, and the gap that
 // they're trying to explain. Guessing is free, and changes nothing in the survey.
-import ./notebook { Notebook }
+import ./notebook { Notebook, is_near }
 import ./resonance { Orbit, Place, suspects }
 import ./strip { Strip }
 
-pub type Slot = empty | trial(Orbit) | named(Orbit) | overlooked(Orbit)
+// An overlooked moon remembers the trial that it replaced, so that a saved loss keeps its letters.
+pub type Slot = empty | trial(Orbit) | named(Orbit) | overlooked(moon: Orbit, trial: Orbit?)
 
 pub fn Slot.orbit(self) -> Orbit? {
   match self {
     :empty => none
-    :trial(orbit) | :named(orbit) | :overlooked(orbit) => orbit
+    :trial(orbit) | :named(orbit) | :overlooked(orbit, _) => orbit
+  }
+}
+
+pub fn Slot.guess(self) -> Orbit? {
+  match self {
+    :empty | :named(_) => none
+    :trial(orbit) => orbit
+    :overlooked(_, trial) => trial
   }
 }
 
@@ -76,11 +85,22 @@ pub fn Bench.settle(edit self, moon: Orbit, notes: Notebook) {
   if notes.unexplained_gaps().first() is some(gap) { @study(gap, notes) }
 }
 
-// When the survey is over, the moons that weren't named take the place of the guesses.
-pub fn Bench.close(edit self, take overlooked: List<Orbit>) {
+// When the survey is over, each moon that wasn't named replaces the first trial that was right
+// about it. The rest fill the slots that are left, shortest lap first.
+pub fn Bench.close(edit self, overlooked: [Orbit]) {
   @gap = none
-  for edit slot in @slots {
-    if slot.is_open() and overlooked.pop() is some(moon) { slot = :overlooked(moon) }
+  var unguessed = List<Orbit>()
+  for moon in overlooked {
+    if @slots.find_where(slot => slot is :trial(orbit) and is_near(orbit, moon)) is some(index) {
+      @slots[index] = :overlooked(moon, @slots[index].guess())
+    } else {
+      unguessed.push(moon)
+    }
+  }
+
+  for moon in unguessed.sorted() {
+    index = @slots.find_where(slot => slot.is_open()) else panic("each moon has a slot")
+    @slots[index] = :overlooked(moon, @slots[index].guess())
   }
 }
 
@@ -102,7 +122,7 @@ fn strength(slot: Slot, notes: Notebook) -> Int {
   match slot {
     :empty => -1
     :trial(orbit) => if notes.rules_out(orbit) { -1 } else { notes.match_count(orbit) }
-    :named(_) | :overlooked(_) => Int.max_value()
+    :named(_) | :overlooked(_, _) => Int.max_value()
   }
 }
 

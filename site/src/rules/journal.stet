@@ -81,9 +81,11 @@ pub fn Record.replay(self, edit survey: Survey) -> Bench {
   studied = if @gap is some(gap) and unexplained.has(gap) { @gap } else { unexplained.first() }
   if studied is some(gap) { bench.study(gap, survey.notes) }
 
+  // If another tab has named a trial's slot, that trial mustn't push out one that's still in its
+  // own.
   for slot, trial in @trials {
     bench.hold(slot)
-    if trial is some(orbit) { bench.place(orbit) }
+    if trial is some(orbit) and (bench.held == slot or bench.held_trial() is none) { bench.place(orbit) }
   }
 
   bench.hold(@held)

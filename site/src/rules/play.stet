@@ -28,7 +28,7 @@ pub fn Play.record(self) -> Record {
   Record {
     sky: @sky,
     steps: @steps,
-    trials: @bench.slots.map(slot => if slot.is_open() { slot.orbit() } else { none }),
+    trials: @bench.slots.map(slot => slot.guess()),
     held: @bench.held,
     gap: @bench.gap,
   }

@@ -21,7 +21,7 @@ test "the bench agrees with the survey after every move" (sky: SkyId, seed: u32)
       expect slots.filter_map(slot => slot.orbit()).sorted() == moons.sorted()
       expect play.bench.gap is none and not slots.any(slot => slot.is_open())
     } else {
-      expect slots[play.bench.held].is_open() and not slots.any(slot => slot is :overlooked(_))
+      expect slots[play.bench.held].is_open() and not slots.any(slot => slot is :overlooked(_, _))
       unexplained = notes.unexplained_gaps()
       expect if play.bench.gap is some(gap) { unexplained.has(gap) } else { unexplained.is_empty() }
     }
@@ -62,9 +62,12 @@ fn check_letters(before: [Slot], lost: Play, moons: [Orbit]) {
 test "a random game's loss letters its moons by the trials that stood" (sky: SkyId, seed: u32) {
   moments = random_game(sky, seed)
   end = moments.find_where(play => play.survey.stage() == :lost) else return
-  for play in moments[end..] {
-    check_letters(moments[end - 1].bench.slots, play, deal(sky).system.moons)
-  }
+  bench = moments[end - 1].bench
+  var before = copy bench.slots
+
+  // One random move may both place a trial and miss with it.
+  if moments[end].survey.notes.misses.get(1) is some(miss) { before[bench.held] = :trial(miss) }
+  for play in moments[end..] { check_letters(before, play, deal(sky).system.moons) }
 }
 
 // The named moon's slot may have a trial too, as it does when another tab named it.
