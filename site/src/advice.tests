@@ -1,6 +1,6 @@
 import test_tabs
 import ./helpers {
-  check_prediction, give_up, name_orbit, open_sky, press_ring, press_track, text_of, try_ratio,
+  check_prediction, give_up, name_orbit, open_sky, press_ring, press_track, struck_tiles, text_of, try_ratio,
 }
 import ./rules/dealer { Deal, Level, SkyId, deal }
 import ./rules/helpers as games { random_game }
@@ -140,6 +140,7 @@ test "the advice doesn't vouch for a false moon that matches all its predictions
   doubt = "2 gaps keep time with moon A, but other moons could have cleared them."
   expect text_of(tab, "#advice") == "{doubt} Rule out one gap's other ratios to be sure."
   expect not tab.is_disabled("Name this orbit")
+  expect struck_tiles(tab) == ["5:3 24.07 h ruled out"]
 
   for hours in [7.1, 7.4, 7.7, 8.5, 8.8, 9.1, 9.9, 10.3, 10.7, 11.1, 13.0] {
     press_ring(tab, hours)

@@ -57,3 +57,17 @@ pub fn give_up(tab: BrowserTab) {
   tab.click("Give up")
   tab.click("Show the moons")
 }
+
+// What a screen reader says of each suspect's tile that's struck through.
+pub fn struck_tiles(tab: BrowserTab) -> List<Text> {
+  tab.texts(css("#suspects .ruled-out b")).map(ratio => tab.name_of(css("#suspects button", showing: ratio)))
+}
+
+// How a suspect's dot looks, going by its middle and its rim.
+pub fn dot_at(tab: BrowserTab, hours: F64) -> Text {
+  middle = tab.color_at(chart(), track_x(tab, hours), 218.0)
+  if (middle.r, middle.g, middle.b) == (233, 201, 139) { return "gold" }
+  rim = tab.color_at(chart(), track_x(tab, hours), 213.5)
+  is_gray = [rim.r, rim.g, rim.b].all(part => 120 <= part <= 185)
+  if middle.r < 20 and is_gray { "hollow gray" } else { "none" }
+}

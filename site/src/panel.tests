@@ -1,5 +1,7 @@
 import test_tabs { css }
-import ./helpers { check_prediction, open_sky, press_ring, text_of, try_ratio }
+import ./helpers {
+  check_prediction, dot_at, open_sky, press_ring, press_track, struck_tiles, text_of, try_ratio,
+}
 
 with test_tabs
 
@@ -40,4 +42,16 @@ test "a gap is studied by pressing it on the chart, or in the list" {
   expect text_of(tab, "#question") == "Which rhythm cleared 11.31 h? Try moon A at:"
   tab.click("Study the gap at 7.54 h")
   expect text_of(tab, "#suspects button:enabled") == "3:1 22.62 h | 5:2 18.85 h"
+}
+
+test "a suspect that's ruled out looks it before it's been tried, and says why when it's pressed" {
+  presses_tile = each(true, false)
+  tab = open_sky()
+  for hours in ["12.45", "11.30"] { tab.click("Scan the smudge at {hours} h") }
+  expect [18.85, 22.62, 28.28, 33.93].map(hours => dot_at(tab, hours))
+    == ["hollow gray", "gold", "gold", "gold"]
+  expect struck_tiles(tab) == ["5:3 18.85 h ruled out"]
+  if presses_tile { try_ratio(tab, "5:3") } else { press_track(tab, 18.85) }
+  expect text_of(tab, "#advice").contains("a gap at 12.57 h, but the ring is solid")
+  expect struck_tiles(tab) == ["5:3 18.85 h ruled out"]
 }
