@@ -67,7 +67,7 @@ pub fn struck_tiles(tab: BrowserTab) -> List<Text> {
 pub fn dot_at(tab: BrowserTab, hours: F64) -> Text {
   middle = tab.color_at(chart(), track_x(tab, hours), 218.0)
   if (middle.r, middle.g, middle.b) == (233, 201, 139) { return "gold" }
-  rim = tab.color_at(chart(), track_x(tab, hours), 213.5)
+  rim = tab.color_at(chart(), track_x(tab, hours), 214.5)
   is_gray = [rim.r, rim.g, rim.b].all(part => 120 <= part <= 185)
   if middle.r < 20 and is_gray { "hollow gray" } else { "none" }
 }

@@ -1,7 +1,13 @@
-import test_tabs { css }
+import json
+import test_tabs { css, open_blank_tab }
 import ./helpers {
   check_prediction, dot_at, open_sky, press_ring, press_track, struck_tiles, text_of, try_ratio,
 }
+import ./rules/dealer { SkyId }
+import ./rules/helpers as games { random_game }
+import ./rules/journal { Journal, Record }
+import ./rules/notebook { Notebook }
+import ./rules/resonance { Orbit, Ratio, orbit_text, suspect, suspects }
 
 with test_tabs
 
@@ -54,4 +60,52 @@ test "a suspect that's ruled out looks it before it's been tried, and says why w
   if presses_tile { try_ratio(tab, "5:3") } else { press_track(tab, 18.85) }
   expect text_of(tab, "#advice").contains("a gap at 12.57 h, but the ring is solid")
   expect struck_tiles(tab) == ["5:3 18.85 h ruled out"]
+}
+
+type Cause = solid_ring | named_moons_gap | miss
+
+fn is_out_for(cause: Cause, orbit: Orbit, notes: Notebook) -> Bool {
+  match cause {
+    :solid_ring => notes.predictions(orbit).any(it => it.finding == :solid)
+    :named_moons_gap => notes.predictions(orbit).any(it => it.finding is :taken(_))
+    :miss => notes.has_missed(orbit)
+  }
+}
+
+// A moment of a random game at which one of the suspects on show is out for just this cause.
+// Its trial moons are left out, since they could cover a dot.
+fn moment_with(cause: Cause, sky: SkyId) -> Record {
+  for seed in 0..1000 {
+    for play in random_game(sky, u32(seed)) {
+      gap = play.bench.gap else continue
+      for orbit in suspects(gap) {
+        if Cause.all.filter(it => is_out_for(it, orbit, play.survey.notes)) == [cause] {
+          return Record { ..play.record(), trials: [] }
+        }
+      }
+    }
+  }
+
+  panic("no random game had such a suspect")
+}
+
+test "whatever rules a suspect out, its tile and its dot agree with its card" {
+  set_time_limit(120s)
+  record = moment_with(each(Cause.all), SkyId { level: :quartet, number: 14 })
+  tab = open_blank_tab()
+  tab.store(:local, "journal", json.encode(Journal { games: [record] }))
+
+  tab.visit("/")
+  tab.set_frame_rate(4)
+  gap = record.gap else panic("a gap is being studied")
+  offers = Ratio.all.filter_map(ratio => (ratio, try suspect(gap, ratio)))
+  dots = offers.map(((_, orbit)) => dot_at(tab, F64(orbit) / 100.0))
+  struck = struck_tiles(tab)
+  for index, (ratio, orbit) in offers {
+    try_ratio(tab, ratio.label())
+    is_out = text_of(tab, ".held small") == "Ruled out"
+    expect struck.has("{ratio.label()} {orbit_text(orbit)} h ruled out") == is_out
+    expect dots[index] == if is_out { "hollow gray" } else { "gold" }
+    expect struck_tiles(tab) == struck and not struck.is_empty()
+  }
 }
