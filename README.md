@@ -22,10 +22,14 @@ It's written in Stet. Stet's pages are experimental, and this one has only been 
 
 ## What the page tells you
 
+The advice, tiles and dots go only by what you've been shown.
+
 - **The advice ends "Name its orbit when you're ready" exactly when the orbit is certain,** even with
   question marks left. A certain orbit isn't ruled out, and matches a gap. Also, either some gap that
   it matches has had its suspects by all the other ratios ruled out, or just one moon is hiding and
   no rival would clear the same gaps. An uncertain orbit can still be named.
+- **A suspect that's ruled out** has a struck-through tile, which tells a screen reader "ruled out",
+  and a hollow gray dot, whether or not you've tried it. Press either to see why.
 - **After a loss, an unnamed moon takes the letter of a trial within 0.05 hours of it,** the earliest
   if there are several. The other unnamed moons take the remaining letters, shortest lap first, and
   named moons keep theirs. A reload shows the same letters. Losses that earlier releases saved open

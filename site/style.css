@@ -99,6 +99,8 @@ button:not(.primary, .ghost, .danger):enabled:hover { border-color: var(--faint)
 .tiles b { font-size: 0.9375rem }
 .tiles span, .tiles em { font-size: 0.75rem; font-style: normal }
 .tiles button[aria-pressed=true] { box-shadow: 0 0 0 1.5px var(--moon); background: color-mix(in srgb, var(--moon) 20%, var(--panel)) }
+.tiles .ruled-out :is(b, span) { color: var(--faint); text-decoration: line-through }
+.tiles .ruled-out .beats { filter: grayscale(1); opacity: 0.5 }
 
 .beats { width: 48px; height: 16px; fill: var(--gold) }
 .beats path { stroke: var(--faint); stroke-width: 0.75 }

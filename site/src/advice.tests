@@ -1,6 +1,7 @@
 import test_tabs
 import ./helpers {
-  check_prediction, give_up, name_orbit, open_sky, press_ring, press_track, struck_tiles, text_of, try_ratio,
+  check_prediction, give_up, name_orbit, open_sky, press_ring, press_track, struck_tiles, text_of,
+  try_ratio,
 }
 import ./rules/dealer { Deal, Level, SkyId, deal }
 import ./rules/helpers as games { random_game }

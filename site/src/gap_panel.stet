@@ -37,8 +37,10 @@ pub view Gaps() {
 
 view Suspect(gap: Place, ratio: Ratio) {
   live orbit = suspect(gap, ratio)
+  live is_ruled_out = @orbit is some(orbit) and game.survey.notes.rules_out(orbit)
 
   <button
+    class.ruled-out={@is_ruled_out}
     disabled={@orbit is none}
     aria-pressed={@orbit is not none and @orbit == game.bench.held_trial()}
     on.click={game.try_ratio(ratio)}
@@ -48,6 +50,7 @@ view Suspect(gap: Place, ratio: Ratio) {
     <span>
       if @orbit is some(orbit) { "{orbit_text(orbit)} h" } else { "no orbit" }
     </span>
+    if @is_ruled_out { <span class="sr-only">"ruled out"</span> }
   </button>
 }
 

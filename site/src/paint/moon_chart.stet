@@ -27,7 +27,7 @@ pub fn paint(pen: Pen, ruler: Ruler, scene: Scene) {
     label(pen, "×", ruler.x_of_orbit(miss), track, colors.bad, size: 24)
   }
 
-  if scene.bench.gap is some(gap) { paint_suspects(pen, ruler, gap, scene.bench.held_trial()) }
+  if scene.bench.gap is some(gap) { paint_suspects(pen, ruler, gap, scene) }
   paint_moons(pen, ruler, scene.bench)
 }
 
@@ -63,15 +63,18 @@ fn paint_track(pen: Pen, ruler: Ruler, moons: [Orbit]) {
   }
 }
 
-// The gap being studied has a gold bead, and so has each orbit that could have cleared it.
-fn paint_suspects(pen: Pen, ruler: Ruler, gap: Place, trial: Orbit?) {
+// The gap being studied has a gold bead, and so has each orbit that could have cleared it. One
+// that's ruled out has a gray hoop instead.
+fn paint_suspects(pen: Pen, ruler: Ruler, gap: Place, scene: Scene) {
   disc(pen, ruler.x_of_lap(gap), ring_top, 6.0, colors.night)
   disc(pen, ruler.x_of_lap(gap), ring_top, 4.0, colors.gold)
   for ratio in Ratio.all {
     orbit = suspect(gap, ratio) else continue
-    if trial == some(orbit) { continue }
-    disc(pen, ruler.x_of_orbit(orbit), track, 4.0, colors.gold)
-    label(pen, ratio.label(), ruler.x_of_orbit(orbit), track - 19.0, colors.gold, size: 11)
+    if scene.bench.held_trial() == some(orbit) { continue }
+    (x, is_ruled_out) = (ruler.x_of_orbit(orbit), scene.notes.rules_out(orbit))
+    color = if is_ruled_out { colors.faint } else { colors.gold }
+    if is_ruled_out { paint_hoop(pen, x, track, 3.5, color, 0.0) } else { disc(pen, x, track, 4.0, color) }
+    label(pen, ratio.label(), x, track - 19.0, color, size: 11)
   }
 }
 
