@@ -1,5 +1,5 @@
-import test_tabs
-import ./helpers { open_sky, press_ring, text_of, try_ratio }
+import test_tabs { BrowserTab }
+import ./helpers { chart, open_sky, press_ring, ring_x, text_of, try_ratio }
 import ./rules/notebook { Notebook }
 import ./rules/resonance { gaps_of, innermost_orbit, outermost_orbit }
 
@@ -56,4 +56,34 @@ test "the help works an example, and keys don't reach the game behind it" {
   tab.press("s")
   tab.click("Back to the sky")
   expect text_of(tab, "#scans-left") == "7 scans left"
+}
+
+// Whether the aim's color shows just above the ring, as a marker's tip or a strip's top edge does.
+fn is_lit(tab: BrowserTab, x: F64) -> Bool {
+  color = tab.color_at(chart(), x, 27.0)
+  color.b > 200 and color.g > 200 and color.r < 170
+}
+
+fn aim_at(tab: BrowserTab, hours: F64) -> Text {
+  x = ring_x(tab, hours)
+  if not is_lit(tab, x) { return "none" }
+  if is_lit(tab, x - 4.0) or is_lit(tab, x + 4.0) { "strip" } else { "marker" }
+}
+
+test "over scanned ring, the keyboard's aim is a thin marker" {
+  tab = open_sky()
+  tab.press("right")
+  expect aim_at(tab, 10.67) == "strip"
+  tab.press("s")
+  expect text_of(tab, "#news") == "No gap near 10.67 h, only dust."
+  tab.press("right")
+  expect aim_at(tab, 10.76) == "marker" and aim_at(tab, 10.67) == "none"
+
+  // Its hours are written above it, in a brighter blue than the axis has.
+  x = ring_x(tab, 10.76)
+  expect List
+    .filled_by(12, step => tab.color_at(chart(), x - F64(step), 12.0))
+    .any(it => it.b > 200)
+  tab.press("s")
+  expect text_of(tab, "#scans-left") == "6 scans left"
 }
