@@ -58,9 +58,9 @@ test "the help works an example, and keys don't reach the game behind it" {
   expect text_of(tab, "#scans-left") == "7 scans left"
 }
 
-// Whether the aim's color shows just above the ring, as a marker's tip or a strip's top edge does.
+// Whether the aim's color shows just below the ring, as a marker's tip or a strip's edge does.
 fn is_lit(tab: BrowserTab, x: F64) -> Bool {
-  color = tab.color_at(chart(), x, 27.0)
+  color = tab.color_at(chart(), x, 105.0)
   color.b > 200 and color.g > 200 and color.r < 170
 }
 
@@ -86,4 +86,32 @@ test "over scanned ring, the keyboard's aim is a thin marker" {
     .any(it => it.b > 200)
   tab.press("s")
   expect text_of(tab, "#scans-left") == "6 scans left"
+}
+
+test "the keyboard's aim always shows, and as a strip only where a scan is on offer" {
+  set_time_limit(120s)
+  has_scans = each(true, false)
+  tab = open_sky()
+  scans = [11.0, 11.4]
+  for hours in scans { press_ring(tab, hours) }
+  if not has_scans {
+    for hours in [7.2, 8.0, 8.5, 9.5, 14.0] { press_ring(tab, hours) }
+  }
+
+  // With the mouse off the ring, the walk starts in the middle. It passes the gap at 11.31 hours.
+  tab.point_at(chart(), 30.0, 218.0)
+  for step in 51..=66 {
+    tab.press("right")
+    hours = 7.0 * (16.0 / 7.0).pow(F64(step) / 100.0)
+    is_on_offer = has_scans and scans.all(scan => (hours / scan - 1.0).abs() > 0.015)
+    expect aim_at(tab, hours) == if is_on_offer { "strip" } else { "marker" }
+  }
+}
+
+test "the mouse takes the aim back from the keys, and needs no marker" {
+  tab = open_sky()
+  for key in ["right", "s"] { tab.press(key) }
+  expect aim_at(tab, 10.67) == "marker"
+  tab.point_at(chart(), ring_x(tab, 10.76), 60.0)
+  expect aim_at(tab, 10.67) == "none" and aim_at(tab, 10.76) == "none"
 }
