@@ -30,6 +30,8 @@ The advice, tiles and dots go only by what you've been shown.
   no rival would clear the same gaps. An uncertain orbit can still be named.
 - **A suspect that's ruled out** has a struck-through tile, which tells a screen reader "ruled out",
   and a hollow gray dot, whether or not you've tried it. Press either to see why.
+- **The keyboard's aim** is a strip where a scan is on offer. Over scanned ring, or with no scans
+  left, it's a thin marker with its hours.
 - **After a loss, an unnamed moon takes the letter of a trial within 0.05 hours of it,** the earliest
   if there are several. The other unnamed moons take the remaining letters, shortest lap first, and
   named moons keep theirs. A reload shows the same letters. Losses that earlier releases saved open

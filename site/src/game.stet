@@ -21,6 +21,7 @@ live dealt: Deal = dealer.deal(@sky)
 var play = Play.resume(Record { sky: @sky }, @dealt.system)
 pub var news = ""
 pub var pointed_at: Place? = none
+var is_aimed_by_keys = false
 var sweep = 1.0
 
 pub live survey = @play.survey
@@ -42,6 +43,7 @@ pub live scene = Scene {
   } else {
     none
   },
+  keyboard_aim: if @is_aimed_by_keys and not @is_over { @pointed_at } else { none },
   is_over: @is_over,
   sweep: @sweep,
 }
@@ -56,7 +58,9 @@ pub fn open(record: Record) {
   (@news, @pointed_at, @sweep) = ("", none, 1.0)
 }
 
-pub fn point_at(place: Place?) { @pointed_at = place }
+pub fn point_at(place: Place?) { (@pointed_at, @is_aimed_by_keys) = (place, false) }
+
+pub fn aim_by_keys(place: Place) { (@pointed_at, @is_aimed_by_keys) = (place, true) }
 
 // A press on a part that's been scanned is free, so a double click is harmless. The exception is a
 // prediction that an earlier scan only half covered.

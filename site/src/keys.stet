@@ -25,7 +25,7 @@ pub fn perform(command: Action) {
   match command {
     :aim(direction) => {
       across = game.pointed_at.map(place => scale.across_ring(place)) else 0.5
-      game.point_at(scale.place_at(across + aim_step * F64(direction)))
+      game.aim_by_keys(scale.place_at(across + aim_step * F64(direction)))
     }
     :scan => if game.pointed_at is some(place) { game.press_ring(place) }
     :next_ratio => try_next_ratio()

@@ -23,8 +23,11 @@ pub fn paint(pen: Pen, ruler: Ruler, scene: Scene) {
     for smudge in scene.smudges { paint_hint(pen, ruler, smudge) }
   }
 
-  paint_axis(pen, ruler, scene.aim)
-  if scene.aim is some(aim) { paint_aim(pen, ruler, aim) }
+  aim = if scene.aim is none { scene.keyboard_aim } else { scene.aim }
+  paint_axis(pen, ruler, aim)
+  place = aim else return
+  if scene.aim is none { paint_marker(pen, ruler, place) } else { paint_offer(pen, ruler, place) }
+  label(pen, "{place_text(place)} h", ruler.x_of_lap(place), ring_axis, colors.beam)
 }
 
 fn paint_exposure(pen: Pen, ruler: Ruler, exposure: Exposure) {
@@ -62,12 +65,18 @@ fn paint_axis(pen: Pen, ruler: Ruler, aim: Place?) {
   }
 }
 
-fn paint_aim(pen: Pen, ruler: Ruler, aim: Place) {
+fn paint_offer(pen: Pen, ruler: Ruler, aim: Place) {
   strip = Strip.around(aim)
   (left, right) = (ruler.x_of_lap(strip.from), ruler.x_of_lap(strip.to))
   box(pen, left, ring_top, right - left, ring_height, "{colors.beam}30")
   pen.begin_path()
   pen.rect(left, ring_top - 1.0, right - left, ring_height + 2.0)
   outline(pen, colors.beam, width: 1.5)
-  label(pen, "{place_text(aim)} h", ruler.x_of_lap(aim), ring_axis, colors.beam)
+}
+
+// The dark edge sets it off from bright dust, and the overhang from a gap.
+fn paint_marker(pen: Pen, ruler: Ruler, aim: Place) {
+  x = ruler.x_of_lap(aim)
+  box(pen, x - 2.0, ring_top - 8.0, 4.0, ring_height + 16.0, "{colors.night}90")
+  box(pen, x - 1.0, ring_top - 8.0, 2.0, ring_height + 16.0, colors.beam)
 }
