@@ -250,3 +250,23 @@ test "a right trial keeps its letter when another tab names the moon after it, a
   press_track(tab, 31.57)
   expect text_of(tab, ".moon small") == "was at 22.81 h | 31.57 h | was at 19.53 h | was at 36.75 h"
 }
+
+// A journal with a scan in each of a level's skies, from 1 to `last`.
+fn begun_up_to(last: SkyId) -> Text {
+  var games = List<Record>()
+  for number in 1..=last.number {
+    games.push(Record { sky: SkyId { ..last, number }, steps: [:scanned(60_000)] })
+  }
+
+  json.encode(Journal { games })
+}
+
+// A test's random numbers never change, and from this sky the first once led to solo-30.
+test "a new sky isn't one that's been begun" {
+  tab = open_sky("/?sky=solo-4024")
+  tab.store(:local, "journal", begun_up_to(SkyId { level: :solo, number: 30 }))
+  tab.click("New sky")
+  tab.click(css(".levels button", showing: "Solo"))
+  for number in 0..=30 { expect tab.address() != "/?sky=solo-{number}" }
+  expect tab.address() != "/?sky=solo-4024" and text_of(tab, "#scans-left") == "7 scans left"
+}
