@@ -270,3 +270,25 @@ test "a new sky isn't one that's been begun" {
   for number in 0..=30 { expect tab.address() != "/?sky=solo-{number}" }
   expect tab.address() != "/?sky=solo-4024" and text_of(tab, "#scans-left") == "7 scans left"
 }
+
+// No browser keeps this many games, but they leave just one right answer, whatever is drawn.
+test "neither button deals a kept sky, even one whose save hasn't been heard of" {
+  set_time_limit(120s)
+  (is_next, is_heard) = (each(false, true), each(true, false))
+  tab = open_sky("/?sky=duet-0")
+  if is_next { give_up(tab) }
+  tab.store(
+    :local,
+    "journal",
+    begun_up_to(SkyId { level: :duet, number: 9998 }),
+    is_heard: is_heard,
+  )
+  if is_next {
+    tab.click("Next sky: 2 moons")
+  } else {
+    tab.click("New sky")
+    tab.click(css(".levels button", showing: "Duet"))
+  }
+
+  expect tab.address() == "/?sky=duet-9999" and text_of(tab, "#scans-left") == "9 scans left"
+}
