@@ -36,6 +36,7 @@ The advice, tiles and dots go only by what you've been shown.
   if there are several. The other unnamed moons take the remaining letters, shortest lap first, and
   named moons keep theirs. A reload shows the same letters. Losses that earlier releases saved open
   as if they had no trials.
+- **"New sky" and "Next sky"** never deal the sky that's open, or one that has a kept game.
 
 ## Limits
 
@@ -93,6 +94,8 @@ These hold for the rules in site/src/rules, for every input.
   moons restores its scans, gaps, named moons, misses and ending. Keeping a game leaves the 29
   latest others that you've begun as they were, and never lowers your best stars. A sky that you've
   only looked at pushes none out. Joining two tabs' records keeps every step of both.
+- **The skies that may be dealt as new** are all those of the level, from 1 up, that aren't open and
+  have no kept game. That the buttons draw from those is only tested.
 
 It's also proved that the Give up button gives up only after a yes. The compiler checks that no
 other control can, and that only game.stet is dealt the hidden moons.

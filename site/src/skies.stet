@@ -3,7 +3,7 @@
 import router
 import storage
 import ./game
-import ./rules/dealer { Level, SkyId, last_sky_number }
+import ./rules/dealer { Level, SkyId }
 import ./rules/journal { Journal, Record }
 
 live saved = storage.slot("journal", Journal {}, on.outside_change: catch_up())
@@ -55,8 +55,9 @@ fn catch_up() {
 
 pub fn best_stars(level: Level) -> Size { @saved.value.best(level) }
 
-// The step from the current number is never 0, so this is never the sky that's already open.
 pub fn deal_new(level: Level) {
-  number = 1 + (game.sky.number + Random.below(last_sky_number - 1)) % last_sky_number
-  router.push("?sky={SkyId { level, number }.code()}")
+  // Another tab may have begun a sky that this one hasn't heard of.
+  @saved.read_again()
+  choices = @saved.value.new_skies(level, game.sky)
+  router.push("?sky={choices[Random.below(choices.size)].code()}")
 }

@@ -2,7 +2,7 @@
 // that no saved text can get round the survey's rules or give its moons away.
 import json { Json }
 import ./bench { Bench }
-import ./dealer { Level, SkyId }
+import ./dealer { Level, SkyId, last_sky_number }
 import ./resonance { Orbit, Place }
 import ./survey { Survey }
 
@@ -85,7 +85,9 @@ pub fn Record.replay(self, edit survey: Survey) -> Bench {
   // own.
   for slot, trial in @trials {
     bench.hold(slot)
-    if trial is some(orbit) and (bench.held == slot or bench.held_trial() is none) { bench.place(orbit) }
+    if trial is some(orbit) and (bench.held == slot or bench.held_trial() is none) {
+      bench.place(orbit)
+    }
   }
 
   bench.hold(@held)
@@ -99,6 +101,24 @@ pub Journal is Json
 
 pub fn Journal.record_of(self, sky: SkyId) -> Record {
   @games.first_where(game => game.sky == sky) else Record { sky }
+}
+
+// The skies that may be dealt as new. Number 0, which is Saturn's, never is.
+pub fn Journal.new_skies(self, level: Level, open: SkyId) -> List<SkyId> {
+  claim every sky: SkyId {
+    result.has(sky)
+      == (sky.level == level
+        and sky.number > 0
+        and sky != open
+        and every game in @games { game.sky != sky })
+  }
+
+  skies = List.filled_by(last_sky_number, index => SkyId { level, number: index + 1 })
+  prove every sky: SkyId {
+    if sky.level == level and sky.number > 0 { skies[sky.number - 1] == sky }
+  }
+
+  skies.filter(sky => sky != open and not @games.any(game => game.sky == sky))
 }
 
 pub fn Journal.best(self, level: Level) -> Size { @best_stars.get(level) else 0 }
