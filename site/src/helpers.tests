@@ -60,7 +60,8 @@ pub fn give_up(tab: BrowserTab) {
 
 // What a screen reader says of each suspect's tile that's struck through.
 pub fn struck_tiles(tab: BrowserTab) -> List<Text> {
-  tab.texts(css("#suspects .ruled-out b")).map(ratio => tab.name_of(css("#suspects button", showing: ratio)))
+  tab.texts(css("#suspects .ruled-out b"))
+    .map(ratio => tab.name_of(css("#suspects button", showing: ratio)))
 }
 
 // How a suspect's dot looks, going by its middle and its rim.

@@ -73,7 +73,12 @@ fn paint_suspects(pen: Pen, ruler: Ruler, gap: Place, scene: Scene) {
     if scene.bench.held_trial() == some(orbit) { continue }
     (x, is_ruled_out) = (ruler.x_of_orbit(orbit), scene.notes.rules_out(orbit))
     color = if is_ruled_out { colors.faint } else { colors.gold }
-    if is_ruled_out { paint_hoop(pen, x, track, 3.5, color, 0.0) } else { disc(pen, x, track, 4.0, color) }
+    if is_ruled_out {
+      paint_hoop(pen, x, track, 3.5, color, 0.0)
+    } else {
+      disc(pen, x, track, 4.0, color)
+    }
+
     label(pen, ratio.label(), x, track - 19.0, color, size: 11)
   }
 }

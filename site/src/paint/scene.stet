@@ -10,7 +10,7 @@ pub data Scene {
   notes: Notebook,
   bench: Bench,
   smudges: List<Place>,
-  aim: Place?,  // Where a scan is on offer.
+  aim: Place?,           // Where a scan is on offer.
   keyboard_aim: Place?,  // The keys have no pointer, so this shows even where no scan is.
   is_over: Bool,
   sweep: F64,  // How much of the latest exposure has been drawn, from 0 to 1.
