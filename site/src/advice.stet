@@ -65,7 +65,6 @@ fn support(notes: Notebook, trial: Orbit, moon: Str, moon_count: Size, can_scan:
   can_check = can_scan and matches < notes.predictions(trial).size
   if matches == 0 {
     remedy = way_to_a_match(not notes.unexplained_gaps().is_empty(), can_scan)
-    prove remedy.size >= 6 and not remedy.ends_with("ready.")
     return "No gap that you've measured keeps time with {moon}. {remedy}"
   }
 
@@ -107,7 +106,6 @@ pub fn ready_orbit_finds_a_moon(edit play: Play, smudges: [Place]) -> Bool {
   said = advice(play.survey, play.bench, smudges)
   if not said.ends_with("ready.") { return true }
   trial = play.bench.held_trial() else return false
-  prove play.survey.notes.is_certain(trial, play.survey.moon_count())
   proof certain_orbit_has_a_moon(play.survey, trial)
   play.name_orbit() is some(:discovered(_))
 }

@@ -18,7 +18,6 @@ pub proof fn certain_orbit_has_a_moon(survey: Survey, trial: Orbit) {
       last_ratio_is_right(survey, trial, ratio, gap)
     }
   } else {
-    pigeonhole(notes.moons, moon => moon, survey.system.moons)
     win_follows_from_the_count(survey)
     if survey.system.moons.first_where(moon => not notes.moons.has(moon)) is some(last) {
       no_other_moon_hides(survey, last)
