@@ -24,18 +24,18 @@ It's written in Stet. Stet's pages are experimental, and this one has only been 
 
 The advice, tiles and dots go only by what you've been shown.
 
-- **The advice ends "Name its orbit when you're ready" exactly when the orbit is certain,** even with
-  question marks left. A certain orbit isn't ruled out, and matches a gap. Also, either some gap that
-  it matches has had its suspects by all the other ratios ruled out, or just one moon is hiding and
-  no rival would clear the same gaps. An uncertain orbit can still be named.
+- **The advice ends "Name its orbit when you're ready" exactly when the orbit is certain,** even
+  with question marks left. A certain orbit isn't ruled out, and matches a gap. Also, either some
+  gap that it matches has had its suspects by all the other ratios ruled out, or just one moon is
+  hiding and no rival would clear the same gaps. An uncertain orbit can still be named.
 - **A suspect that's ruled out** has a struck-through tile, which tells a screen reader "ruled out",
   and a hollow gray dot, whether or not you've tried it. Press either to see why.
 - **The keyboard's aim** is a strip where a scan is on offer. Over scanned ring, or with no scans
   left, it's a thin marker with its hours.
-- **After a loss, an unnamed moon takes the letter of a trial within 0.05 hours of it,** the earliest
-  if there are several. The other unnamed moons take the remaining letters, shortest lap first, and
-  named moons keep theirs. A reload shows the same letters. Losses that earlier releases saved open
-  as if they had no trials.
+- **After a loss, an unnamed moon takes the letter of a trial within 0.05 hours of it,** the
+  earliest if there are several. The other unnamed moons take the remaining letters, shortest lap
+  first, and named moons keep theirs. A reload shows the same letters. Losses that earlier releases
+  saved open as if they had no trials.
 - **"New sky" and "Next sky"** never deal the sky that's open, or one that has a kept game.
 
 ## Limits
@@ -49,7 +49,8 @@ The advice, tiles and dots go only by what you've been shown.
   two gaps, it needs one scan over par in eleven skies, and has no clean win in trio-7840.
 - **An orbit is "ruled out" only by solid ring, a named moon's gap or a miss.** Further deductions
   are yours.
-- **When two tabs' saves cross,** both tabs' moves are kept, but only one tab's trial moons.
+- **When two tabs' saves cross,** both tabs' moves are kept, but only one tab's trial moons. A loss
+  takes its letters from those.
 - **A smudge within about 4.5% of the ring's edge always hides a gap.**
 - **The backdrop changes shade** in a very short window.
 - **A browser that's killed can lose its last minute of saves.**
@@ -62,7 +63,7 @@ to scale.
 
 ## What's proved
 
-These hold for the rules in site/src/rules, for every input.
+These hold for the rules in site/src/rules and for the advice, for every input.
 
 - **Gaps come from exact whole-number ratios.** The dust's laps take exactly as long as the moon's.
 - **Every gap has a moon behind it.** The gaps that you've measured are just those that a moon
@@ -72,9 +73,9 @@ These hold for the rules in site/src/rules, for every input.
 - **Any gap could belong to several ratios.** It has at least two suspects, to the nearest 0.01
   hours, and its moon is one. It isn't proved that they look alike (see Limits).
 - **A scan** covers just the ring within 1.5% of its aim, and costs one. It adds that strip and its
-  new gaps to the notebook, and nothing else. A refused scan changes nothing and gives a true reason.
-  You never get more scans than the limit, or pay twice for the same strip. While the game is on and
-  you have one left, you can scan any new place.
+  new gaps to the notebook, and nothing else. A refused scan changes nothing and gives a true
+  reason. You never get more scans than the limit, or pay twice for the same strip. While the game
+  is on and you have one left, you can scan any new place.
 - **Naming an orbit** while the game is on finds a moon exactly when an unnamed one is within 0.05
   hours of it. It counts as a miss exactly when no moon is that close and you haven't missed with
   that orbit before.
@@ -119,10 +120,10 @@ dealer can work out a sky's moons from its number.
   games, on every suspect of every gap in 400 skies, and "hiding a second gap" in 6,000 skies. Each
   of its sentences is read back from the page.
 - The moons' cards agree with the survey, and list every moon under the right letter after a loss.
-- All else that the page shows and does: the figures, the canvases (by reading pixels), the mouse,
-  touch and keys, links and saving.
+- All else that the page shows and does: the figures, the tiles, the canvases (by reading pixels),
+  the mouse, touch and keys, links and saving.
 - If two tabs move in the same sky before either hears of the other, the saved moves are played
-  first and the others follow, as far as the rules allow. Only one tab's trial moons are kept.
+  first and the others follow, as far as the rules allow.
 - The pitches and timing of the music are tested, but not what comes out of the speaker.
 
 ## The code
