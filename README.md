@@ -20,6 +20,27 @@ interval. "How to play" lists the keys.
 
 It's written in Stet. Stet's pages are experimental, and this one has only been tried in Chromium.
 
+## The Grand Tour
+
+Tour N, from 1 to 9999, is at `?tour=N`. Its four stops are solo-N, duet-N, trio-N and quartet-N. A
+valid tour number outranks `sky=`, and any other is ignored. Stops work like single skies, except:
+
+- **Scans carry over.** Arriving adds the level's par (4, 6, 9, 11) to what's left. Scans used plus
+  scans left always equal the pars of the stops reached, and the page counts those used on the
+  whole tour.
+- **One miss is forgiven on the whole tour.** A second loses it, and so does giving up. A miss rules
+  orbits out only at its own stop.
+- **You fly on from a stop that's won,** and never back. Nothing of a stop's smudges, gaps or moons
+  shows until every earlier stop is won, and a loss reveals only its own stop's moons.
+- **Only a complete tour has stars:** one for finishing, one for no miss, and one for 28 scans or
+  fewer in all. Your best ended tour has the most moons, then the most stars, then the fewest scans.
+- **A begun tour is one of the 30 kept games,** and is kept or dropped whole. Your best outlasts it.
+  "New sky" offers to continue the unfinished tour that was played last, even if it's the open one.
+- **A stop and the single sky of that name are separate games.** A tour changes no level's stars.
+- **A new tour** is never the open one, a kept one, or one with a stop whose single sky is kept.
+- **Two tabs join their moves stop by stop,** and a move only counts at the stop where it was made.
+  So a yes to "Give up on this tour?" does nothing if another tab has flown on since it was asked.
+
 ## What the page tells you
 
 The advice, tiles and dots go only by what you've been shown.
@@ -28,6 +49,8 @@ The advice, tiles and dots go only by what you've been shown.
   with question marks left. A certain orbit isn't ruled out, and matches a gap. Also, either some
   gap that it matches has had its suspects by all the other ratios ruled out, or just one moon is
   hiding and no rival would clear the same gaps. An uncertain orbit can still be named.
+- **The advice says "Only one ratio is left for this gap"** when no trial is in hand, and just one of
+  the studied gap's suspects isn't ruled out.
 - **A suspect that's ruled out** has a struck-through tile, which tells a screen reader "ruled out",
   and a hollow gray dot, whether or not you've tried it. Press either to see why.
 - **The keyboard's aim** is a strip where a scan is on offer. Over scanned ring, or with no scans
@@ -36,7 +59,8 @@ The advice, tiles and dots go only by what you've been shown.
   earliest if there are several. The other unnamed moons take the remaining letters, shortest lap
   first, and named moons keep theirs. A reload shows the same letters. Losses that earlier releases
   saved open as if they had no trials.
-- **"New sky" and "Next sky"** never deal the sky that's open, or one that has a kept game.
+- **"New sky" and "Next sky"** never deal the sky that's open, one that has a kept game, or a stop
+  of a kept tour.
 
 ## Limits
 
@@ -51,6 +75,7 @@ The advice, tiles and dots go only by what you've been shown.
   are yours.
 - **When two tabs' saves cross,** both tabs' moves are kept, but only one tab's trial moons. A loss
   takes its letters from those.
+- **You can peek at a tour's stop** by opening the single sky of that name, which has the same moons.
 - **A smudge within about 4.5% of the ring's edge always hides a gap.**
 - **The backdrop changes shade** in a very short window.
 - **A browser that's killed can lose its last minute of saves.**
