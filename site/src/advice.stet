@@ -2,7 +2,7 @@
 import ./rules/bench { Bench }
 import ./rules/notebook { Notebook }
 import ./rules/play { Play }
-import ./rules/resonance { Orbit, Place, orbit_text, place_text }
+import ./rules/resonance { Orbit, Place, orbit_text, place_text, suspects }
 import ./rules/smudge { leads }
 import ./rules/survey { Survey, certain_orbit_has_a_moon, look_alike }
 import ./words
@@ -19,7 +19,11 @@ pub fn advice(survey: Survey, bench: Bench, smudges: [Place]) -> Text {
       else support(notes, trial, moon, survey.moon_count(), can_scan)
   }
 
-  if bench.gap is not none {
+  if bench.gap is some(gap) {
+    if suspects(gap).count(orbit => not notes.rules_out(orbit)) == 1 {
+      return "Only one ratio is left for this gap. Pick it to try that moon."
+    }
+
     return "Several moons could have cleared this gap. Pick a ratio, or a gold dot, to try one."
   }
 

@@ -7,7 +7,7 @@ import ./rules/dealer { Deal, Level, SkyId, deal }
 import ./rules/helpers as games { random_game }
 import ./rules/journal { Record }
 import ./rules/play { Play }
-import ./rules/resonance { gaps_of, suspects }
+import ./rules/resonance { gaps_of }
 import ./rules/smudge { is_resolved }
 import ./rules/strip { Strip }
 
@@ -163,6 +163,15 @@ test "one gap is enough once its other ratios are ruled out" with test_tabs {
     == "1 gap keeps time with moon A. Name its orbit when you're ready."
 }
 
+test "the advice says when a gap has only one ratio left" with test_tabs {
+  tab = open_sky("/?sky=duet-1")
+  tab.click("Scan the smudge at 7.47 h")
+  expect text_of(tab, "#advice").starts_with("Several moons could have cleared this gap.")
+  try_ratio(tab, "5:2")
+  tab.click("Name this orbit")
+  expect text_of(tab, "#advice") == "Only one ratio is left for this gap. Pick it to try that moon."
+}
+
 test "the last moon needs no more scans once it has no rival" with test_tabs {
   tab = open_sky()
   tab.click("Scan the smudge at 11.30 h")
@@ -190,6 +199,12 @@ fn check_truth(play: Play, dealt: Deal) {
     var obedient = copy play
     expect obedient.name_orbit() is some(:discovered(_))
   }
+
+  standing = (play.bench.gap.map(suspects) else []).filter(orbit => not notes.rules_out(orbit))
+  has_no_trial = play.bench.held_trial() is none
+  expect said.starts_with("Only one ratio") == (has_no_trial and standing.size == 1)
+  expect said.starts_with("Several moons") == (has_no_trial and standing.size > 1)
+  if said.starts_with("Only one ratio") { expect hidden.has(standing[0]) }
 
   if play.bench.held_trial() is some(trial) {
     check_trial_advice(said, trial, notes, hidden)
