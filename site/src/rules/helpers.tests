@@ -1,9 +1,10 @@
 // A careless player, whose games the tests look through.
 import random { Rng }
-import ./dealer { Deal, SkyId, deal }
+import ./dealer { Deal, Level, SkyId, deal }
 import ./journal { Record }
 import ./play { Play }
 import ./resonance { Orbit, inner_edge, innermost_orbit, outer_edge, outermost_orbit, suspects }
+import ./tour { TourNumber }
 
 // The game as it starts, and after each move. It goes on pressing things after the end.
 pub fn random_game(sky: SkyId, seed: u32) -> List<Play> {
@@ -47,4 +48,32 @@ fn make_random_move(edit play: Play, dealt: Deal, edit rng: Rng) {
     91..=98 => _ = play.name_orbit()
     else => if rng.chance(0.3) { play.give_up() }
   }
+}
+
+pub fn tour_deals(number: TourNumber) -> List<Deal> {
+  Level.all.map(level => deal(SkyId { level, number }))
+}
+
+// The same for a tour. The player peeks more often, or else few tours would reach the last stop.
+pub fn random_tour(number: TourNumber, seed: u32) -> List<Play> {
+  deals = tour_deals(number)
+  systems = deals.map(dealt => dealt.system)
+  var rng = random.stream(seed, number)
+  var play = Play.start_tour(number, systems[0])
+  var moments: List<Play> = [play]
+  for _ in 0..80 {
+    dealt = deals[Int(play.sky.level)]
+    if rng.chance(0.2) {
+      play.fly_on(systems)
+    } else if rng.chance(0.12) and rng.choice(dealt.system.moons) is some(moon) {
+      play.place_trial(moon)
+      if not play.survey.notes.moons.has(moon) { _ = play.name_orbit() }
+    } else {
+      make_random_move(edit play, dealt, edit rng)
+    }
+
+    moments.push(play)
+  }
+
+  moments
 }

@@ -7,21 +7,42 @@ import ./resonance { Orbit, Place }
 import ./strip { Strip }
 import ./survey { ScanResult, Survey, Verdict }
 import ./system { System }
+import ./tour { Stop, Tour, TourNumber }
 
 pub type Play {
-  sky: SkyId,
+  pub readonly sky: SkyId,
+  pub readonly tour: Tour?,  // This is none on a single sky.
   pub readonly survey: Survey,
   pub readonly bench: Bench,
   steps: List<Step>,
 }
   // No move changes the survey without being saved.
   claim played(@survey.as_dealt(), @steps) == some(@survey)
+  // A stop starts with the scans and the misses that the tour brought to it.
+  claim if @tour is some(tour) {
+    @sky == tour.sky()
+      and @survey.scan_limit == tour.scans_on_arrival()
+      and @survey.earlier_misses == tour.misses()
+  }
 
 // The system is the one that's dealt for the record's sky.
-pub fn Play.resume(record: Record, system: System) -> Play {
-  var survey = Survey(system, record.sky.level.scan_limit)
+pub fn Play.resume(record: Record, system: System, tour: Tour? = none) -> Play {
+  require if tour is some(so_far) { so_far.sky() == record.sky }
+
+  var survey = new_survey(record.sky, system, tour)
   bench = record.replay(edit survey)
-  Play { sky: record.sky, survey, bench, steps: record.steps }
+  Play { sky: record.sky, tour, survey, bench, steps: record.steps }
+}
+
+fn new_survey(sky: SkyId, system: System, tour: Tour?) -> Survey {
+  so_far = tour else return Survey(system, sky.level.scan_limit)
+  Survey(system, so_far.scans_on_arrival(), earlier_misses: so_far.misses())
+}
+
+// The system is the first stop's.
+pub fn Play.start_tour(number: TourNumber, system: System) -> Play {
+  tour = Tour(number)
+  Play.resume(Record { sky: tour.sky() }, system, tour: tour)
 }
 
 pub fn Play.record(self) -> Record {
@@ -35,6 +56,12 @@ pub fn Play.record(self) -> Record {
 }
 
 pub fn Play.is_over(self) -> Bool { @survey.stage() != :searching }
+
+// The tour as it would be after flying on. It's none unless a stop is won and there's another.
+pub fn Play.onward(self) -> Tour? { (try @tour).after(Stop { survey: @survey, steps: @steps }) }
+
+// The scans used at this stop and all earlier ones, or on this single sky.
+pub fn Play.scans_used(self) -> Int { (@tour?.scans_used() else 0) + @survey.notes.scans.size }
 
 // A right orbit is never ruled out, so this only ever saves the player from a miss.
 pub fn Play.can_name(self) -> Bool {
@@ -85,10 +112,16 @@ pub fn Play.give_up(edit self) {
   @bench.close(@survey.revealed_moons())
 }
 
+// The systems are those of the tour's four stops.
+pub fn Play.fly_on(edit self, systems: [System]) {
+  tour = @onward() else return
+  self = Play.resume(Record { sky: tour.sky() }, systems[tour.stops_won.size], tour: tour)
+}
+
 // So a reload never gives back a scan or a miss, and never loses a gap or a moon.
 pub fn resuming_restores_the_survey(play: Play, system: System) -> Bool {
-  proved require play.survey.as_dealt() == Survey(system, play.sky.level.scan_limit)
+  proved require play.survey.as_dealt() == new_survey(play.sky, system, play.tour)
   claim result
 
-  Play.resume(play.record(), system).survey == play.survey
+  Play.resume(play.record(), system, tour: play.tour).survey == play.survey
 }

@@ -8,7 +8,7 @@ import ./system { System, gaps_keep_away, moons_keep_apart, resolution }
 part proofs/certainty
 part proofs/secrecy
 
-// The survey is lost when this many wrong orbits have been named.
+// The survey is lost when this many wrong orbits have been named, here or earlier on its tour.
 pub const miss_limit = 2
 
 pub type Stage = searching | won | lost
@@ -20,10 +20,14 @@ pub type Verdict = discovered(Orbit) | missed | already_named | too_late
 pub type Survey {
   system: System,
   pub readonly scan_limit: Size,
+  pub readonly earlier_misses: Size,  // These were made at a tour's earlier stops.
   pub readonly notes: Notebook = Notebook {},
   has_given_up: Bool = false,
 }
   claim @notes.scans.size <= @scan_limit
+  // Nobody wins after a second miss.
+  claim @earlier_misses + @notes.misses.size < 2
+    or any moon in @system.moons { not @notes.moons.has(moon) }
   // Every gap that's shown has a moon behind it, and a scan overlooks none.
   claim every gap: Place {
     @notes.gaps.has(gap)
@@ -38,6 +42,7 @@ pub type Survey {
   claim every method {
     @system == old @system and @scan_limit == old @scan_limit and adds_to(old @notes, @notes)
   }
+  claim every method { @earlier_misses == old @earlier_misses }
   // A game that's won or lost stays so, and its notebook is closed.
   claim every method {
     if old @stage() != :searching { @stage() == old @stage() and @notes == old @notes }
@@ -50,25 +55,32 @@ spec fn adds_to(before: Notebook, after: Notebook) -> Bool {
     and before.misses.is_prefix_of(after.misses)
 }
 
-pub fn Survey.new(take system: System, scan_limit: Size) -> Survey {
+pub fn Survey.new(take system: System, scan_limit: Size, earlier_misses: Size = 0) -> Survey {
+  require earlier_misses < miss_limit
   claim result.system == system and result.notes == Notebook {}
   claim result.scans_left() == scan_limit and result.stage() == :searching
+  claim result.miss_count() == earlier_misses
 
-  Survey { system, scan_limit }
+  Survey { system, scan_limit, earlier_misses }
 }
 
-pub spec fn Survey.as_dealt(self) -> Survey { Survey { system: @system, scan_limit: @scan_limit } }
+pub spec fn Survey.as_dealt(self) -> Survey {
+  Survey { system: @system, scan_limit: @scan_limit, earlier_misses: @earlier_misses }
+}
 
 pub fn Survey.moon_count(self) -> Size { @system.moons.size }
 
 pub fn Survey.scans_left(self) -> Size { @scan_limit - @notes.scans.size }
 
+pub fn Survey.miss_count(self) -> Int { @earlier_misses + @notes.misses.size }
+
 pub fn Survey.stage(self) -> Stage {
   claim (result == :won) == every moon in @system.moons { @notes.moons.has(moon) }
-  claim (result == :lost) == (result != :won and (@has_given_up or @notes.misses.size >= 2))
+  claim (result == :lost)
+    == (result != :won and (@has_given_up or @earlier_misses + @notes.misses.size >= 2))
 
   if @system.moons.all(moon => @notes.moons.has(moon)) { return :won }
-  if @has_given_up or @notes.misses.size >= miss_limit { :lost } else { :searching }
+  if @has_given_up or @miss_count() >= miss_limit { :lost } else { :searching }
 }
 
 // The moons that were never named, which stay secret until the survey is over.

@@ -44,6 +44,13 @@ test "the second wrong orbit loses, but repeating an orbit doesn't count" {
   expect survey.stage() == :lost and survey.revealed_moons() == [3800]
 }
 
+test "after a miss at an earlier stop, the first wrong orbit loses" {
+  var survey = Survey(two_moons().system, 5, earlier_misses: 1)
+  expect survey.name_orbit(1700) == :discovered(1700) and survey.stage() == :searching
+  expect survey.name_orbit(2000) == :missed
+  expect survey.stage() == :lost and survey.revealed_moons() == [3800]
+}
+
 test "nothing more can be done after giving up" {
   var survey = two_moons()
   survey.give_up()

@@ -6,6 +6,7 @@ part of survey
 pub spec fn look_alike(one: Survey, other: Survey) -> Bool {
   one.notes == other.notes
     and one.scan_limit == other.scan_limit
+    and one.earlier_misses == other.earlier_misses
     and one.scans_left() == other.scans_left()
     and one.moon_count() == other.moon_count()
     and one.stage() == other.stage()
@@ -15,11 +16,15 @@ pub fn new_survey_tells_only_how_many_moons(
   one: System,
   other: System,
   scan_limit: Size,
+  earlier_misses: Size,
 ) -> ProofOnly<Bool> {
-  require one.moons.size == other.moons.size
+  require one.moons.size == other.moons.size and earlier_misses < miss_limit
   claim result
 
-  (first, second) = (Survey(one, scan_limit), Survey(other, scan_limit))
+  (first, second) = (
+    Survey(one, scan_limit, earlier_misses: earlier_misses),
+    Survey(other, scan_limit, earlier_misses: earlier_misses),
+  )
   proof_only(look_alike(first, second))
 }
 

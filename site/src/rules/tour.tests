@@ -1,0 +1,54 @@
+import ./helpers { random_tour, tour_deals }
+import ./journal { Record }
+import ./play { Play }
+
+// A tour as the rules tell it, kept up by watching what each move adds to the notebook.
+data Model { stop: Int = 0, scans_left: Int = 4, misses: Int = 0 }
+
+test "a random tour carries its scans and its misses from stop to stop" (
+  number: TourNumber,
+  seed: u32,
+) {
+  (moments, deals) = (random_tour(number, seed), tour_deals(number))
+  var model = Model {}
+  for at in 1..moments.size {
+    (before, play) = (moments[at - 1], moments[at])
+    notes = play.survey.notes
+    if play.sky == before.sky {
+      model.scans_left -= notes.scans.size - before.survey.notes.scans.size
+      model.misses += notes.misses.size - before.survey.notes.misses.size
+    } else {
+      expect before.survey.notes.moons.sorted() == deals[model.stop].system.moons.sorted()
+      expect notes.scans.is_empty() and notes.misses.is_empty() and notes.moons.is_empty()
+      expect play.bench.slots.all(slot => slot == :empty)
+      model.stop += 1
+      model.scans_left += [4, 6, 9, 11][model.stop]
+    }
+
+    expect play.sky.code() == "{["solo", "duet", "trio", "quartet"][model.stop]}-{number}"
+    expect play.survey.scans_left() == model.scans_left
+    expect play.scans_used() + model.scans_left == [4, 10, 19, 30][model.stop]
+    has_given_up = play.record().steps.has(:gave_up)
+    expect (play.survey.stage() == :lost) == (model.misses == 2 or has_given_up)
+    expect (play.onward() is not none) == (model.stop < 3 and notes.moons.size == model.stop + 1)
+  }
+}
+
+test "random tours end in every way" {
+  endings = List.filled_by(300, seed => random_tour(1, u32(seed))[80])
+  is_complete = endings.map(play => play.survey.stage() == :won and play.onward() is none)
+  expect is_complete.count(it => it) >= 10
+  for level in Level.all {
+    expect endings.count(play => play.sky.level == level and play.survey.stage() == :lost) >= 3
+  }
+
+  expect endings.count(play => play.survey.earlier_misses == 1 and play.survey.miss_count() == 2)
+    >= 10
+}
+
+test "there's no flying on from a single sky" {
+  systems = tour_deals(1).map(dealt => dealt.system)
+  var play = Play.resume(Record { sky: Tour(1).sky(), steps: [:named(0, 1849)] }, systems[0])
+  play.fly_on(systems)
+  expect play.survey.stage() == :won and play.sky.code() == "solo-1"
+}
