@@ -20,7 +20,7 @@ task follow_address {
   @saved.read_again()
   linked = if router.query("sky") is some(code) { SkyId.read(code) } else { none }
   sky = linked else @saved.value.games.last()?.sky else dealer.saturn
-  game.open(@saved.value.record_of(sky))
+  game.open(@saved.value.record_of(:single(sky)))
   @has_opened = true
   if linked is none { router.replace("?sky={sky.code()}") }
 }

@@ -59,7 +59,7 @@ pub fn random_tour(number: TourNumber, seed: u32) -> List<Play> {
   deals = tour_deals(number)
   systems = deals.map(dealt => dealt.system)
   var rng = random.stream(seed, number)
-  var play = Play.start_tour(number, systems[0])
+  var play = Play.restore(Record(:tour(number)), systems)
   var moments: List<Play> = [play]
   for _ in 0..80 {
     dealt = deals[Int(play.sky.level)]

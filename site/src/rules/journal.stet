@@ -3,6 +3,7 @@
 import json { Json }
 import ./bench { Bench }
 import ./dealer { Level, SkyId, last_sky_number }
+import ./game_id { GameId }
 import ./resonance { Orbit, Place }
 import ./survey { Survey }
 
@@ -17,13 +18,36 @@ pub data Record {
   trials: List<Orbit?> = [],
   held: Size = 0,
   gap: Place? = none,
-}
+  // On a tour, the rest is about the stop that's been reached, and these are the steps that were
+  // taken at each earlier one. It's none on a single sky.
+  earlier_stops: List<List<Step>>? = none,
+} where if earlier_stops is some(stops) { stops.size == Int(sky.level) and sky.number > 0 }
 
 pub Record is Json
 
-// A sky that's only been looked at has nothing to keep.
+pub fn Record.new(id: GameId) -> Record {
+  claim result.id() == id and not result.is_begun()
+
+  match id {
+    :single(sky) => Record { sky }
+    :tour(number) => Record { sky: SkyId { level: :solo, number }, earlier_stops: some([]) }
+  }
+}
+
+pub fn Record.id(self) -> GameId {
+  if @earlier_stops is none { :single(@sky) } else { :tour(@sky.number) }
+}
+
+pub fn Record.steps_at(self, level: Level) -> List<Step> {
+  if level == @sky.level { return @steps }
+  @earlier_stops?.get(Int(level)) else []
+}
+
+// A game that's only been looked at has nothing to keep.
 pub fn Record.is_begun(self) -> Bool {
-  not @steps.is_empty() or @trials.any(trial => trial is not none)
+  not @steps.is_empty()
+    or @trials.any(trial => trial is not none)
+    or (@earlier_stops is some(stops) and not stops.is_empty())
 }
 
 // Two tabs may each have moved before hearing of the other. Neither one's move is taken back.
@@ -99,8 +123,8 @@ pub fn Record.replay(self, edit survey: Survey) -> Bench {
 pub data Journal { games: List<Record> = [], best_stars: Map<Level, Size> = Map() }
 pub Journal is Json
 
-pub fn Journal.record_of(self, sky: SkyId) -> Record {
-  @games.first_where(game => game.sky == sky) else Record { sky }
+pub fn Journal.record_of(self, id: GameId) -> Record {
+  @games.first_where(game => game.id() == id) else Record(id)
 }
 
 // The skies that may be dealt as new. Number 0, which is Saturn's, never is.
@@ -125,10 +149,12 @@ pub fn Journal.best(self, level: Level) -> Size { @best_stars.get(level) else 0 
 
 pub fn Journal.keep(edit self, take record: Record, stars: Size) {
   spec kept = old record
-  claim if kept.is_begun() { @record_of(kept.sky) == kept and @games.last() == some(kept) }
+  claim if kept.is_begun() {
+    @record_of(kept.id()) == kept and @games.last() == some(kept)
+  }
 
-  // The other skies' games stay as they were, except that the oldest goes to make room.
-  spec others = (old @games).filter(game => game.sky != kept.sky and game.is_begun())
+  // The other games stay as they were, except that the oldest goes to make room.
+  spec others = (old @games).filter(game => game.id() != kept.id() and game.is_begun())
   claim @games
     == if not kept.is_begun() {
       others
@@ -143,18 +169,18 @@ pub fn Journal.keep(edit self, take record: Record, stars: Size) {
     @games.has(game) or (@games.size >= 30 and every other in @games { other.is_begun() })
   }
 
-  // A worse game never costs a level its stars, and no game changes another level's.
+  // A worse game never costs a level its stars, no game changes another level's, and no tour any.
   claim every level: Level {
     @best(level)
-      == if level == kept.sky.level {
+      == if kept.id() is :single(sky) and level == sky.level {
         max((old self).best(level), stars)
       } else {
         (old self).best(level)
       }
   }
 
-  @best_stars[record.sky.level] = max(@best(record.sky.level), stars)
-  @games.retain(game => game.sky != record.sky and game.is_begun())
+  if record.id() is :single(sky) { @best_stars[sky.level] = max(@best(sky.level), stars) }
+  @games.retain(game => game.id() != record.id() and game.is_begun())
   if not record.is_begun() { return }
   @games.push(record)
   if @games.size > games_kept { _ = @games.remove(0) }

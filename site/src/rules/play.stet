@@ -7,7 +7,7 @@ import ./resonance { Orbit, Place }
 import ./strip { Strip }
 import ./survey { ScanResult, Survey, Verdict }
 import ./system { System }
-import ./tour { Stop, Tour, TourNumber }
+import ./tour { Stop, Tour }
 
 pub type Play {
   pub readonly sky: SkyId,
@@ -39,10 +39,18 @@ fn new_survey(sky: SkyId, system: System, tour: Tour?) -> Survey {
   Survey(system, so_far.scans_on_arrival(), earlier_misses: so_far.misses())
 }
 
-// The system is the first stop's.
-pub fn Play.start_tour(number: TourNumber, system: System) -> Play {
-  tour = Tour(number)
-  Play.resume(Record { sky: tour.sky() }, system, tour: tour)
+// Resumes any game, given the system of each of its skies. A tour goes only as far as its steps win
+// the way, and what was done beyond there doesn't count.
+pub fn Play.restore(record: Record, systems: [System]) -> Play {
+  :tour(number) = record.id() else return Play.resume(record, systems[0])
+  var tour = Tour(number)
+  while tour.sky() != record.sky {
+    earlier = Record { sky: tour.sky(), steps: record.steps_at(tour.sky().level) }
+    play = Play.resume(earlier, systems[tour.stops_won.size], tour: tour)
+    tour = play.onward() else return play
+  }
+
+  Play.resume(record, systems[tour.stops_won.size], tour: tour)
 }
 
 pub fn Play.record(self) -> Record {
@@ -52,6 +60,7 @@ pub fn Play.record(self) -> Record {
     trials: @bench.slots.map(slot => slot.guess()),
     held: @bench.held,
     gap: @bench.gap,
+    earlier_stops: @tour.map(tour => tour.stops_won.map(stop => stop.steps)),
   }
 }
 

@@ -1,3 +1,4 @@
+import json
 import ./helpers { random_tour, tour_deals }
 import ./journal { Record }
 import ./play { Play }
@@ -51,4 +52,29 @@ test "there's no flying on from a single sky" {
   var play = Play.resume(Record { sky: Tour(1).sky(), steps: [:named(0, 1849)] }, systems[0])
   play.fly_on(systems)
   expect play.survey.stage() == :won and play.sky.code() == "solo-1"
+}
+
+test "a tour that's saved after any move is restored just as it was" (
+  number: TourNumber,
+  seed: u32,
+) {
+  systems = tour_deals(number).map(dealt => dealt.system)
+  for play in random_tour(number, seed) {
+    saved = json.encode(play.record())
+    expect Play.restore(json.decode<Record>(saved), systems) == play
+  }
+}
+
+test "a record can't skip a stop, and a later stop's moves aren't played at an earlier one" {
+  systems = tour_deals(1).map(dealt => dealt.system)
+  record = Record {
+    sky: SkyId { level: :trio, number: 1 },
+    steps: [:scanned(60_000), :gave_up],
+    trials: [2000],
+    earlier_stops: some([[:named(0, 1849)], [:named(0, 2243)]]),
+  }
+
+  play = Play.restore(record, systems)
+  expect play.sky.code() == "duet-1" and play.survey.stage() == :searching
+  expect play.survey.scans_left() == 10 and play.bench.slots == [:named(2243), :empty]
 }

@@ -1,0 +1,13 @@
+// Which game an address or a record is for. A tour's stop isn't the single sky of the same name.
+import ./dealer { Level, SkyId }
+import ./tour { TourNumber }
+
+pub type GameId = single(SkyId) | tour(TourNumber)
+
+// The skies that are played, in order.
+pub fn GameId.skies(self) -> List<SkyId> {
+  match self {
+    :single(sky) => [sky]
+    :tour(number) => Level.all.map(level => SkyId { level, number })
+  }
+}
