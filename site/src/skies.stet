@@ -47,9 +47,9 @@ fn save() {
 
 // Another tab may be playing the same sky, and a save from either could undo the other's moves.
 fn catch_up() {
-  record = @saved.value.games.first_where(other => other.sky == game.sky) else return
+  record = @saved.value.games.first_where(other => other.id() == game.progress.id()) else return
   if record == game.progress { return }
-  game.open(record.followed_by(game.progress.steps))
+  game.open(record.followed_by(game.progress))
   save()
 }
 

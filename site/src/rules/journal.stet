@@ -50,17 +50,46 @@ pub fn Record.is_begun(self) -> Bool {
     or (@earlier_stops is some(stops) and not stops.is_empty())
 }
 
-// Two tabs may each have moved before hearing of the other. Neither one's move is taken back.
-pub fn Record.followed_by(self, steps: [Step]) -> Record {
-  claim @steps.is_prefix_of(result.steps) and result == Record { ..self, steps: result.steps }
-  claim every step: Step {
-    result.steps.has(step) == (@steps.has(step) or steps.has(step))
+// Two tabs may each have moved before hearing of the other. Neither one's move is taken back, and
+// each stays at the stop where it was made.
+pub fn Record.followed_by(self, other: Record) -> Record {
+  require other.id() == @id()
+  claim every level: Level { @steps_at(level).is_prefix_of(result.steps_at(level)) }
+  claim every level: Level {
+    every step: Step {
+      result.steps_at(level).has(step)
+        == (@steps_at(level).has(step) or other.steps_at(level).has(step))
+    }
+  }
+
+  // Nobody is sent back a stop, and the trial moons are those of the stop that's been reached.
+  claim result.id() == @id()
+  claim result == Record {
+    ..if Int(other.sky.level) > Int(@sky.level) { other } else { self },
+    steps: result.steps,
+    earlier_stops: result.earlier_stops,
   }
 
   // So tabs that agree stop saving.
-  claim if steps.all(step => @steps.has(step)) { result == self }
+  claim if Int(other.sky.level) <= Int(@sky.level) and every level: Level {
+    other.steps_at(level).all(step => @steps_at(level).has(step))
+  } {
+    result == self
+  }
 
-  Record { ..self, steps: @steps + steps.filter(step => not @steps.has(step)) }
+  var joined = if Int(other.sky.level) > Int(@sky.level) { other } else { self }
+  joined.steps = @steps_with(other, joined.sky.level)
+  if joined.earlier_stops is not none {
+    joined.earlier_stops =
+      List.filled_by(Int(joined.sky.level), stop => @steps_with(other, Level.all[stop]))
+  }
+
+  joined
+}
+
+fn Record.steps_with(self, other: Record, level: Level) -> List<Step> {
+  steps = @steps_at(level)
+  steps + other.steps_at(level).filter(step => not steps.has(step))
 }
 
 // The survey that these steps lead to.

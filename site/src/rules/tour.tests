@@ -1,6 +1,7 @@
 import json
 import ./helpers { random_tour, tour_deals }
 import ./journal { Record }
+import ./notebook { Notebook }
 import ./play { Play }
 
 // A tour as the rules tell it, kept up by watching what each move adds to the notebook.
@@ -77,4 +78,37 @@ test "a record can't skip a stop, and a later stop's moves aren't played at an e
   play = Play.restore(record, systems)
   expect play.sky.code() == "duet-1" and play.survey.stage() == :searching
   expect play.survey.scans_left() == 10 and play.bench.slots == [:named(2243), :empty]
+}
+
+// The survey of each stop that's been reached.
+fn surveys(play: Play) -> List<Survey> {
+  (play.tour?.stops_won else []).map(stop => stop.survey) + [play.survey]
+}
+
+test "joining another tab's tour undoes nothing that's saved, and moves nothing to another stop" (
+  number: TourNumber,
+  seeds: (u32, u32),
+) {
+  systems = tour_deals(number).map(dealt => dealt.system)
+  (saved_moments, late_moments) = (random_tour(number, seeds.0), random_tour(number, seeds.1))
+  for saved_at in 0..=80 by 16 {
+    for late_at in 0..=80 by 16 {
+      (saved, late) = (saved_moments[saved_at], late_moments[late_at])
+      joined = Play.restore(saved.record().followed_by(late.record()), systems)
+      expect surveys(joined).size >= surveys(saved).size
+      for stop, survey in surveys(joined) {
+        first = surveys(saved).get(stop)?.notes else Notebook {}
+        second = surveys(late).get(stop)?.notes else Notebook {}
+        notes = survey.notes
+        expect notes.scans.starts_with(first.scans) and notes.misses.starts_with(first.misses)
+        expect notes.scans.all(scan => first.scans.has(scan) or second.scans.has(scan))
+        expect notes.misses.all(miss => first.misses.has(miss) or second.misses.has(miss))
+      }
+
+      // Once that's saved, neither tab has anything to add.
+      for tab in [saved, late] {
+        expect Play.restore(joined.record().followed_by(tab.record()), systems) == joined
+      }
+    }
+  }
 }
