@@ -22,7 +22,7 @@ claim before game.give_up() { dialog.confirm returned true }
 claim never uses play.Play.give_up except [moon_panel.give_up]
 
 // Only game.stet is dealt the hidden moons.
-claim never uses dealer.deal except [game.dealt]
+claim never uses dealer.deal except [game.deal]
 
 var is_picking = false
 var shows_help = false

@@ -4,6 +4,7 @@ import ./music
 import ./names
 import ./paint/scene { Scene }
 import ./rules/dealer { Deal }
+import ./rules/game_id { GameId }
 import ./rules/journal { Record }
 import ./rules/play { Play }
 import ./rules/resonance { Orbit, Place, Ratio, suspect }
@@ -15,18 +16,24 @@ import ./words
 const scan_sweep = 600ms
 const final_sweep = 1.6s
 
-pub var sky = dealer.saturn
-live dealt: Deal = dealer.deal(@sky)
+pub var id = GameId.single(dealer.saturn)
+live dealt = deal(@id)
+live systems = @dealt.map(one => one.system)
 
-var play = Play.resume(Record { sky: @sky }, @dealt.system)
+var play = Play.restore(Record(@id), @systems)
 pub var news = ""
 pub var pointed_at: Place? = none
 var is_aimed_by_keys = false
 var sweep = 1.0
 
+pub live sky = @play.sky
+pub live tour = @play.tour
+pub live onward = @play.onward()
+pub live scans_used = @play.scans_used()
 pub live survey = @play.survey
 pub live bench = @play.bench
 pub live is_over = @play.is_over()
+pub live has_ended = @play.has_ended()
 pub live stars = score.stars(@survey, @sky.level.par)
 pub live can_scan = not @is_over and @survey.scans_left() > 0
 pub live can_name = @play.can_name()
@@ -37,7 +44,7 @@ pub live scene = Scene {
   moon_names: List.filled_by(@survey.moon_count(), index => names.moon(@sky, index)),
   notes: @survey.notes,
   bench: @bench,
-  smudges: @dealt.smudges,
+  smudges: @dealt[@tour?.stops_won.size else 0].smudges,
   aim: if @pointed_at is some(place) and @can_scan and not @survey.notes.has_scanned(place) {
     place
   } else {
@@ -49,12 +56,25 @@ pub live scene = Scene {
 }
 
 // Page tests try this after every event: a reload would bring back the very same game.
-tested claim Play.resume(@progress, @dealt.system) == @play
+tested claim Play.restore(@progress, @systems) == @play
+
+fn deal(game: GameId) -> List<Deal> { game.skies().map(dealer.deal) }
 
 pub fn open(record: Record) {
+  @id = record.id()
+  @play = Play.restore(record, @systems)
+  clear_view()
+}
+
+pub fn fly_on() {
+  if @onward is none { return }
+  @play.fly_on(@systems)
+  clear_view()
+  @news = "You've arrived at {names.planet(@sky)}."
+}
+
+fn clear_view() {
   play_sweep.stop()
-  @sky = record.sky
-  @play = Play.resume(record, @dealt.system)
   (@news, @pointed_at, @sweep) = ("", none, 1.0)
 }
 

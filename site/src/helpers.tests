@@ -1,6 +1,6 @@
 // Steps and questions that the page tests share. They work out positions on their own, and not
 // with the page's ruler.
-import test_tabs { BrowserTab, css, open_tab }
+import test_tabs { BrowserTab, css, open_tab, wait }
 
 pub fn chart() -> Text { css("#chart") }
 
@@ -71,4 +71,19 @@ pub fn dot_at(tab: BrowserTab, hours: F64) -> Text {
   rim = tab.color_at(chart(), track_x(tab, hours), 214.5)
   is_gray = [rim.r, rim.g, rim.b].all(part => 120 <= part <= 185)
   if middle.r < 20 and is_gray { "hollow gray" } else { "none" }
+}
+
+pub fn scan_smudge(tab: BrowserTab, hours: Str) { tab.click("Scan the smudge at {hours} h") }
+
+// Scans a smudge, tries a ratio and names that orbit.
+pub fn take_smudge(tab: BrowserTab, hours: Str, ratio: Str) {
+  scan_smudge(tab, hours)
+  try_ratio(tab, ratio)
+  tab.click("Name this orbit")
+}
+
+// A press that came at once would be dropped, as half of a double click.
+pub fn fly_on(tab: BrowserTab, destination: Str) {
+  wait(1s)
+  tab.click("Fly on to {destination}")
 }

@@ -12,9 +12,9 @@ pub view Moons() {
   <section>
     <header>
       <h2>"Moons"</h2>
-      if not game.is_over {
-        <small id="misses" class.at-risk={not game.survey.notes.misses.is_empty()}>
-          if game.survey.notes.misses.is_empty() {
+      if not game.has_ended {
+        <small id="misses" class.at-risk={game.survey.miss_count() > 0}>
+          if game.survey.miss_count() == 0 {
             "One miss is forgiven"
           } else {
             "The next miss loses"
@@ -32,12 +32,11 @@ pub view Moons() {
 }
 
 fn give_up() {
-  if await dialog.confirm(
-    "Give up on this sky?",
-    accept: "Show the moons",
-    decline: "Keep looking",
-  ) {
-    game.give_up()
+  asked_at = game.sky
+  question = if game.tour is none { "Give up on this sky?" } else { "Give up on this tour?" }
+  if await dialog.confirm(question, accept: "Show the moons", decline: "Keep looking") {
+    // Another tab may have flown on while the question was open.
+    if game.sky == asked_at { game.give_up() }
   }
 }
 

@@ -5,11 +5,18 @@ import ./gap_panel { Gaps }
 import ./moon_panel { Moons }
 import ./rules/resonance { place_text }
 import ./rules/smudge { is_resolved, leads }
+import ./tour_panel { Layover }
 
 pub view Panel() {
   <aside aria-label="Notebook" tabindex="-1">
     <Scans/>
-    if game.is_over { <Ending/> } else { <Gaps/> }
+    if game.onward is some(onward) {
+      <Layover onward={onward}/>
+    } else if game.is_over {
+      <Ending/>
+    } else {
+      <Gaps/>
+    }
     <Moons/>
   </aside>
 }
@@ -20,7 +27,10 @@ view Scans() {
   <section>
     <header>
       <h2 id="scans-left">"{@left.with_noun("scan", "scans")} left"</h2>
-      <small>"{game.survey.notes.scans.size} used · par {game.sky.level.par}"</small>
+      <small id="scans-used">
+        "{game.scans_used} used"
+        if game.tour is none { " · par {game.sky.level.par}" } else { " on this tour" }
+      </small>
     </header>
     <div class="pips" aria-hidden="true">
       for pip in 0..game.survey.scan_limit { <i class.spent={pip >= @left}></i> }

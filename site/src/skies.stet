@@ -1,9 +1,10 @@
-// Going from one sky to another, and keeping each one's game. The address says which is open, so a
-// link shares it.
+// Going from one sky or tour to another, and keeping each one's game. The address says which is
+// open, so a link shares it.
 import router
 import storage
 import ./game
 import ./rules/dealer { Level, SkyId }
+import ./rules/game_id { GameId }
 import ./rules/journal { Journal, Record }
 
 live saved = storage.slot("journal", Journal {}, on.outside_change: catch_up())
@@ -18,11 +19,18 @@ task follow_address {
   restart on router.url
 
   @saved.read_again()
-  linked = if router.query("sky") is some(code) { SkyId.read(code) } else { none }
-  sky = linked else @saved.value.games.last()?.sky else dealer.saturn
-  game.open(@saved.value.record_of(:single(sky)))
+  linked = GameId.read(router.query("tour") else "", router.query("sky") else "")
+  id = linked else @saved.value.games.last()?.id() else GameId.single(dealer.saturn)
+  game.open(@saved.value.record_of(id))
   @has_opened = true
-  if linked is none { router.replace("?sky={sky.code()}") }
+  if linked is none { router.replace(address(id)) }
+}
+
+fn address(id: GameId) -> Href {
+  match id {
+    :single(sky) => "?sky={sky.code()}"
+    :tour(number) => "?tour={number}"
+  }
 }
 
 task save_each_move {
@@ -32,10 +40,14 @@ task save_each_move {
   if @is_saved { return }
 
   // A tab that was frozen may have missed a save. It catches up on the steps first, but keeps the
-  // trial moons that its player is working with.
+  // trial moons that its player is working with, unless the tour has left their stop.
   mine = game.progress
   @saved.read_again()
-  if game.progress != mine { game.open(Record { ..mine, steps: game.progress.steps }) }
+  joined = game.progress
+  if joined != mine and joined.sky == mine.sky {
+    game.open(Record { ..mine, steps: joined.steps, earlier_stops: joined.earlier_stops })
+  }
+
   save()
 }
 
@@ -45,9 +57,9 @@ fn save() {
   @saved.change(journal => journal.keep(progress, stars))
 }
 
-// Another tab may be playing the same sky, and a save from either could undo the other's moves.
+// Another tab may be playing the same game, and a save from either could undo the other's moves.
 fn catch_up() {
-  record = @saved.value.games.first_where(other => other.id() == game.progress.id()) else return
+  record = @saved.value.games.first_where(other => other.id() == game.id) else return
   if record == game.progress { return }
   game.open(record.followed_by(game.progress))
   save()
@@ -59,5 +71,5 @@ pub fn deal_new(level: Level) {
   // Another tab may have begun a sky that this one hasn't heard of.
   @saved.read_again()
   choices = @saved.value.new_skies(level, game.sky)
-  router.push("?sky={choices[Random.below(choices.size)].code()}")
+  router.push(address(:single(choices[Random.below(choices.size)])))
 }

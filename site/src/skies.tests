@@ -292,3 +292,19 @@ test "neither button deals a kept sky, even one whose save hasn't been heard of"
 
   expect tab.address() == "/?sky=duet-9999" and text_of(tab, "#scans-left") == "9 scans left"
 }
+
+test "a valid tour number outranks a sky, and any other is ignored" {
+  set_time_limit(120s)
+  tab = open_sky()
+  for (query, shown) in [
+    ("tour=0", "Saturn · 1 moon | 7 scans left"),
+    ("tour=10000", "Saturn · 1 moon | 7 scans left"),
+    ("tour=x", "Saturn · 1 moon | 7 scans left"),
+    ("tour=0&sky=trio-5", "Rigel 5 · 3 moons | 12 scans left"),
+    ("tour=1&sky=trio-5", "Mizar 1 · 1 moon | 4 scans left"),
+    ("tour=9999", "Vega 9999 · 1 moon | 4 scans left"),
+  ] {
+    tab.visit("/?{query}")
+    expect text_of(tab, "#planet, #scans-left") == shown
+  }
+}

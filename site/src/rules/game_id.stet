@@ -11,3 +11,9 @@ pub fn GameId.skies(self) -> List<SkyId> {
     :tour(number) => Level.all.map(level => SkyId { level, number })
   }
 }
+
+// Reads a link's `tour=` and `sky=`. A valid tour outranks the sky.
+pub fn GameId.read(tour: Str, sky: Str) -> GameId? {
+  if tour.to_int() is some(whole) and TourNumber.of(whole) is some(number) { return :tour(number) }
+  :single(try SkyId.read(sky))
+}

@@ -69,6 +69,9 @@ pub fn Play.is_over(self) -> Bool { @survey.stage() != :searching }
 // The tour as it would be after flying on. It's none unless a stop is won and there's another.
 pub fn Play.onward(self) -> Tour? { (try @tour).after(Stop { survey: @survey, steps: @steps }) }
 
+// A tour goes on after a stop that's over, if that was won and isn't the last.
+pub fn Play.has_ended(self) -> Bool { @is_over() and @onward() is none }
+
 // The scans used at this stop and all earlier ones, or on this single sky.
 pub fn Play.scans_used(self) -> Int { (@tour?.scans_used() else 0) + @survey.notes.scans.size }
 
