@@ -75,6 +75,19 @@ aside .ghost.small { justify-self: center; color: var(--faint) }
 .pips i { flex: 1; height: 6px; border-radius: 3px; background: var(--beam); transition: background 0.6s }
 .pips .spent { background: var(--rule) }
 
+#route { display: grid; grid-template-columns: repeat(4, minmax(0, 1fr)); margin: 0; padding: 0; list-style: none }
+#route li { position: relative; display: grid; justify-items: center; align-content: start; gap: 0.125rem; margin: 0; color: var(--faint); font-size: 0.75rem; line-height: 1.25; text-align: center }
+#route li + li::before { content: ""; position: absolute; top: 13px; right: calc(50% + 25px); width: calc(100% - 50px); border-top: 2px solid var(--gold) }
+#route li.ahead::before { border-top: 2px dotted var(--faint) }
+#route .planet { width: 44px; height: 28px; fill: var(--tone, var(--panel)); stroke: var(--tone, var(--faint)); stroke-width: 1.5 }
+#route .planet ellipse { fill: none }
+#route .planet + svg { position: absolute; top: 7px; width: 14px; height: 14px; color: var(--night); stroke-width: 3.5 }
+#route .searching { --tone: var(--beam) }
+#route .won { --tone: var(--gold) }
+#route .lost { --tone: var(--bad) }
+#route [aria-current=step] { color: var(--ink); font-weight: 600 }
+#route [aria-current=step] .planet { filter: drop-shadow(0 0 6px var(--tone)) }
+
 button:not(.primary, .ghost, .danger) { border: 1px solid var(--rule); background: var(--raised); color: var(--ink) }
 button:not(.primary, .ghost, .danger):enabled:hover { border-color: var(--faint) }
 

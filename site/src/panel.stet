@@ -5,10 +5,11 @@ import ./gap_panel { Gaps }
 import ./moon_panel { Moons }
 import ./rules/resonance { place_text }
 import ./rules/smudge { is_resolved, leads }
-import ./tour_panel { Layover }
+import ./tour_panel { Layover, Route }
 
 pub view Panel() {
   <aside aria-label="Notebook" tabindex="-1">
+    if game.tour is some(tour) { <Route tour={tour}/> }
     <Scans/>
     if game.onward is some(onward) {
       <Layover onward={onward}/>

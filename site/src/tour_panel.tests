@@ -67,3 +67,23 @@ test "one miss is forgiven on the whole tour" {
   expect text_of(tab, "#news") == "No moon orbits at 18.69 h."
   expect text_of(tab, ".moon small") == "was at 22.43 h | was at 29.47 h"
 }
+
+test "the route says which stops are done, and where the player is" {
+  set_time_limit(120s)
+  tab = open_sky("/?sky=solo-1")
+  expect tab.count(css("#route")) == 0
+  tab.visit("/?tour=1")
+  ahead = "Deneb 1 (not reached) | Altair 1 (not reached)"
+  expect text_of(tab, "#stop, #route li")
+    == "Stop 1 of 4 | Mizar 1 (you are here) | Vega 1 (not reached) | {ahead}"
+  win_first_stop(tab)
+  expect text_of(tab, "#stop, #route li")
+    == "Stop 1 of 4 | Mizar 1 (done) | Vega 1 (not reached) | {ahead}"
+  fly_on(tab, "Vega 1 with 8 scans")
+  expect text_of(tab, "#stop, #route li")
+    == "Stop 2 of 4 | Mizar 1 (done) | Vega 1 (you are here) | {ahead}"
+  tab.click("Give up")
+  expect tab.is_visible("Give up on this tour?")
+  tab.click("Show the moons")
+  expect text_of(tab, "#route [aria-current=step]") == "Vega 1 (lost)"
+}
