@@ -53,8 +53,11 @@ task save_each_move {
 
 fn save() {
   if @is_saved { return }
-  (progress, stars) = (game.progress, game.stars.size)
-  @saved.change(journal => journal.keep(progress, stars))
+  (progress, stars, tour_score) = (game.progress, game.stars.size, game.tour_score)
+  @saved.change(journal => {
+    journal.keep(progress, stars)
+    if tour_score is some(score) { journal.note_ended_tour(score) }
+  })
 }
 
 // Another tab may be playing the same game, and a save from either could undo the other's moves.

@@ -5,6 +5,7 @@ import ./bench { Bench }
 import ./dealer { Level, SkyId, last_sky_number }
 import ./game_id { GameId }
 import ./resonance { Orbit, Place }
+import ./score { TourScore }
 import ./survey { Survey }
 
 const games_kept = 30
@@ -149,7 +150,12 @@ pub fn Record.replay(self, edit survey: Survey) -> Bench {
 }
 
 // The game that was played last comes last.
-pub data Journal { games: List<Record> = [], best_stars: Map<Level, Size> = Map() }
+pub data Journal {
+  games: List<Record> = [],
+  best_stars: Map<Level, Size> = Map(),
+  best_tour: TourScore? = none,
+}
+
 pub Journal is Json
 
 pub fn Journal.record_of(self, id: GameId) -> Record {
@@ -208,9 +214,23 @@ pub fn Journal.keep(edit self, take record: Record, stars: Size) {
       }
   }
 
+  claim @best_tour == old @best_tour
+
   if record.id() is :single(sky) { @best_stars[sky.level] = max(@best(sky.level), stars) }
   @games.retain(game => game.id() != record.id() and game.is_begun())
   if not record.is_begun() { return }
   @games.push(record)
   if @games.size > games_kept { _ = @games.remove(0) }
+}
+
+pub fn Journal.note_ended_tour(edit self, score: TourScore) {
+  claim identical(self, Journal { ..old self, best_tour: @best_tour })
+  claim @best_tour == some(score) or @best_tour == old @best_tour
+
+  // No tour that's ended is better than the best.
+  claim @best_tour is some(best)
+    and not score.beats(best)
+    and (if old @best_tour is some(before) { not before.beats(best) })
+
+  if @best_tour?.beats(score) != some(true) { @best_tour = score }
 }

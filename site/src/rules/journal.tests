@@ -38,3 +38,19 @@ test "a tour is one kept game, apart from its stops' single skies, and earns no 
   journal.keep(single, 0)
   expect journal.record_of(:tour(1)) == Record(:tour(1))
 }
+
+test "the best tour has the most moons, then stars, then the fewest scans, and outlasts its game" {
+  var journal = Journal {}
+  for ((moons, stars, scans), is_best) in [
+    ((1, 0, 2), true), ((0, 0, 0), false), ((9, 0, 30), true), ((10, 1, 30), true),
+    ((9, 0, 5), false), ((10, 2, 29), true), ((10, 1, 20), false), ((10, 2, 30), false),
+    ((10, 2, 12), true),
+  ] {
+    (score, before) = (TourScore { moons, stars, scans }, journal.best_tour)
+    journal.note_ended_tour(score)
+    expect journal.best_tour == if is_best { some(score) } else { before }
+  }
+
+  for number in 1..=31 { journal.keep(tour_at_second_stop(number), 0) }
+  expect journal.best_tour == some(TourScore { moons: 10, stars: 2, scans: 12 })
+}

@@ -1,3 +1,5 @@
+import json { Json }
+import ./play { Play }
 import ./survey { Survey }
 
 pub type Star = all_named | no_misses | within_par
@@ -14,4 +16,46 @@ pub fn stars(survey: Survey, par: Size) -> List<Star> {
   if survey.notes.misses.is_empty() { earned.push(:no_misses) }
   if survey.notes.scans.size <= par { earned.push(:within_par) }
   earned
+}
+
+// The most scans that a tour can take for its third star.
+pub const tour_par = 28
+
+pub fn tour_stars(play: Play) -> List<Star> {
+  spec is_complete = play.tour?.stops_won.size == some(3) and play.survey.stage() == :won
+  claim result.has(:all_named) == is_complete
+  claim result.has(:no_misses)
+    == (is_complete and play.tour?.misses() == some(0) and play.survey.notes.misses.is_empty())
+  claim result.has(:within_par) == (is_complete and play.scans_used() <= 28)
+  claim every star: Star { result.count(other => other == star) <= 1 }
+
+  if play.tour is none or not play.has_ended() or play.survey.stage() != :won { return [] }
+  var earned: List<Star> = [:all_named]
+  if play.survey.miss_count() == 0 { earned.push(:no_misses) }
+  if play.scans_used() <= tour_par { earned.push(:within_par) }
+  earned
+}
+
+pub data TourScore { moons: Size, stars: Size, scans: Size }
+pub TourScore is Json
+
+// This is none unless the game is a tour that has ended.
+pub fn tour_score(play: Play) -> TourScore? {
+  tour = try play.tour
+  if not play.has_ended() { return none }
+  moons = tour.stops_won.sum(stop => stop.survey.notes.moons.size) + play.survey.notes.moons.size
+  TourScore { moons, stars: tour_stars(play).size, scans: play.scans_used() }
+}
+
+pub fn TourScore.beats(self, other: TourScore) -> Bool {
+  claim result
+    == if @moons != other.moons {
+      @moons > other.moons
+    } else if @stars != other.stars {
+      @stars > other.stars
+    } else {
+      @scans < other.scans
+    }
+
+  (@moons, @stars, other.scans) > (other.moons, other.stars, @scans)
 }
