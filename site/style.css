@@ -165,9 +165,11 @@ dialog h2 { font-family: var(--font-heading); font-size: 1.5rem; font-weight: 40
 #example > div { display: grid; justify-items: center; gap: 0.125rem; padding: 0.375rem 0; border-radius: 0.375rem; background: var(--raised) }
 
 .levels { display: grid; grid-template-columns: 1fr 1fr; gap: 0.625rem }
-.levels button { display: grid; justify-items: center; gap: 0.25rem; height: auto; padding: 1rem 0.25rem }
-.levels b { font-family: var(--font-heading); font-size: 1.375rem; font-weight: 400 }
+.tours { display: grid; gap: 0.625rem; margin-top: 0.625rem }
+.levels button, #grand-tour { display: grid; justify-items: center; gap: 0.25rem; height: auto; padding: 1rem 0.25rem }
+.levels b, #grand-tour b { font-family: var(--font-heading); font-size: 1.375rem; font-weight: 400 }
 .best { color: var(--gold); font-size: 1.125rem; letter-spacing: 0.1em }
+#best-tour { color: var(--gold) }
 .beads { display: flex; gap: 0.375rem; margin-bottom: 0.25rem }
 .beads i { width: 1.125rem; height: 1.125rem; border-radius: 50%; background: radial-gradient(circle at 28% 35%, #fff, var(--moon) 40%, var(--night)) }
 

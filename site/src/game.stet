@@ -61,6 +61,11 @@ tested claim Play.restore(@progress, @systems) == @play
 
 fn deal(game: GameId) -> List<Deal> { game.skies().map(dealer.deal) }
 
+// Only playing a kept game's steps again can tell this.
+pub fn is_unfinished(record: Record) -> Bool {
+  not Play.restore(record, deal(record.id()).map(one => one.system)).has_ended()
+}
+
 pub fn open(record: Record) {
   @id = record.id()
   @play = Play.restore(record, @systems)

@@ -87,3 +87,11 @@ pub fn fly_on(tab: BrowserTab, destination: Str) {
   wait(1s)
   tab.click("Fly on to {destination}")
 }
+
+// Tour 1's first moon is at 18.49 hours, and this names it in two scans.
+pub fn win_first_stop(tab: BrowserTab) {
+  scan_smudge(tab, "9.29")
+  try_ratio(tab, "2:1")
+  check_prediction(tab, "7.40")
+  tab.click("Name this orbit")
+}

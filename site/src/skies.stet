@@ -6,6 +6,8 @@ import ./game
 import ./rules/dealer { Level, SkyId }
 import ./rules/game_id { GameId }
 import ./rules/journal { Journal, Record }
+import ./rules/score { TourScore }
+import ./rules/tour { TourNumber }
 
 live saved = storage.slot("journal", Journal {}, on.outside_change: catch_up())
 
@@ -69,6 +71,25 @@ fn catch_up() {
 }
 
 pub fn best_stars(level: Level) -> Size { @saved.value.best(level) }
+
+pub fn best_tour() -> TourScore? { @saved.value.best_tour }
+
+// Of the kept tours that are unfinished, this is the one that was played last.
+pub fn unfinished_tour() -> TourNumber? {
+  for record in reverse @saved.value.games {
+    if record.id() is :tour(number) and game.is_unfinished(record) { return number }
+  }
+
+  none
+}
+
+pub fn open_tour(number: TourNumber) { router.push(address(:tour(number))) }
+
+pub fn deal_new_tour() {
+  @saved.read_again()
+  choices = @saved.value.new_tours(game.id)
+  open_tour(choices[Random.below(choices.size)])
+}
 
 pub fn deal_new(level: Level) {
   // Another tab may have begun a sky that this one hasn't heard of.

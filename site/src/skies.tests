@@ -1,7 +1,8 @@
 import json
 import test_tabs { BrowserTab, css, open_blank_tab }
 import ./helpers {
-  check_prediction, give_up, open_sky, press_ring, press_track, text_of, try_ratio,
+  check_prediction, fly_on, give_up, open_sky, press_ring, press_track, scan_smudge, text_of,
+  try_ratio, win_first_stop,
 }
 import ./rules/journal { Step }
 import ./rules/resonance { place_text }
@@ -307,4 +308,67 @@ test "a valid tour number outranks a sky, and any other is ignored" {
     tab.visit("/?{query}")
     expect text_of(tab, "#planet, #scans-left") == shown
   }
+}
+
+test "a stop and its single sky are separate games, and the tour can be continued" {
+  set_time_limit(120s)
+  tab = open_sky("/?tour=1")
+  win_first_stop(tab)
+  fly_on(tab, "Vega 1 with 8 scans")
+  scan_smudge(tab, "7.47")
+  tab.visit("/?sky=duet-1")
+  expect text_of(tab, "#scans-left, #gaps button") == "9 scans left"
+  give_up(tab)
+  tab.click("New sky")
+  expect text_of(tab, ".best, #best-tour") == "☆☆☆ | ☆☆☆ | ☆☆☆ | ☆☆☆"
+  tab.click("Continue tour 1")
+  expect text_of(tab, "#stop, #scans-left, #gaps button") == "Stop 2 of 4 | 7 scans left | 7.48"
+  expect tab.address() == "/?tour=1" and tab.is_visible("Give up")
+  tab.back()
+  expect text_of(tab, "#outcome") == "Survey lost"
+}
+
+test "the tour to continue is the unfinished one that was played last" {
+  set_time_limit(120s)
+  tab = open_sky()
+  for number in [2, 3, 2, 4] {
+    tab.visit("/?tour={number}")
+    tab.click(css("#smudges button:nth-child(1 of :enabled)"))
+  }
+
+  give_up(tab)
+  tab.visit("/?tour=5")
+  tab.click("New sky")
+  expect text_of(tab, ".tours .primary") == "Continue tour 2"
+  expect text_of(tab, "#best-tour") == "Best: 0 moons, 0 stars, 1 scan"
+}
+
+// As above, these games leave just one right answer.
+fn begun_but_for(free: [Int]) -> Text {
+  var games = List<Record>()
+  for number in 1..=9999 {
+    if free.has(number) { continue }
+    id = if number == 1 { GameId.tour(1) } else { GameId.single(SkyId { level: :quartet, number }) }
+    games.push(Record { ..Record(id), steps: [:scanned(60_000)] })
+  }
+
+  json.encode(Journal { games })
+}
+
+test "a new tour isn't the open one, a kept one, or one whose stop has been played alone" {
+  set_time_limit(120s)
+  tab = open_sky("/?tour=7")
+  tab.store(:local, "journal", begun_but_for([7, 4321]), is_heard: each(true, false))
+  tab.click("New sky")
+  tab.click(css("#grand-tour"))
+  expect tab.address() == "/?tour=4321" and text_of(tab, "#scans-left") == "4 scans left"
+}
+
+test "a new single sky isn't a stop of a kept tour" {
+  set_time_limit(120s)
+  tab = open_sky()
+  tab.store(:local, "journal", begun_but_for([4321]))
+  tab.click("New sky")
+  tab.click(css(".levels button", showing: "Quartet"))
+  expect tab.address() == "/?sky=quartet-4321"
 }

@@ -27,6 +27,40 @@ pub view SkyPicker(on.close) {
         </button>
       }
     </div>
+    <Tours on.close={on.close()}/>
     <footer><button class="ghost" on.click={on.close()}>"Stay here"</button></footer>
   </dialog.Dialog>
+}
+
+view Tours(on.close) {
+  live unfinished = skies.unfinished_tour()
+
+  <div class="tours">
+    <button
+      id="grand-tour"
+      on.click={
+        skies.deal_new_tour()
+        on.close()
+      }
+    >
+      <b>"Grand Tour"</b>
+      <small>"All four in a row, on one supply of scans"</small>
+      if skies.best_tour() is some(best) {
+        <span id="best-tour">
+          "Best: {best.moons.with_noun("moon", "moons")}, {best.stars.with_noun("star", "stars")}, {best.scans.with_noun("scan", "scans")}"
+        </span>
+      }
+    </button>
+    if @unfinished is some(number) {
+      <button
+        class="primary"
+        on.click={
+          skies.open_tour(number)
+          on.close()
+        }
+      >
+        "Continue tour {number}"
+      </button>
+    }
+  </div>
 }

@@ -1,18 +1,10 @@
-import test_tabs { BrowserTab, css, wait }
+import test_tabs { css, wait }
 import ./helpers {
   check_prediction, fly_on, open_sky, press_ring, ring_light, scan_smudge, take_smudge, text_of,
-  try_ratio,
+  try_ratio, win_first_stop,
 }
 
 with test_tabs
-
-// Tour 1's first moon is at 18.49 hours, and this names it in two scans.
-fn win_first_stop(tab: BrowserTab) {
-  scan_smudge(tab, "9.29")
-  try_ratio(tab, "2:1")
-  check_prediction(tab, "7.40")
-  tab.click("Name this orbit")
-}
 
 test "a stop that's won shows its whole ring, and its spare scans fly on" {
   set_time_limit(120s)

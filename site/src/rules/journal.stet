@@ -7,6 +7,7 @@ import ./game_id { GameId }
 import ./resonance { Orbit, Place }
 import ./score { TourScore }
 import ./survey { Survey }
+import ./tour { TourNumber }
 
 const games_kept = 30
 
@@ -169,7 +170,7 @@ pub fn Journal.new_skies(self, level: Level, open: SkyId) -> List<SkyId> {
       == (sky.level == level
         and sky.number > 0
         and sky != open
-        and every game in @games { game.sky != sky })
+        and every game in @games { game.id() != :single(sky) and game.id() != :tour(sky.number) })
   }
 
   skies = List.filled_by(last_sky_number, index => SkyId { level, number: index + 1 })
@@ -177,7 +178,29 @@ pub fn Journal.new_skies(self, level: Level, open: SkyId) -> List<SkyId> {
     if sky.level == level and sky.number > 0 { skies[sky.number - 1] == sky }
   }
 
-  skies.filter(sky => sky != open and not @games.any(game => game.sky == sky))
+  skies.filter(sky => sky != open and not @games.any(game => game.has_sky(sky)))
+}
+
+fn Record.has_sky(self, sky: SkyId) -> Bool {
+  @sky == sky or (@earlier_stops is not none and @sky.number == sky.number)
+}
+
+// The tours that may be dealt as new.
+pub fn Journal.new_tours(self, open: GameId) -> List<TourNumber> {
+  claim every number: TourNumber {
+    result.has(number)
+      == (open != :tour(number) and every game in @games {
+        game.id() != :tour(number)
+          and every level: Level { game.id() != :single(SkyId { level, number }) }
+      })
+  }
+
+  numbers: List<TourNumber> = List.filled_by(last_sky_number, index => index + 1)
+  prove every number: TourNumber { numbers[number - 1] == number }
+
+  numbers.filter(
+    number => open != :tour(number) and not @games.any(game => game.sky.number == number)
+  )
 }
 
 pub fn Journal.best(self, level: Level) -> Size { @best_stars.get(level) else 0 }

@@ -54,3 +54,14 @@ test "the best tour has the most moons, then stars, then the fewest scans, and o
   for number in 1..=31 { journal.keep(tour_at_second_stop(number), 0) }
   expect journal.best_tour == some(TourScore { moons: 10, stars: 2, scans: 12 })
 }
+
+test "new tours and new skies keep clear of each other's kept games" {
+  scanned = Record { sky: SkyId { level: :trio, number: 5 }, steps: [:scanned(60_000)] }
+  journal = Journal { games: [scanned, Record { ..Record(:tour(1)), steps: [:scanned(60_000)] }] }
+  tours = journal.new_tours(:tour(3))
+  expect tours[..3] == [2, 4, 6] and tours.size == 9996 and tours.last() == some(9999)
+  for level in Level.all {
+    numbers = journal.new_skies(level, dealer.saturn).map(sky => sky.number)
+    expect not numbers.has(1) and numbers.size == if level == :trio { 9997 } else { 9998 }
+  }
+}
