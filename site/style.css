@@ -137,6 +137,8 @@ button:not(.primary, .ghost, .danger):enabled:hover { border-color: var(--faint)
 
 .ending h2 { outline: none; color: var(--gold); font-size: 1.625rem; text-align: center }
 .ending footer { display: grid; grid-template-columns: 1fr 1fr; gap: 0.5rem; margin-top: 0.25rem }
+#log :is(th, td) { padding-inline: 0.5rem; background: none }
+#log .unreached { color: var(--faint) }
 .ending > button { margin-top: 0.25rem }
 #stars { display: grid; grid-template-columns: repeat(3, 1fr); gap: 1.25rem; margin: 0; padding: 0 0.5rem; list-style: none }
 #stars li { margin: 0; color: var(--faint); font-size: 0.8125rem; line-height: 1.25; text-align: center }

@@ -1,6 +1,7 @@
-import test_tabs { wait }
+import test_tabs { BrowserTab, css, wait }
 import ./helpers {
-  give_up, name_orbit, open_sky, press_ring, press_track, ring_light, text_of, try_ratio,
+  fly_on, give_up, name_orbit, open_sky, press_ring, press_track, ring_light, take_smudge, text_of,
+  try_ratio, win_first_stop,
 }
 
 with test_tabs
@@ -112,4 +113,67 @@ test "a loss gives a right trial's letter to its moon, and so does a reload" {
   expect text_of(tab, ".moon > .ghost") == moons
   tab.reload()
   expect text_of(tab, ".moon > .ghost") == moons
+}
+
+fn challenge(tab: BrowserTab) -> Text {
+  tab.click("Copy a challenge")
+  tab.copied() else ""
+}
+
+test "a whole tour is flown on a phone, and earns three stars" {
+  set_time_limit(4m)
+  tab = open_sky("/?tour=1&sky=trio-5")
+  tab.resize(360, 740)
+  win_first_stop(tab)
+  fly_on(tab, "Vega 1 with 8 scans")
+  for hours in ["7.47", "9.83"] { take_smudge(tab, hours, "3:1") }
+  fly_on(tab, "Deneb 1 with 15 scans")
+  expect text_of(tab, "#planet, #scans-left") == "Deneb 1 · 3 moons | 15 scans left"
+  for hours in ["8.66", "9.14"] { take_smudge(tab, hours, "3:1") }
+  take_smudge(tab, "14.43", "5:2")
+  fly_on(tab, "Altair 1 with 23 scans")
+  expect text_of(tab, "#planet, #scans-left") == "Altair 1 · 4 moons | 23 scans left"
+  for part in ["html", "aside", ".pips"] { expect not tab.overflows_horizontally(css(part)) }
+  for hours in ["7.46", "8.47", "10.81"] { take_smudge(tab, hours, "3:1") }
+  take_smudge(tab, "11.64", "5:2")
+
+  expect text_of(tab, "#outcome, #stars b") == "Tour complete | ★ | ★ | ★"
+  expect text_of(tab, "#stars li").ends_with("in 28 scans or fewer")
+  expect text_of(tab, "#log th") == "Stop | Moons | Scans | Misses"
+  expect text_of(tab, "#log tbody tr")
+    == "Mizar 1 1 2 0 | Vega 1 2 2 0 | Deneb 1 3 3 0 | Altair 1 4 4 0"
+  for part in ["html", "aside", "#log"] { expect not tab.overflows_horizontally(css(part)) }
+  wait(1s)
+  copied = challenge(tab)
+  expect copied.starts_with("I found 10 of 10 moons on Grand Tour 1 in 11 scans. Your turn: http")
+  expect copied.ends_with("/?tour=1")
+
+  tab.click("New sky")
+  expect text_of(tab, "#best-tour") == "Best: 10 moons, 3 stars, 11 scans"
+  expect text_of(tab, ".best, .tours .primary") == "☆☆☆ | ☆☆☆ | ☆☆☆ | ☆☆☆"
+}
+
+test "a lost tour has no stars, and its log stops where it was lost" {
+  set_time_limit(120s)
+  tab = open_sky("/?tour=1")
+  take_smudge(tab, "9.29", "3:1")
+  try_ratio(tab, "2:1")
+  tab.click("Name this orbit")
+  fly_on(tab, "Vega 1 with 9 scans")
+  take_smudge(tab, "7.47", "5:2")
+  for _ in 0..2 {
+    expect text_of(tab, "#outcome, #stars") == "Tour lost"
+    expect text_of(tab, ".moon > .ghost") == "A Rondo was at 22.43 h | B Minuet was at 29.47 h"
+    expect text_of(tab, "#log tbody tr")
+      == "Mizar 1 1 1 1 | Vega 1 0 1 1 | Deneb 1 Not reached | Altair 1 Not reached"
+    tab.reload()
+  }
+
+  expect challenge(tab).starts_with("I found 1 of 10 moons on Grand Tour 1 in 2 scans. Your turn: ")
+  tab.click("New tour")
+  expect tab.address().starts_with("/?tour=") and tab.address() != "/?tour=1"
+  expect text_of(tab, "#stop, #scans-left, #misses")
+    == "Stop 1 of 4 | 4 scans left | One miss is forgiven"
+  tab.click("New sky")
+  expect text_of(tab, "#best-tour, .tours .primary") == "Best: 1 moon, 0 stars, 2 scans"
 }
