@@ -163,7 +163,7 @@ dialog h2 { font-family: var(--font-heading); font-size: 1.5rem; font-weight: 40
 .help h2 { outline: none }
 .help p { color: var(--ink) }
 .help li + li { margin-top: 0.375rem }
-.help li b { color: var(--gold) }
+.help :is(li, p) b { color: var(--gold) }
 #example > div { display: grid; justify-items: center; gap: 0.125rem; padding: 0.375rem 0; border-radius: 0.375rem; background: var(--raised) }
 
 .levels { display: grid; grid-template-columns: 1fr 1fr; gap: 0.625rem }

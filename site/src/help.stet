@@ -3,6 +3,7 @@ import widgets/shortcuts
 import ./gap_panel { Beats }
 import ./keys
 import ./rules/resonance { Ratio, dust_lap, place_text }
+import ./rules/score { tour_par }
 
 const example_moon = 2400
 
@@ -41,6 +42,13 @@ pub view Help(on.close) {
         "to within 0.05 hours. Name them all to win. A second wrong orbit loses."
       </li>
     </ol>
+    <p id="tour-help">
+      <b>"The Grand Tour, "</b>
+      "under New sky, visits four planets in a row. Arriving adds 4, 6, 9 and then 11 scans to those "
+      "you have left, and you fly on once every moon there is named. One miss is forgiven on the whole "
+      "tour. A second loses it, and so does giving up. There's a star for finishing, one for no miss, "
+      "and one for {tour_par} scans or fewer."
+    </p>
     <details class="wide-only">
       <summary>"Keys"</summary>
       <shortcuts.Sheet commands={keys.commands}/>

@@ -79,3 +79,11 @@ test "the route says which stops are done, and where the player is" {
   tab.click("Show the moons")
   expect text_of(tab, "#route [aria-current=step]") == "Vega 1 (lost)"
 }
+
+test "the help explains the tour" {
+  tab = open_sky()
+  tab.click("How to play")
+  help = text_of(tab, "#tour-help")
+  expect help.starts_with("The Grand Tour") and help.contains("adds 4, 6, 9 and then 11 scans")
+  expect help.ends_with("one for 28 scans or fewer.")
+}
