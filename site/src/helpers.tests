@@ -4,8 +4,8 @@ import test_tabs { BrowserTab, css, open_tab, wait }
 
 pub fn chart() -> Text { css("#chart") }
 
-pub fn open_sky(address: Str = "/") -> BrowserTab {
-  tab = open_tab(address)
+pub fn open_sky(address: Str = "/", browser: Str = "tab") -> BrowserTab {
+  tab = open_tab(address, browser: browser)
   tab.set_frame_rate(4)
   tab
 }

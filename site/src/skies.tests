@@ -1,5 +1,5 @@
 import json
-import test_tabs { BrowserTab, css, open_blank_tab }
+import test_tabs { BrowserTab, css, open_blank_tab, wait }
 import ./helpers {
   check_prediction, fly_on, give_up, open_sky, press_ring, press_track, scan_smudge, text_of,
   try_ratio, win_first_stop,
@@ -371,4 +371,65 @@ test "a new single sky isn't a stop of a kept tour" {
   tab.click("New sky")
   tab.click(css(".levels button", showing: "Quartet"))
   expect tab.address() == "/?sky=quartet-4321"
+}
+
+// Tour 1 as another tab might have saved it, with the steps taken at each stop.
+fn tour_journal(stops: [List<Step>]) -> Text {
+  record = Record {
+    sky: SkyId { level: Level.all[stops.size - 1], number: 1 },
+    steps: stops[stops.size - 1],
+    earlier_stops: some(stops[..stops.size - 1]),
+  }
+
+  json.encode(Journal { games: [record] })
+}
+
+// The tabs are in two browsers, so that the test can say when each hears of the other's save.
+test "a move in a tab that hasn't heard of flying on isn't played at either stop" {
+  set_time_limit(4m)
+  (ahead, behind) = (open_sky("/?tour=1"), open_sky("/?tour=1", browser: "other"))
+  for tab in [ahead, behind] { scan_smudge(tab, "9.29") }
+  try_ratio(ahead, "2:1")
+  ahead.click("Name this orbit")
+  fly_on(ahead, "Vega 1 with 9 scans")
+  behind.store(:local, "journal", ahead.stored(:local, "journal"), is_heard: false)
+  match each(0..4) {
+    0 => scan_smudge(behind, "10.15")
+    1 => press_track(behind, 22.43)
+    2 => give_up(behind)
+    else => try_ratio(behind, "3:1")
+  }
+
+  ahead.store(:local, "journal", behind.stored(:local, "journal"))
+  for tab in [ahead, behind] {
+    expect text_of(tab, "#stop, #scans-left, #gaps button, #misses")
+      == "Stop 2 of 4 | 9 scans left | One miss is forgiven"
+    expect text_of(tab, ".moon > .ghost") == "A Not placed yet | B Not placed yet"
+  }
+}
+
+test "flying on keeps what another tab had saved, at this stop and the next" {
+  set_time_limit(120s)
+  tab = open_sky("/?tour=1")
+  win_first_stop(tab)
+  elsewhere = tour_journal([saved_steps(tab), [:scanned(44_820), :named(0, 1869)]])
+  tab.store(:local, "journal", elsewhere, is_heard: false)
+  fly_on(tab, "Vega 1 with 8 scans")
+  expect text_of(tab, "#scans-left, #gaps button, #misses")
+    == "7 scans left | 7.48 | The next miss loses"
+}
+
+test "two tabs follow each other along a tour, and a question from the last stop lapses" {
+  set_time_limit(120s)
+  (first, second) = (open_sky("/?tour=1"), open_sky("/?tour=1"))
+  scan_smudge(second, "10.15")
+  second.click("Give up")
+  win_first_stop(first)
+  fly_on(first, "Vega 1 with 7 scans")
+  second.click("Show the moons")
+  wait(1s)
+  scan_smudge(second, "7.47")
+  for tab in [first, second] {
+    expect text_of(tab, "#stop, #scans-left, #gaps button") == "Stop 2 of 4 | 6 scans left | 7.48"
+  }
 }
