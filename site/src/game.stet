@@ -3,6 +3,7 @@ import ./motion
 import ./music
 import ./names
 import ./paint/scene { Scene }
+import ./rules/crossing
 import ./rules/dealer { Deal }
 import ./rules/game_id { GameId }
 import ./rules/journal { Record }
@@ -70,6 +71,11 @@ pub fn open(record: Record) {
   @id = record.id()
   @play = Play.restore(record, @systems)
   clear_view()
+}
+
+// Joins what another tab has saved of this game with what this tab had saved, and has played since.
+pub fn join(found: Record, saved_before: Record) {
+  open(crossing.mended(found, saved_before, @systems).followed_by(@progress))
 }
 
 pub fn fly_on() {

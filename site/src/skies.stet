@@ -14,6 +14,9 @@ live saved = storage.slot("journal", Journal {}, on.outside_change: catch_up())
 // Until this is true the game is only a stand-in, which mustn't be saved.
 var has_opened = false
 
+// The open game, as this tab last knew it to be saved.
+var last_saved = Record(game.id)
+
 // Saving back what another tab has just saved could overwrite its next move.
 live is_saved = @saved.value.games.has(game.progress)
 
@@ -24,7 +27,7 @@ task follow_address {
   linked = GameId.read(router.query("tour") else "", router.query("sky") else "")
   id = linked else @saved.value.games.last()?.id() else GameId.single(dealer.saturn)
   game.open(@saved.value.record_of(id))
-  @has_opened = true
+  (@has_opened, @last_saved) = (true, game.progress)
   if linked is none { router.replace(address(id)) }
 }
 
@@ -54,6 +57,7 @@ task save_each_move {
 }
 
 fn save() {
+  @last_saved = game.progress
   if @is_saved { return }
   (progress, stars, tour_score) = (game.progress, game.stars.size, game.tour_score)
   @saved.change(journal => {
@@ -66,7 +70,7 @@ fn save() {
 fn catch_up() {
   record = @saved.value.games.first_where(other => other.id() == game.id) else return
   if record == game.progress { return }
-  game.open(record.followed_by(game.progress))
+  game.join(record, @last_saved)
   save()
 }
 

@@ -1,8 +1,8 @@
 import json
 import test_tabs { BrowserTab, css, open_blank_tab, wait }
 import ./helpers {
-  check_prediction, fly_on, give_up, open_sky, press_ring, press_track, scan_smudge, text_of,
-  try_ratio, win_first_stop,
+  take_smudge, check_prediction, fly_on, give_up, open_sky, press_ring, press_track, scan_smudge,
+  text_of, try_ratio, win_first_stop,
 }
 import ./rules/journal { Step }
 import ./rules/resonance { place_text }
@@ -431,5 +431,31 @@ test "two tabs follow each other along a tour, and a question from the last stop
   scan_smudge(second, "7.47")
   for tab in [first, second] {
     expect text_of(tab, "#stop, #scans-left, #gaps button") == "Stop 2 of 4 | 6 scans left | 7.48"
+  }
+}
+
+// Two saves that are made at the same moment can't see each other, and the later one stands.
+test "a save that lands on top of this tab's gives back no scan and no miss" {
+  set_time_limit(4m)
+  (first_scan, win) = (Step.scanned(60_000), Step.named(0, 1849))
+  (theirs, shown): (List<List<Step>>, Text) = each(
+    ([[win]], "Stop 2 of 4 | 8 scans left | 2 used on this tour | The next miss loses"),
+    (
+      [[win], [:scanned(90_000)]],
+      "Stop 2 of 4 | 7 scans left | 3 used on this tour | The next miss loses",
+    ),
+    ([[first_scan]], "Stop 2 of 4 | 7 scans left | 3 used on this tour | The next miss loses"),
+    ([[:named(0, 3500)]], "Stop 1 of 4 | 3 scans left | 1 used on this tour | Tour lost"),
+  )
+  tab = open_sky("/?tour=1")
+  take_smudge(tab, "9.29", "3:1")
+  try_ratio(tab, "2:1")
+  tab.click("Name this orbit")
+  fly_on(tab, "Vega 1 with 9 scans")
+  scan_smudge(tab, "7.47")
+  tab.store(:local, "journal", tour_journal(theirs))
+  for _ in 0..2 {
+    expect text_of(tab, "#stop, #scans-left, #scans-used, #misses, #outcome") == shown
+    tab.reload()
   }
 }
