@@ -35,7 +35,13 @@ pub live survey = @play.survey
 pub live bench = @play.bench
 pub live is_over = @play.is_over()
 pub live has_ended = @play.has_ended()
-pub live stars = if @tour is none { score.stars(@survey, @sky.level.par) } else { score.tour_stars(@play) }
+
+pub live stars = if @tour is none {
+  score.stars(@survey, @sky.level.par)
+} else {
+  score.tour_stars(@play)
+}
+
 pub live tour_score = score.tour_score(@play)
 pub live can_scan = not @is_over and @survey.scans_left() > 0
 pub live can_name = @play.can_name()

@@ -14,11 +14,7 @@ pub view Moons() {
       <h2>"Moons"</h2>
       if not game.has_ended {
         <small id="misses" class.at-risk={game.survey.miss_count() > 0}>
-          if game.survey.miss_count() == 0 {
-            "One miss is forgiven"
-          } else {
-            "The next miss loses"
-          }
+          if game.survey.miss_count() == 0 { "One miss is forgiven" } else { "The next miss loses" }
         </small>
       }
     </header>

@@ -1,8 +1,9 @@
 // What happened at each stop of a tour that has ended.
-import extra/data_table
 import fields
+import extra/data_table
 import ./game
 import ./names
+import ./rules/notebook { Notebook }
 import ./rules/tour { Tour }
 
 // The counts are none for a stop that wasn't reached.
@@ -12,7 +13,7 @@ pub Entry is fields.Fields
 fn entries(tour: Tour) -> List<Entry> {
   notebooks = tour.stops_won.map(stop => stop.survey.notes) + [game.survey.notes]
   game.id.skies().map(sky => {
-    notes = notebooks.get(Int(sky.level))
+    notes: read Notebook? = notebooks.get(Int(sky.level))
     Entry {
       planet: names.planet(sky),
       moons: notes?.moons.size,

@@ -14,6 +14,11 @@ pub fn GameId.skies(self) -> List<SkyId> {
 
 // Reads a link's `tour=` and `sky=`. A valid tour outranks the sky.
 pub fn GameId.read(tour: Str, sky: Str) -> GameId? {
+  claim every number: Int {
+    (result is some(:tour(read_as)) and read_as == number)
+      == (tour.to_int() == some(number) and 1 <= number <= 9999)
+  }
+
   if tour.to_int() is some(whole) and TourNumber.of(whole) is some(number) { return :tour(number) }
   :single(try SkyId.read(sky))
 }

@@ -3,6 +3,7 @@
 import ./bench { Bench }
 import ./dealer { SkyId }
 import ./journal { Record, Step, played }
+import ./notebook { Notebook }
 import ./resonance { Orbit, Place }
 import ./strip { Strip }
 import ./survey { ScanResult, Survey, Verdict }
@@ -24,6 +25,12 @@ pub type Play {
       and @survey.scan_limit == tour.scans_on_arrival()
       and @survey.earlier_misses == tour.misses()
   }
+  // Nothing that a player does gives back a scan or a miss, or goes back a stop.
+  claim every method {
+    @scans_used() >= old @scans_used()
+      and @survey.miss_count() >= old @survey.miss_count()
+      and Int(@sky.level) >= old Int(@sky.level)
+  }
 
 // The system is the one that's dealt for the record's sky.
 pub fn Play.resume(record: Record, system: System, tour: Tour? = none) -> Play {
@@ -42,15 +49,37 @@ fn new_survey(sky: SkyId, system: System, tour: Tour?) -> Survey {
 // Resumes any game, given the system of each of its skies. A tour goes only as far as its steps win
 // the way, and what was done beyond there doesn't count.
 pub fn Play.restore(record: Record, systems: [System]) -> Play {
+  // So a reload of a tour gives nothing back and takes nothing away, at any of its stops.
+  claim every saved: Play {
+    if is_tour_saved_as(saved, record, systems) {
+      result.tour == saved.tour and result.survey == saved.survey
+    }
+  }
+
   :tour(number) = record.id() else return Play.resume(record, systems[0])
   var tour = Tour(number)
   while tour.sky() != record.sky {
+    invariant tour.number == number and tour.stops_won.size <= Int(record.sky.level)
+    invariant every saved: Play {
+      if is_tour_saved_as(saved, record, systems) and saved.tour is some(whole) {
+        tour.stops_won == whole.stops_won[..tour.stops_won.size]
+      }
+    }
+
     earlier = Record { sky: tour.sky(), steps: record.steps_at(tour.sky().level) }
     play = Play.resume(earlier, systems[tour.stops_won.size], tour: tour)
     tour = play.onward() else return play
   }
 
   Play.resume(record, systems[tour.stops_won.size], tour: tour)
+}
+
+spec fn is_tour_saved_as(play: Play, record: Record, systems: [System]) -> Bool {
+  tour = play.tour else return false
+  play.record() == record
+    and systems.size == 4
+    and play.survey.is_of(systems[tour.stops_won.size])
+    and every index, stop in tour.stops_won { stop.survey.is_of(systems[index]) }
 }
 
 pub fn Play.record(self) -> Record {
@@ -67,7 +96,12 @@ pub fn Play.record(self) -> Record {
 pub fn Play.is_over(self) -> Bool { @survey.stage() != :searching }
 
 // The tour as it would be after flying on. It's none unless a stop is won and there's another.
-pub fn Play.onward(self) -> Tour? { (try @tour).after(Stop { survey: @survey, steps: @steps }) }
+pub fn Play.onward(self) -> Tour? {
+  claim (result is not none)
+    == (@tour is not none and @survey.stage() == :won and @sky.level != :quartet)
+
+  (try @tour).after(Stop { survey: @survey, steps: @steps })
+}
 
 // A tour goes on after a stop that's over, if that was won and isn't the last.
 pub fn Play.has_ended(self) -> Bool { @is_over() and @onward() is none }
@@ -126,6 +160,16 @@ pub fn Play.give_up(edit self) {
 
 // The systems are those of the tour's four stops.
 pub fn Play.fly_on(edit self, systems: [System]) {
+  claim if old @onward() is none { identical(self, old self) }
+  claim if old @onward() is not none {
+    @sky == SkyId { level: old @sky.level.harder(), number: old @sky.number }
+      and @survey.is_of(systems[Int(@sky.level)])
+      and @survey.scans_left() == old @survey.scans_left() + @sky.level.par
+      and @survey.miss_count() == old @survey.miss_count()
+      and @survey.notes == Notebook {}
+      and @survey.stage() == :searching
+  }
+
   tour = @onward() else return
   self = Play.resume(Record { sky: tour.sky() }, systems[tour.stops_won.size], tour: tour)
 }
@@ -136,4 +180,18 @@ pub fn resuming_restores_the_survey(play: Play, system: System) -> Bool {
   claim result
 
   Play.resume(play.record(), system, tour: play.tour).survey == play.survey
+}
+
+// The ticket's sums, for every tour that there can be.
+pub proof fn tour_keeps_its_accounts(play: Play, tour: Tour) {
+  require play.tour == some(tour)
+
+  spec used =
+    tour.stops_won.sum(stop => stop.survey.notes.scans.size) + play.survey.notes.scans.size
+  spec misses =
+    tour.stops_won.sum(stop => stop.survey.notes.misses.size) + play.survey.notes.misses.size
+  claim used + play.survey.scans_left() == [4, 10, 19, 30][Int(play.sky.level)]
+  claim used == play.scans_used() and misses == play.survey.miss_count()
+  claim if misses >= 2 { play.survey.stage() == :lost }
+  claim tour.stops_won.size == Int(play.sky.level)
 }

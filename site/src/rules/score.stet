@@ -41,6 +41,11 @@ pub TourScore is Json
 
 // This is none unless the game is a tour that has ended.
 pub fn tour_score(play: Play) -> TourScore? {
+  claim (result is not none)
+    == (play.tour is not none
+      and (play.survey.stage() == :lost
+        or (play.survey.stage() == :won and play.sky.level == :quartet)))
+
   tour = try play.tour
   if not play.has_ended() { return none }
   moons = tour.stops_won.sum(stop => stop.survey.notes.moons.size) + play.survey.notes.moons.size

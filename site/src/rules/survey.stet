@@ -68,6 +68,8 @@ pub spec fn Survey.as_dealt(self) -> Survey {
   Survey { system: @system, scan_limit: @scan_limit, earlier_misses: @earlier_misses }
 }
 
+pub spec fn Survey.is_of(self, system: System) -> Bool { @system == system }
+
 pub fn Survey.moon_count(self) -> Size { @system.moons.size }
 
 pub fn Survey.scans_left(self) -> Size { @scan_limit - @notes.scans.size }

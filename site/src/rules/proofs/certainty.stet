@@ -83,3 +83,14 @@ proof fn moon_matches_its_gap(survey: Survey, moon: Orbit, gap: Place) {
     prove survey.notes.finding(moon, ratio) == some(:matched(gap))
   }
 }
+
+// So the advice that only one ratio is left for a gap leads to a moon.
+pub proof fn last_suspect_is_a_moon(survey: Survey, gap: Place, orbit: Orbit) {
+  require survey.notes.gaps.has(gap) and survey.notes.owner(gap) is none
+  require suspects(gap).filter(other => not survey.notes.rules_out(other)) == [orbit]
+  claim survey.hides(orbit)
+
+  if survey.system.moons.first_where(moon => clears(moon, gap)) is some(moon) {
+    right_orbit_is_never_ruled_out(survey, moon, moon)
+  }
+}
