@@ -1,5 +1,5 @@
 import test_tabs { css, wait }
-import ./helpers { chart, open_sky, ring_x, tap_chart, text_of, try_ratio }
+import ./helpers { chart, open_sky, ring_x, tap_chart, text_of, try_ratio, win_first_stop }
 
 with test_tabs
 
@@ -50,4 +50,11 @@ test "a double tap that picks a sky doesn't spend its first scan" {
 test "random play doesn't break the page" {
   set_time_limit(120s)
   open_sky("/?sky=trio-7").run_random_steps(80)
+}
+
+test "nor does random play on a tour" {
+  set_time_limit(120s)
+  tab = open_sky("/?tour=1")
+  win_first_stop(tab)
+  tab.run_random_steps(60)
 }

@@ -459,3 +459,31 @@ test "a save that lands on top of this tab's gives back no scan and no miss" {
     tab.reload()
   }
 }
+
+fn flown_to_the_end(number: Int) -> Record {
+  stops = GameId.tour(number)
+    .skies()
+    .map(sky => dealer.deal(sky).system.moons.map(moon => Step.named(0, moon)))
+  Record {
+    sky: SkyId { level: :quartet, number },
+    steps: stops[3],
+    earlier_stops: some(stops[..3]),
+  }
+}
+
+test "the oldest of 30 kept tours can be continued, until another game is begun" {
+  set_time_limit(120s)
+  oldest = Record { ..Record(:tour(1)), steps: [:scanned(60_000)] }
+  games = [oldest] + List.filled_by(29, index => flown_to_the_end(index + 2))
+  tab = open_blank_tab()
+  tab.store(:local, "journal", json.encode(Journal { games }))
+  tab.visit("/")
+  tab.set_frame_rate(4)
+  expect tab.address() == "/?tour=30" and text_of(tab, "#outcome") == "Tour complete"
+  tab.click("New sky")
+  expect text_of(tab, ".tours .primary") == "Continue tour 1"
+  tab.visit("/?sky=solo-0")
+  scan_smudge(tab, "11.30")
+  tab.click("New sky")
+  expect text_of(tab, ".tours .primary") == ""
+}
