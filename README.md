@@ -76,6 +76,11 @@ The advice, tiles and dots go only by what you've been shown.
 - **When two tabs' saves cross,** both tabs' moves are kept, but only one tab's trial moons. A loss
   takes its letters from those.
 - **You can peek at a tour's stop** by opening the single sky of that name, which has the same moons.
+- **When two tabs save a tour at the same instant,** their moves may not all fit, as when each has
+  won the same stop. The order that counts more misses, and then more scans, is the one that stands.
+  That can end the tour at an earlier stop, or take a scan from a later one.
+- **A tab that's still running an earlier release** knows nothing of tours. If it saves, it forgets
+  your best tour, and turns each kept tour into a game of the single sky where that had got to.
 - **A smudge within about 4.5% of the ring's edge always hides a gap.**
 - **The backdrop changes shade** in a very short window.
 - **A browser that's killed can lose its last minute of saves.**
@@ -104,14 +109,17 @@ These hold for the rules in site/src/rules and for the advice, for every input.
 - **Naming an orbit** while the game is on finds a moon exactly when an unnamed one is within 0.05
   hours of it. It counts as a miss exactly when no moon is that close and you haven't missed with
   that orbit before.
-- **The end.** You win exactly when all are named. Otherwise you lose exactly when you miss twice or
-  give up. Nothing ever leaves the notebook, and a game that's won or lost stays so. Only a win has
-  stars: one for winning, one for no misses, and one for keeping to par.
+- **The end.** You win exactly when all are named. Otherwise you lose exactly when you miss twice,
+  counting a tour's earlier stops, or give up. Nothing ever leaves the notebook, and a game that's
+  won or lost stays so. Only a win has stars: one for winning, one for no misses, and one for keeping
+  to par.
 - **Predictions.** An orbit within 0.05 hours of an unnamed moon is never "ruled out". A scan that's
   aimed at an open prediction always settles it, and rules the orbit out if its strip has no gap.
   A miss rules out every orbit that matches one of its gaps by the same ratio.
 - **Naming an orbit that the advice calls ready always finds a moon.** That the advice says so of
   every certain orbit, as defined above, is only tested.
+- **An unexplained gap's last suspect is a moon.** When the advice says that only one is left is
+  only tested.
 - **The survey tells no more than it's asked.** A new one tells only how many moons there are. A
   scan tells only which gaps are in its strip, and a refusal tells nothing. A verdict tells only of
   a moon within 0.05 hours of the guess. The unnamed moons are given out, all of them, only once the
@@ -119,9 +127,19 @@ These hold for the rules in site/src/rules and for the advice, for every input.
 - **A reload gives nothing back and takes nothing away.** Replaying a game's record on the same
   moons restores its scans, gaps, named moons, misses and ending. Keeping a game leaves the 29
   latest others that you've begun as they were, and never lowers your best stars. A sky that you've
-  only looked at pushes none out. Joining two tabs' records keeps every step of both.
-- **The skies that may be dealt as new** are all those of the level, from 1 up, that aren't open and
-  have no kept game. That the buttons draw from those is only tested.
+  only looked at pushes none out. Joining two tabs' records keeps every step of both, each at its own
+  stop. All of that holds for a tour too, which changes no level's stars.
+- **The skies that may be dealt as new** are all those of the level, from 1 up, that aren't open,
+  have no kept game and aren't a stop of a kept tour. The new tours are all those that aren't open or
+  kept, and have no stop whose single sky is kept. That the buttons draw from those is only tested.
+- **On a tour, scans used plus scans left always equal the pars of the stops reached,** and two
+  misses in all always lose. You can fly on exactly when one of the first three stops is won. You
+  arrive at the next with an empty notebook, your misses, and its par added to your scans. No stop is
+  reached until every earlier one is won, and no move gives back a scan or a miss, or goes back a
+  stop. That the page shows only the stop that's been reached is only tested.
+- **Only a complete tour has stars:** one for finishing, one for no miss at any stop, and one for 28
+  scans or fewer. Noting an ended tour leaves the better of it and your best, by moons, then stars,
+  then scans, and keeping a game never changes that. The figures in a tour's score are only tested.
 
 It's also proved that the Give up button gives up only after a yes. The compiler checks that no
 other control can, and that only game.stet is dealt the hidden moons.
@@ -148,20 +166,23 @@ dealer can work out a sky's moons from its number.
 - All else that the page shows and does: the figures, the tiles, the canvases (by reading pixels),
   the mouse, touch and keys, links and saving.
 - If two tabs move in the same sky before either hears of the other, the saved moves are played
-  first and the others follow, as far as the rules allow.
+  first and the others follow, as far as the rules allow. On pairs of random tours, that undoes no
+  saved scan or miss. If one's save lands on top of the other's, they come to agree, with no fewer
+  misses than either had, and no fewer scans than one that had as many misses.
 - The pitches and timing of the music are tested, but not what comes out of the speaker.
 
 ## The code
 
 - site/src/rules has the rules, with no vars or views. Start with resonance.stet, and then
-  system.stet, notebook.stet, survey.stet and play.stet. proofs/secrecy.stet there proves that the
-  survey keeps its secrets, and proofs/certainty.stet that a certain orbit has a moon.
+  system.stet, notebook.stet, survey.stet, play.stet and tour.stet. proofs/secrecy.stet there proves
+  that the survey keeps its secrets, and proofs/certainty.stet that a certain orbit has a moon.
 - site/src/paint draws the canvases from a `Scene`, which has only what the player may see.
 - In site/src, game.stet and skies.stet hold the state, and the rest is views, words and sound.
 
 A link or a saved game names its sky by number, so a change to the dealer, its assistant or the
 notebook could move the moons in both. dealer.tests fails if any sky moves.
 
-The page uses Stet's look, icons, dialog, toasts and shortcuts. It leaves out extra/gestures, since
-nothing pans or zooms; extra/data_table, since a moon's predictions are a row of at most five
-buttons; and tooltips, since a finger can't hover and the advice is always on the page.
+The page uses Stet's look, icons, dialog, toasts and shortcuts, and extra/data_table for a tour's
+log. It leaves out extra/gestures, since nothing pans or zooms; a table for a moon's predictions,
+which are a row of at most five buttons; and tooltips, since a finger can't hover and the advice is
+always on the page.

@@ -182,7 +182,7 @@ pub fn resuming_restores_the_survey(play: Play, system: System) -> Bool {
   Play.resume(play.record(), system, tour: play.tour).survey == play.survey
 }
 
-// The ticket's sums, for every tour that there can be.
+// Scans used and scans left add up to the pars of the stops reached, and a second miss loses.
 pub proof fn tour_keeps_its_accounts(play: Play, tour: Tour) {
   require play.tour == some(tour)
 
