@@ -118,8 +118,8 @@ These hold for the rules in site/src/rules and for the advice, for every input.
   A miss rules out every orbit that matches one of its gaps by the same ratio.
 - **Naming an orbit that the advice calls ready always finds a moon.** That the advice says so of
   every certain orbit, as defined above, is only tested.
-- **An unexplained gap's last suspect is a moon.** When the advice says that only one is left is
-  only tested.
+- **If all but one of an unexplained gap's suspects are ruled out, that one is a moon.** That the
+  advice points this out is only tested.
 - **The survey tells no more than it's asked.** A new one tells only how many moons there are. A
   scan tells only which gaps are in its strip, and a refusal tells nothing. A verdict tells only of
   a moon within 0.05 hours of the guess. The unnamed moons are given out, all of them, only once the
