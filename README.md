@@ -62,6 +62,22 @@ The advice, tiles and dots go only by what you've been shown.
 - **"New sky" and "Next sky"** never deal the sky that's open, one that has a kept game, or a stop
   of a kept tour.
 
+## What a miss got wrong
+
+Each miss has a line under the moons' cards, in the order that they were made. On a tour, those are
+the misses of the stop that's on the screen. The lines are worked out afresh, so nothing is saved.
+
+- **A miss fits a gap** that you've scanned, before it or after, if it's within 0.05 hours of the
+  orbit that would clear that gap by one of the five ratios. That orbit is exact, and not rounded as
+  a suspect is. The line gives the fitting gap with the shortest lap, and that gap's true moon and
+  ratio: "Missed at 18.69 h. It fits the gap at 7.48 h by 5:2, but that is Rondo's 3:1 gap."
+- **If it fits none,** the line gives the nearest moon by hours, and a tie goes to the shorter lap:
+  "Missed at 27.00 h. The nearest moon is Minuet, at 29.47 h."
+- **A line never gives away a moon that's still hiding,** or else a forgiven miss would buy an
+  answer. Until the gap's moon is named or the game is over, the line ends "but a hidden moon clears
+  that gap by another ratio." Any hidden moon might be the nearest, so until the game is over, a
+  miss that fits nothing says only "It fits no gap that you've measured."
+
 ## Limits
 
 - **A calculator can single out a moon from one gap,** for 1,839 of the 6,921 gaps that moons can
@@ -89,7 +105,8 @@ The advice, tiles and dots go only by what you've been shown.
 
 Orbits are circles, and are named by how long a lap takes. The ring runs from 7 to 16 hours, and
 moons from 17 to 38. Only those five ratios clear gaps, and all gaps look alike. The picture isn't
-to scale.
+to scale. The four skies of a number have planets of four colors, a quarter of the color wheel
+apart, and a tour's stop looks like the single sky of its name.
 
 ## What's proved
 
