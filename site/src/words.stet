@@ -1,5 +1,8 @@
 // What the page says about the game.
+import ./names
+import ./rules/lesson { lesson }
 import ./rules/notebook { Finding, Notebook }
+import ./rules/play { Play }
 import ./rules/resonance { Orbit, Place, orbit_text, place_text }
 import ./rules/strip { Strip }
 import ./rules/survey { ScanResult, Verdict }
@@ -24,6 +27,30 @@ pub fn verdict_news(verdict: Verdict, guess: Orbit, name: Str) -> Text {
     :already_named => "You've already named that orbit."
     :too_late => "The survey is over."
   }
+}
+
+pub fn miss_lines(play: Play) -> List<Text> {
+  play.survey.notes.misses.map(miss => "Missed at {orbit_text(miss)} h. {explanation(play, miss)}")
+}
+
+fn explanation(play: Play, miss: Orbit) -> Text {
+  match lesson(play.survey, miss) {
+    :wrong_ratio(fit, cause) => {
+      truth = if cause is some(known) {
+        "that is {card_name(play, known.moon)}'s {known.ratio.label()} gap"
+      } else {
+        "a hidden moon clears that gap by another ratio"
+      }
+
+      "It fits the gap at {place_text(fit.gap)} h by {fit.ratio.label()}, but {truth}."
+    }
+    :no_fit(some(moon)) => "The nearest moon is {card_name(play, moon)}, at {orbit_text(moon)} h."
+    :no_fit(none) => "It fits no gap that you've measured."
+  }
+}
+
+fn card_name(play: Play, moon: Orbit) -> Text {
+  names.moon(play.sky, play.bench.slot_of(moon) else panic("a moon that's shown has a card"))
 }
 
 pub fn letter(slot_index: Size) -> Text { ["A", "B", "C", "D"][slot_index] }

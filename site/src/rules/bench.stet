@@ -41,6 +41,11 @@ pub fn Bench.held_trial(self) -> Orbit? {
   if @slots[@held] is :trial(orbit) { orbit } else { none }
 }
 
+// The slot of a moon that's been named or revealed. A trial on the same orbit isn't that moon.
+pub fn Bench.slot_of(self, moon: Orbit) -> Size? {
+  @slots.find_where(slot => not slot.is_open() and slot.orbit() == some(moon))
+}
+
 // A named moon is settled, so it can't be picked up.
 pub fn Bench.hold(edit self, index: Size) {
   if @slots.get(index) is some(slot) and slot.is_open() { @held = index }
