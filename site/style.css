@@ -135,6 +135,8 @@ button:not(.primary, .ghost, .danger):enabled:hover { border-color: var(--faint)
 #predictions :is(.matched, .refuted) { border-color: transparent; background: color-mix(in srgb, var(--tone) 13%, var(--panel)) }
 #predictions :is(.matched, .refuted) em { color: var(--tone) }
 
+#lessons p { color: var(--ink); font-size: 0.875rem; line-height: 1.45 }
+
 .ending h2 { outline: none; color: var(--gold); font-size: 1.625rem; text-align: center }
 .ending footer { display: grid; grid-template-columns: 1fr 1fr; gap: 0.5rem; margin-top: 0.25rem }
 #log :is(th, td) { padding-inline: 0.5rem; background: none }

@@ -45,6 +45,7 @@ pub live stars = if @tour is none {
 pub live tour_score = score.tour_score(@play)
 pub live can_scan = not @is_over and @survey.scans_left() > 0
 pub live can_name = @play.can_name()
+pub live miss_lines = words.miss_lines(@play)
 pub live progress = @play.record()
 
 pub live scene = Scene {

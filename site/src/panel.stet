@@ -2,6 +2,7 @@
 import ./ending { Ending, TourEnding }
 import ./game
 import ./gap_panel { Gaps }
+import ./miss_panel { Misses }
 import ./moon_panel { Moons }
 import ./rules/resonance { place_text }
 import ./rules/smudge { is_resolved, leads }
@@ -21,6 +22,7 @@ pub view Panel() {
       <Gaps/>
     }
     <Moons/>
+    if not game.miss_lines.is_empty() { <Misses/> }
   </aside>
 }
 

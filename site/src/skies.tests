@@ -140,6 +140,15 @@ test "games that the first release saved still open" {
   expect text_of(tab, ".best") == "☆☆☆ | ★★☆ | ☆☆☆ | ☆☆☆"
 }
 
+test "a miss that the first release saved has its line" {
+  tab = open_blank_tab()
+  tab.store(:local, "journal", first_journal)
+  tab.visit("/")
+  tab.click("Name this orbit")
+  expect text_of(tab, "#lessons p")
+    == "Missed at 18.69 h. It fits the gap at 7.48 h by 5:2, but that is Rondo's 3:1 gap."
+}
+
 test "a loss that was saved without its trials lists the unnamed moons by their laps" {
   tab = open_blank_tab()
   loss = `{"games":[{"sky":{"level":"quartet","number":42},"steps":[{"named":[1,3157]},"gave_up"],`
