@@ -2,6 +2,7 @@
 import ./motion
 import ./music
 import ./names
+import ./paint/planet
 import ./paint/scene { Scene }
 import ./rules/crossing
 import ./rules/dealer { Deal }
@@ -50,6 +51,7 @@ pub live progress = @play.record()
 
 pub live scene = Scene {
   seed: @sky.number,
+  planet_hue: planet.hue_of(@sky),
   moon_names: List.filled_by(@survey.moon_count(), index => names.moon(@sky, index)),
   notes: @survey.notes,
   bench: @bench,

@@ -1,5 +1,6 @@
 import test_tabs { BrowserTab, TestColor, css, wait }
-import ./helpers { open_sky, press_track, text_of }
+import ./helpers { name_orbit, open_sky, press_track, text_of }
+import ./rules/dealer { Level, SkyId, deal }
 import ./rules/resonance { ticks_per_hundredth }
 
 with test_tabs
@@ -69,4 +70,42 @@ test "a moon with a lap of 24 hours goes a tenth of the way round in two seconds
   wait(2s)
   radius = camera_of(tab).radius_of_orbit(2400)
   expect moving_color(tab, radius, 0.72).a == 255 and moving_color(tab, radius, 0.62).a < 255
+}
+
+// A point on the planet's sunlit side, above the ring.
+fn planet_color(tab: BrowserTab) -> (Int, Int, Int) {
+  camera = camera_of(tab)
+  radius = camera.planet_radius()
+  color = tab.color_at(css("#sky"), camera.x - 0.4 * radius, camera.y - 0.4 * radius)
+  (color.r, color.g, color.b)
+}
+
+test "Saturn keeps the color that it was published with" {
+  expect planet_color(open_sky()) == (212, 188, 154)
+}
+
+test "a number's four planets have plainly different colors, alone and on its tour" {
+  set_time_limit(4m)
+  number = each(1, 9999)
+  skies = Level.all.map(level => SkyId { level, number })
+  tab = open_sky()
+  var colors = List<(Int, Int, Int)>()
+  for sky in skies {
+    tab.visit("/?sky={sky.code()}")
+    (r, g, b) = planet_color(tab)
+    for other in colors {
+      expect (r - other.0).abs() + (g - other.1).abs() + (b - other.2).abs() >= 60
+    }
+
+    colors.push((r, g, b))
+  }
+
+  tab.visit("/?tour={number}")
+  for stop, sky in skies {
+    expect planet_color(tab) == colors[stop]
+    if sky.level == :quartet { break }
+    for moon in deal(sky).system.moons { name_orbit(tab, F64(moon) / 100.0) }
+    wait(1s)
+    tab.click(css(".ending button", showing: "Fly on"))
+  }
 }

@@ -2,12 +2,16 @@
 import browser
 import math { pi, tau }
 import random
+import ../rules/dealer { SkyId }
 import ./canvas { Frame, Pen, disc, outline }
 import ./dust { ripple }
 import ./sky_layout { Camera, roll, tilt }
 
-// Saturn's is first.
+// These are the Solo planets', and Saturn's is first.
 const hues = [38, 205, 14, 168, 235, 4, 188, 26]
+
+// Each level turns the color wheel by a quarter, so a tour's four planets are as unlike as can be.
+pub fn hue_of(sky: SkyId) -> Int { (hues[sky.number % hues.size] + 90 * Int(sky.level)) % 360 }
 
 pub fn paint_stars(pen: Pen, frame: Frame, seed: Int) {
   var rng = random.new(seed)
@@ -24,8 +28,7 @@ pub fn paint_stars(pen: Pen, frame: Frame, seed: Int) {
   }
 }
 
-pub fn paint(pen: Pen, camera: Camera, seed: Int) {
-  hue = hues[seed.floor_mod(hues.size)]
+pub fn paint(pen: Pen, camera: Camera, hue: Int, seed: Int) {
   radius = camera.planet_radius()
   pen.save()
   pen.translate(camera.x, camera.y)

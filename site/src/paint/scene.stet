@@ -6,6 +6,7 @@ import ../rules/strip { Strip }
 // All that the pictures are told. It has no hidden moon in it, so they can't give one away.
 pub data Scene {
   seed: Int,  // This is only used for how the planet and its dust look.
+  planet_hue: Int,
   moon_names: List<Text>,
   notes: Notebook,
   bench: Bench,

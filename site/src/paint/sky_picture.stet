@@ -13,7 +13,7 @@ import ./sky_layout { Camera, roll, tilt }
 pub fn paint(pen: Pen, frame: Frame, scene: Scene) {
   camera = Camera(frame)
   planet.paint_stars(pen, frame, scene.seed)
-  planet.paint(pen, camera, scene.seed)
+  planet.paint(pen, camera, scene.planet_hue, scene.seed)
   camera.around_planet(pen, () => {
     pen.translate(camera.x, camera.y)
     pen.rotate(roll)
