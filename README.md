@@ -141,6 +141,12 @@ These hold for the rules in site/src/rules and for the advice, for every input.
   scan tells only which gaps are in its strip, and a refusal tells nothing. A verdict tells only of
   a moon within 0.05 hours of the guess. The unnamed moons are given out, all of them, only once the
   game is over. Two games that have shown you the same things get the same advice.
+- **What a miss got wrong is true of the sky's moons, and tells of none that's hiding.** The gap is
+  the shortest measured one that fits, and a moon clears it, though not by that ratio. The moon and
+  ratio that are given for it are the real ones, and are held back only while that moon is hiding.
+  The nearest moon is the nearest of all, with a tie to the shorter lap, and is held back only while
+  the game is on. Until then, two games that have shown you the same things get the same account of
+  a miss. Putting it into words, with the name on the moon's card, is only tested.
 - **A reload gives nothing back and takes nothing away.** Replaying a game's record on the same
   moons restores its scans, gaps, named moons, misses and ending. Keeping a game leaves the 29
   latest others that you've begun as they were, and never lowers your best stars. A sky that you've
@@ -180,6 +186,10 @@ dealer can work out a sky's moons from its number.
   games, on every suspect of every gap in 400 skies, and "hiding a second gap" in 6,000 skies. Each
   of its sentences is read back from the page.
 - The moons' cards agree with the survey, and list every moon under the right letter after a loss.
+- Each miss's line is compared with a plain model after every move of random games and tours, and
+  each kind of line is read back from the page.
+- Every number's four planets are a quarter of the color wheel apart. Their pixels are read for
+  numbers 1 and 9999, alone and on the tour, and for Saturn.
 - All else that the page shows and does: the figures, the tiles, the canvases (by reading pixels),
   the mouse, touch and keys, links and saving.
 - If two tabs move in the same sky before either hears of the other, the saved moves are played
@@ -193,6 +203,7 @@ dealer can work out a sky's moons from its number.
 - site/src/rules has the rules, with no vars or views. Start with resonance.stet, and then
   system.stet, notebook.stet, survey.stet, play.stet and tour.stet. proofs/secrecy.stet there proves
   that the survey keeps its secrets, and proofs/certainty.stet that a certain orbit has a moon.
+  lesson.stet works out what a miss got wrong.
 - site/src/paint draws the canvases from a `Scene`, which has only what the player may see.
 - In site/src, game.stet and skies.stet hold the state, and the rest is views, words and sound.
 

@@ -70,6 +70,8 @@ pub spec fn Survey.as_dealt(self) -> Survey {
 
 pub spec fn Survey.is_of(self, system: System) -> Bool { @system == system }
 
+pub spec fn Survey.moons(self) -> [Orbit] { @system.moons }
+
 pub fn Survey.moon_count(self) -> Size { @system.moons.size }
 
 pub fn Survey.scans_left(self) -> Size { @scan_limit - @notes.scans.size }
