@@ -110,15 +110,17 @@ apart, and a tour's stop looks like the single sky of its name.
 
 ## What's proved
 
-These hold for the rules in site/src/rules and for the advice, for every input.
+These hold for the rules in site/src/rules and for the advice, for every input. A gap's *suspects*
+are the orbits that its ratios offer. Your *notebook* is your scans, gaps, named moons and misses.
 
 - **Gaps come from exact whole-number ratios.** The dust's laps take exactly as long as the moon's.
 - **Every gap has a moon behind it.** The gaps that you've measured are just those that a moon
   clears in the strips that you've scanned, so none is made up and none is overlooked.
 - **Each moon leaves at least two gaps that can be told apart from its neighbors' gaps.** In fact,
   each of its gaps is at least 0.2 hours from every other moon's. No other system can be made.
-- **Any gap could belong to several ratios.** It has at least two suspects, to the nearest 0.01
-  hours, and its moon is one. It isn't proved that they look alike (see Limits).
+- **Any gap could belong to several ratios.** It has at least two suspects, and its moon is one.
+  That the others fit the gap too is only tested, and a calculator can sometimes tell them from the
+  real one (see Limits).
 - **A scan** covers just the ring within 1.5% of its aim, and costs one. It adds that strip and its
   new gaps to the notebook, and nothing else. A refused scan changes nothing and gives a true
   reason. You never get more scans than the limit, or pay twice for the same strip. While the game
@@ -133,25 +135,26 @@ These hold for the rules in site/src/rules and for the advice, for every input.
 - **Predictions.** An orbit within 0.05 hours of an unnamed moon is never "ruled out". A scan that's
   aimed at an open prediction always settles it, and rules the orbit out if its strip has no gap.
   A miss rules out every orbit that matches one of its gaps by the same ratio.
-- **Naming an orbit that the advice calls ready always finds a moon.** That the advice says so of
-  every certain orbit, as defined above, is only tested.
+- **When the advice says "Name its orbit when you're ready", that always finds a moon.** "Name its
+  orbit, or check one more" is no such promise, and can lead to a miss. That the advice calls every
+  certain orbit ready is only tested.
 - **If all but one of an unexplained gap's suspects are ruled out, that one is a moon.** That the
   advice points this out is only tested.
-- **The survey tells no more than it's asked.** A new one tells only how many moons there are. A
-  scan tells only which gaps are in its strip, and a refusal tells nothing. A verdict tells only of
-  a moon within 0.05 hours of the guess. The unnamed moons are given out, all of them, only once the
-  game is over. Two games that have shown you the same things get the same advice.
-- **What a miss got wrong is true of the sky's moons, and tells of none that's hiding.** The gap is
-  the shortest measured one that fits, and a moon clears it, though not by that ratio. The moon and
-  ratio that are given for it are the real ones, and are held back only while that moon is hiding.
-  The nearest moon is the nearest of all, with a tie to the shorter lap, and is held back only while
-  the game is on. Until then, two games that have shown you the same things get the same account of
-  a miss. Putting it into words, with the name on the moon's card, is only tested.
-- **A reload gives nothing back and takes nothing away.** Replaying a game's record on the same
-  moons restores its scans, gaps, named moons, misses and ending. Keeping a game leaves the 29
-  latest others that you've begun as they were, and never lowers your best stars. A sky that you've
-  only looked at pushes none out. Joining two tabs' records keeps every step of both, each at its own
-  stop. All of that holds for a tour too, which changes no level's stars.
+- **Hidden moons stay secret.** A new game tells only how many there are. A scan tells only which
+  gaps are in its strip, and a refused scan tells nothing. Naming an orbit tells only of a moon
+  within 0.05 hours of it. The unnamed moons are given out, all of them, only once the game is
+  over. Two games that have shown you the same things get the same advice.
+- **A miss's line is true of the sky's moons, and gives away none that's hiding.** It takes the gap
+  or the nearest moon that "What a miss got wrong" describes, and holds a moon back only as it says
+  there. Putting that into words, with the name on the moon's card, is only tested.
+- **Replaying a game's saved moves gives nothing back and takes nothing away.** On the same moons,
+  it restores your notebook and the ending, and on a tour it does so at every stop.
+- **Saving a game** leaves the 29 latest others that you've begun as they were, and never lowers
+  your best stars. A tour changes no level's stars. A sky that you've only looked at pushes no game
+  out, but telling that from a begun one is only tested, and scrolling on a phone can fool it (see
+  REVIEWS.md).
+- **Joining two tabs' saves of one game** keeps every move of both, each at its own stop, though a
+  move that no longer fits doesn't count.
 - **The skies that may be dealt as new** are all those of the level, from 1 up, that aren't open,
   have no kept game and aren't a stop of a kept tour. The new tours are all those that aren't open or
   kept, and have no stop whose single sky is kept. That the buttons draw from those is only tested.
@@ -161,11 +164,16 @@ These hold for the rules in site/src/rules and for the advice, for every input.
   reached until every earlier one is won, and no move gives back a scan or a miss, or goes back a
   stop. That the page shows only the stop that's been reached is only tested.
 - **Only a complete tour has stars:** one for finishing, one for no miss at any stop, and one for 28
-  scans or fewer. Noting an ended tour leaves the better of it and your best, by moons, then stars,
-  then scans, and keeping a game never changes that. The figures in a tour's score are only tested.
+  scans or fewer.
+- **Your best tour** is replaced by one that ends better, and never by a worse one, going by moons,
+  then stars, then scans. Counting those for a tour's score is only tested.
 
 It's also proved that the Give up button gives up only after a yes. The compiler checks that no
 other control can, and that only game.stet is dealt the hidden moons.
+
+Writing to the browser's storage and reading it back are only tested. So are two tabs that save at
+the same instant, which can break the rules above: they can give back a scan, send a tour back a
+stop, or turn a win into a loss (see Limits and REVIEWS.md).
 
 Otherwise the proofs stop at the rules, and say nothing of a call that panics. They don't cover what
 the page passes in, such as the aim, the limit or par, or how it shows the answers. Smudges are
