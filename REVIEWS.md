@@ -66,3 +66,66 @@ I needed timers to press both buttons in the same millisecond.
 
 README.md also warns that a tab of an earlier release can forget tours. I couldn't make it do so: a
 build from before tours said "Your changes couldn't be saved on this device", and the tours stayed.
+
+## 2027-01-08, second review, of commit c5688e8
+
+I played the built site in Chromium, and looked where the review above didn't. The code hasn't
+changed since, so its three bugs stand. I found no other lost game, wrong answer or panic.
+
+- **Saving:** nothing was wrong with a frozen tab, Back to a cached page after another tab flew on,
+  a second window that follows fast drags, Back between two ended tours, or blocked storage.
+- **Input:** nor with playing by Tab and Enter alone, Ctrl+S, keys behind each dialog, a drag that
+  ends off the chart, or a double tap on "Next sky" that lands on a smudge's button.
+- **Sound and speech:** the notes sent to Web Audio on Saturn had the right pitches and beats. In the
+  accessibility tree of a game in progress, every button has a name, and the miss's line is there.
+- **Settings and load:** German, Arabic, Hindi and Turkish locales show the same figures. The heap
+  was about 6 MB after two idle minutes and 80 new skies. With 30 ended tours and a processor slowed
+  six times, "New sky" opens in 0.6 s.
+- Touch, high contrast and font sizes were Chromium's emulation. I didn't try a real phone, another
+  browser, a real screen reader or a speaker.
+
+### Bugs, worst first
+
+All three are small.
+
+**4. Dragging a trial moon in the planet's picture spends a scan.**
+
+- Input: use a mouse in a window of 1280 by 800. On `?tour=1`, scan 9.29 and try 2:1. In the picture,
+  press the dashed moon A, drag it toward the planet, and let go over the ring. With reduced motion,
+  which holds the moon still, that's from (216, 368) to (246, 338).
+- Right: still 3 scans left. The press was on a moon, and not on the ring. "How to play" says "Trial
+  moons are free", and the advice can say "Drag it until one does", without saying where. On the
+  chart, dragging the same moon onto the ring scans nothing.
+- Seen: the moon stays at 18.49 h, and the page says "No gap near 13.27 h, only dust." and "2 scans
+  left", also after a reload. A drag from empty sky onto the ring, as if to turn it, costs one too.
+
+**5. In a light high-contrast theme, the orbit that you're about to name can't be read on its card.**
+
+- Input: turn on `forced-colors: active` with a light scheme, as a light contrast theme of Windows
+  does. On Saturn, scan 11.30 and try 2:1.
+- Right: moon A's card shows "22.62 h" as plainly as the rest of the notebook, which is black on white.
+- Seen: it's cream, rgb(241, 234, 217), on white, a contrast of 1.2 to 1. "1 of 5 gaps seen" and
+  "Ruled out" are pale too. The cards that aren't in hand are fine, and so is a dark theme.
+
+**6. With a large font on a phone, "New sky" cuts off Duet and Quartet.**
+
+- Input: use a window of 360 by 740, set the browser's font size to 20 pixels, and press "New sky".
+- Right: the choices fit the dialog's width, as they do at 16 pixels.
+- Seen: the dialog is 312 pixels wide and its contents 360, so it has to be scrolled sideways to read
+  "Quartet", the two levels' scans and the tour's line. At 24 pixels, the name "Duet" is wholly out of
+  view. At a width of 320, the usual font overflows by 9 pixels.
+
+### For the owner to decide
+
+- **Should a phone show the new planet after "Fly on"?** The ticket asked for four colors because
+  flying on seemed to go nowhere. At 360 by 740, win tour 1's first stop and fly on: the page stays
+  scrolled down, and the whole picture is above the screen. At 390 by 844, only its last 26 pixels show.
+- **Should the advice stay in view on a phone?** At those two sizes, scrolling down to "Name this
+  orbit" takes the advice off the screen. So the player names an orbit without seeing whether it's
+  "ready" or "a bet". README.md leaves out tooltips partly because "the advice is always on the page".
+- **Should a finger on the planet's ring get an answer?** On a tablet of 1024 by 768, tapping the big
+  ring does nothing and says nothing, while a click there scans. That's deliberate, but README.md says
+  only "Scan a smudge by pressing the ring".
+- **Should the page say when it can't read its saved games?** I cut five characters off the saved
+  text by hand. The page started afresh with no message, and all 30 games were gone from it. The old
+  text is kept under `journal.unread`, but nothing offers it. I found no way for play to cause this.
