@@ -1,11 +1,20 @@
 // Steps and questions that the page tests share. They work out positions on their own, and not
 // with the page's ruler.
-import test_tabs { BrowserTab, css, open_tab, wait }
+import test_tabs { BrowserTab, css, open_blank_tab, open_tab, wait }
 
 pub fn chart() -> Text { css("#chart") }
 
 pub fn open_sky(address: Str = "/", browser: Str = "tab") -> BrowserTab {
   tab = open_tab(address, browser: browser)
+  tab.set_frame_rate(4)
+  tab
+}
+
+pub fn open_on_phone(address: Str, width: Int = 390, height: Int = 800) -> BrowserTab {
+  tab = open_blank_tab()
+  tab.add_touch_screen()
+  tab.resize(width, height)
+  tab.visit(address)
   tab.set_frame_rate(4)
   tab
 }

@@ -1,8 +1,8 @@
 import json
 import test_tabs { BrowserTab, css, open_blank_tab, wait }
 import ./helpers {
-  take_smudge, check_prediction, fly_on, give_up, open_sky, press_ring, press_track, scan_smudge,
-  text_of, try_ratio, win_first_stop,
+  take_smudge, chart, check_prediction, fly_on, give_up, open_on_phone, open_sky, press_ring,
+  press_track, scan_smudge, tap_chart, text_of, track_x, try_ratio, win_first_stop,
 }
 import ./rules/journal { Step }
 import ./rules/resonance { place_text }
@@ -190,8 +190,12 @@ test "a win isn't undone by a trial moon in a tab that hadn't been heard from" {
   expect text_of(tab, "#outcome") == "Survey complete"
 }
 
+fn saved_journal(tab: BrowserTab) -> Journal {
+  json.decode<Journal>(tab.stored(:local, "journal") else "")
+}
+
 fn saved_steps(tab: BrowserTab) -> List<Step> {
-  json.decode<Journal>(tab.stored(:local, "journal") else "").games.flat_map(game => game.steps)
+  saved_journal(tab).games.flat_map(game => game.steps)
 }
 
 fn take_step(tab: BrowserTab, step: Step) {
@@ -342,7 +346,7 @@ test "the tour to continue is the unfinished one that was played last" {
   tab = open_sky()
   for number in [2, 3, 2, 4] {
     tab.visit("/?tour={number}")
-    tab.click(css("#smudges button:nth-child(1 of :enabled)"))
+    scan_a_smudge(tab)
   }
 
   give_up(tab)
@@ -495,4 +499,59 @@ test "the oldest of 30 kept tours can be continued, until another game is begun"
   scan_smudge(tab, "11.30")
   tab.click("New sky")
   expect text_of(tab, ".tours .primary") == ""
+}
+
+fn scan_a_smudge(tab: BrowserTab) { tab.click(css("#smudges button:nth-child(1 of :enabled)")) }
+
+fn scanned_solos(first: Int, last: Int) -> List<Record> {
+  List.filled_by(last - first + 1, index => Record {
+    sky: SkyId { level: :solo, number: first + index },
+    steps: [:scanned(60_000)],
+  })
+}
+
+fn scroll_from_track(tab: BrowserTab) {
+  (x, top) = (track_x(tab, 25.0), tab.bounding_box(css(".stage")).y)
+  tab.finger_down(chart(), x, 218.0)
+  tab.finger_move(chart(), x, 18.0)
+  tab.finger_up()
+  expect tab.bounding_box(css(".stage")).y < top
+}
+
+test "scrolling from the moons' track of a new sky pushes out none of 30 kept games" {
+  set_time_limit(120s)
+  tab = open_on_phone("/?tour=1")
+  take_smudge(tab, "9.29", "2:1")
+  fly_on(tab, "Vega 1 with 9 scans")
+  scan_smudge(tab, "7.47")
+  games = saved_journal(tab).games + scanned_solos(2, 30)
+  tab.store(:local, "journal", json.encode(Journal { games }))
+  tab.visit("/?sky=trio-77")
+  scroll_from_track(tab)
+  expect tab.count(css(".moon"), showing: "Not placed yet") == 3
+  expect saved_journal(tab).games.size == 30
+  tab.visit("/?tour=1")
+  expect text_of(tab, "#stop, #scans-left, #gaps button") == "Stop 2 of 4 | 8 scans left | 7.48"
+}
+
+fn tour_on_offer(tab: BrowserTab) -> Text {
+  tab.click("New sky")
+  offer = text_of(tab, ".tours .primary")
+  tab.press("escape")
+  wait(1s)
+  offer
+}
+
+test "scrolling from the moons' track doesn't count as playing a tour, but a tap there does" {
+  set_time_limit(120s)
+  tab = open_on_phone("/?tour=1")
+  scan_a_smudge(tab)
+  tab.visit("/?tour=2")
+  scan_a_smudge(tab)
+  tab.visit("/?tour=1")
+  scroll_from_track(tab)
+  expect tour_on_offer(tab) == "Continue tour 2"
+  tap_chart(tab, track_x(tab, 25.0), 218.0)
+  expect text_of(tab, ".moon > .ghost b") == "25.00 h"
+  expect tour_on_offer(tab) == "Continue tour 1"
 }
