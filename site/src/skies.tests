@@ -1,4 +1,5 @@
 import json
+import random
 import test_tabs { BrowserTab, css, open_blank_tab, wait }
 import ./helpers {
   take_smudge, chart, check_prediction, fly_on, give_up, open_on_phone, open_sky, press_ring,
@@ -554,4 +555,61 @@ test "scrolling from the moons' track doesn't count as playing a tour, but a tap
   tap_chart(tab, track_x(tab, 25.0), 218.0)
   expect text_of(tab, ".moon > .ghost b") == "25.00 h"
   expect tour_on_offer(tab) == "Continue tour 1"
+}
+
+// Duet 1 has two trial moons, with B in hand. The tour's record has no list of trials, so playing
+// it again doesn't give quite the record that was saved.
+fn games_to_look_at() -> Text {
+  duet = Record {
+    sky: SkyId { level: :duet, number: 1 },
+    steps: [:scanned(44_820)],
+    trials: [2000, 3000],
+    held: 1,
+    gap: 44_860,
+  }
+
+  tour = Record { ..Record(:tour(1)), steps: [:scanned(60_000)] }
+  json.encode(Journal { games: [duet, tour] + scanned_solos(1, 28) })
+}
+
+test "no touch that the browser takes over changes the notebook, or anything that's saved" {
+  set_time_limit(4m)
+  tab = open_on_phone("/?sky=solo-28")
+  tab.store(:local, "journal", games_to_look_at())
+  tab.visit(each("/?sky=duet-1", "/?sky=trio-77"))
+  (shown, kept) = (text_of(tab, "aside"), tab.stored(:local, "journal"))
+  var rng = random.new(1)
+
+  // These are two trial moons, a dot and bare track, and each is tried at a random height too.
+  for hours in [20.0, 30.0, 22.43, 35.0] {
+    for y in [218.0, F64(rng.below(250))] {
+      x = track_x(tab, hours)
+      tab.scroll_by(css(".coach"), 0.0, -1000.0)
+      tab.finger_down(chart(), x, y)
+      tab.finger_move(chart(), x + F64(rng.below(13) - 6), y)
+      tab.finger_move(chart(), x + F64(rng.below(81) - 40), y - 150.0)
+      tab.finger_up()
+      expect text_of(tab, "aside") == shown and tab.stored(:local, "journal") == kept
+
+      // A browser may also take over late, once a drag is under way.
+      tab.finger_down(chart(), x, y)
+      tab.finger_move(chart(), x - 40.0, y)
+      tab.cancel_touch()
+      expect text_of(tab, "aside") == shown and tab.stored(:local, "journal") == kept
+    }
+  }
+}
+
+test "looking at a game saves nothing, even when another tab saves meanwhile" {
+  set_time_limit(120s)
+  tab = open_blank_tab()
+  tab.store(:local, "journal", games_to_look_at())
+  for query in ["sky=duet-1", "sky=trio-77", "sky=solo-1", "tour=2", "tour=1"] {
+    tab.visit("/?{query}")
+    expect tab.stored(:local, "journal") == games_to_look_at()
+  }
+
+  elsewhere = json.encode(Journal { games: saved_journal(tab).games[1..] + scanned_solos(29, 29) })
+  tab.store(:local, "journal", elsewhere)
+  expect tab.stored(:local, "journal") == elsewhere
 }
