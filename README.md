@@ -20,6 +20,12 @@ interval. "How to play" lists the keys.
 
 It's written in Stet. Stet's pages are experimental, and this one has only been tried in Chromium.
 
+## Pressing and dragging
+
+- **Looking and scrolling never change what's kept,** or which game was played last. A trial moon
+  that's under the pointer is only placed when it's let go, so a touch that scrolls the page leaves
+  every moon as it was.
+
 ## The Grand Tour
 
 Tour N, from 1 to 9999, is at `?tour=N`. Its four stops are solo-N, duet-N, trio-N and quartet-N. A
@@ -151,8 +157,7 @@ are the orbits that its ratios offer. Your *notebook* is your scans, gaps, named
   it restores your notebook and the ending, and on a tour it does so at every stop.
 - **Saving a game** leaves the 29 latest others that you've begun as they were, and never lowers
   your best stars. A tour changes no level's stars. A sky that you've only looked at pushes no game
-  out, but telling that from a begun one is only tested, and scrolling on a phone can fool it (see
-  REVIEWS.md).
+  out, but telling that from a begun one is only tested.
 - **Joining two tabs' saves of one game** keeps every move of both, each at its own stop, though a
   move that no longer fits doesn't count.
 - **The skies that may be dealt as new** are all those of the level, from 1 up, that aren't open,

@@ -7,14 +7,22 @@ import ./paint/chart_layout { Ruler, ratio_row, ring_bottom }
 import ./paint/moon_chart
 import ./paint/ring_chart
 import ./paint/scene { Scene }
-import ./rules/bench { snapped }
+import ./rules/bench { Placement, snapped }
 import ./rules/resonance { Orbit, Place }
 
 // A press this many pixels from a moon or a mark is taken to be on it.
 const grab_reach = 16.0
 
-// A scan happens when the pointer is let go, so that a finger can slide to its aim first.
-type Gesture = idle | aiming | dragging(from: Orbit?, grabbed_x: F64?)
+// A hand that moves fewer pixels than this is only trembling.
+const drag_start = 4.0
+
+// Nothing is played until the pointer is let go, so that a finger can slide to its aim first, or
+// scroll the page. A press stands for its `mark` until it becomes a drag of the moon in `slot`.
+type Gesture =
+  | idle
+  | aiming
+  | pressing(from: PointerEvent, slot: Size, mark: Placement?)
+  | dragging(slot: Size)
 
 var gesture = Gesture.idle
 
@@ -62,8 +70,7 @@ fn press(event: PointerEvent) {
   }
 
   grabbed = trial_under(event)
-  if grabbed is some(index) { game.hold(index) }
-  @gesture = :dragging(game.bench.held_trial(), if grabbed is none { none } else { event.x })
+  @gesture = :pressing(event, grabbed?.slot else game.bench.held, grabbed)
   move(event)
 }
 
@@ -73,16 +80,36 @@ fn is_extra_finger(event: PointerEvent) -> Bool {
 }
 
 fn move(event: PointerEvent) {
-  :dragging(from, grabbed_x) = @gesture else return game.point_at(place_under(event))
+  if @gesture is :idle | :aiming { return game.point_at(place_under(event)) }
+  if not may_be_scrolling(event) { carry(event) }
+}
 
-  // Picking a moon up mustn't nudge it, even if the hand trembles.
-  if grabbed_x is some(x) and (event.x - x).abs() < 4.0 { return }
-  @gesture = :dragging(from, none)
-  game.place_trial(snapped(ruler_of(event).orbit_at(event.x), game.survey.notes))
+// A finger or a pen shows no moon until it has set off along the track, or been lifted.
+fn may_be_scrolling(event: PointerEvent) -> Bool {
+  :pressing(from, _, _) = @gesture else return false
+  (along, down) = ((event.x - from.x).abs(), (event.client_y - from.client_y).abs())
+  (event.touch or event.pen) and along < max(drag_start, down)
+}
+
+fn carry(event: PointerEvent) {
+  match @gesture {
+    :pressing(from, _, some(mark)) if (event.x - from.x).abs() < drag_start => game.carry(mark)
+    :pressing(_, slot, _) | :dragging(slot) => {
+      game.carry(Placement {
+        slot,
+        orbit: snapped(ruler_of(event).orbit_at(event.x), game.survey.notes),
+      })
+
+      @gesture = :dragging(slot)
+    }
+    :idle | :aiming => {}
+  }
 }
 
 fn release(event: PointerEvent) {
   if @gesture == :aiming and place_under(event) is some(place) { game.press_ring(place) }
+  carry(event)
+  game.put_down()
   @gesture = :idle
 
   // A mouse may click a moon into place and drag it at once, which isn't a double press.
@@ -90,12 +117,8 @@ fn release(event: PointerEvent) {
 }
 
 fn cancel() {
-  match @gesture {
-    :dragging(some(from), _) => game.place_trial(from)
-    :dragging(none, _) => game.remove_trial()
-    :aiming | :idle => game.point_at(none)
-  }
-
+  game.put_back()
+  game.point_at(none)
   @gesture = :idle
 }
 
@@ -120,12 +143,14 @@ fn marked_places() -> List<Place> {
   game.survey.notes.predictions(trial).map(prediction => prediction.place)
 }
 
-fn trial_under(event: PointerEvent) -> Size? {
-  var nearest: Size? = none, reach = grab_reach
+fn trial_under(event: PointerEvent) -> Placement? {
+  var nearest: Placement? = none, reach = grab_reach
   for index, slot in game.bench.slots {
     :trial(orbit) = slot else continue
     distance = (ruler_of(event).x_of_orbit(orbit) - event.x).abs()
-    if distance < reach { (nearest, reach) = (index, distance) }
+    if distance < reach {
+      (nearest, reach) = (Placement { slot: index, orbit }, distance)
+    }
   }
 
   nearest

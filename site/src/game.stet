@@ -4,6 +4,7 @@ import ./music
 import ./names
 import ./paint/planet
 import ./paint/scene { Scene }
+import ./rules/bench { Placement }
 import ./rules/crossing
 import ./rules/dealer { Deal }
 import ./rules/game_id { GameId }
@@ -28,12 +29,17 @@ pub var pointed_at: Place? = none
 var is_aimed_by_keys = false
 var sweep = 1.0
 
+// A trial moon that's under the pointer is only shown. It isn't played or saved until it's put down,
+// since the press may yet turn out to be a scroll.
+var carried: Placement? = none
+live shown = with_placement(@play, @carried)
+
 pub live sky = @play.sky
 pub live tour = @play.tour
 pub live onward = @play.onward()
 pub live scans_used = @play.scans_used()
 pub live survey = @play.survey
-pub live bench = @play.bench
+pub live bench = @shown.bench
 pub live is_over = @play.is_over()
 pub live has_ended = @play.has_ended()
 
@@ -45,7 +51,7 @@ pub live stars = if @tour is none {
 
 pub live tour_score = score.tour_score(@play)
 pub live can_scan = not @is_over and @survey.scans_left() > 0
-pub live can_name = @play.can_name()
+pub live can_name = @shown.can_name()
 pub live miss_lines = words.miss_lines(@play)
 pub live progress = @play.record()
 
@@ -96,7 +102,7 @@ pub fn fly_on() {
 
 fn clear_view() {
   play_sweep.stop()
-  (@news, @pointed_at, @sweep) = ("", none, 1.0)
+  (@news, @pointed_at, @carried, @sweep) = ("", none, none, 1.0)
 }
 
 pub fn point_at(place: Place?) { (@pointed_at, @is_aimed_by_keys) = (place, false) }
@@ -151,7 +157,23 @@ pub fn place_trial(orbit: Orbit) {
   @news = ""
 }
 
-pub fn remove_trial() { @play.remove_trial() }
+pub fn carry(placement: Placement) {
+  if @is_over { return }
+  (@carried, @news) = (placement, "")
+}
+
+pub fn put_down() { (@play, @carried) = (@shown, none) }
+
+pub fn put_back() { @carried = none }
+
+fn with_placement(take play: Play, placement: Placement?) -> Play {
+  if placement is some(moon) {
+    play.hold(moon.slot)
+    play.place_trial(moon.orbit)
+  }
+
+  play
+}
 
 // Puts the moon in hand where it would clear the gap being studied by this ratio.
 pub fn try_ratio(ratio: Ratio) {
@@ -162,6 +184,7 @@ pub fn try_ratio(ratio: Ratio) {
 }
 
 pub fn name_orbit() {
+  put_down()
   guess = @bench.held_trial() else return
   name = names.moon(@sky, @bench.held)
   verdict = @play.name_orbit() else return

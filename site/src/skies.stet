@@ -17,6 +17,9 @@ var has_opened = false
 // The open game, as this tab last knew it to be saved.
 var last_saved = Record(game.id)
 
+// The whole journal, as this tab last knew it.
+var last_seen = Journal {}
+
 // Saving back what another tab has just saved could overwrite its next move.
 live is_saved = @saved.value.games.has(game.progress)
 
@@ -27,7 +30,7 @@ task follow_address {
   linked = GameId.read(router.query("tour") else "", router.query("sky") else "")
   id = linked else @saved.value.games.last()?.id() else GameId.single(dealer.saturn)
   game.open(@saved.value.record_of(id))
-  (@has_opened, @last_saved) = (true, game.progress)
+  (@has_opened, @last_saved, @last_seen) = (true, game.progress, @saved.value)
   if linked is none { router.replace(address(id)) }
 }
 
@@ -42,7 +45,8 @@ task save_each_move {
   run while @has_opened
   restart on game.progress
 
-  if @is_saved { return }
+  // A game that's only being looked at keeps its place among the others.
+  if game.progress == @last_saved { return }
 
   // A tab that was frozen may have missed a save. It catches up on the steps first, but keeps the
   // trial moons that its player is working with, unless the tour has left their stop.
@@ -64,12 +68,15 @@ fn save() {
     journal.keep(progress, stars)
     if tour_score is some(score) { journal.note_ended_tour(score) }
   })
+
+  @last_seen = @saved.value
 }
 
 // Another tab may be playing the same game, and a save from either could undo the other's moves.
 fn catch_up() {
+  seen = replace(edit @last_seen, @saved.value)
   record = @saved.value.games.first_where(other => other.id() == game.id) else return
-  if record == game.progress { return }
+  if record == game.progress or seen.games.has(record) { return }
   game.join(record, @last_saved)
   save()
 }

@@ -24,6 +24,9 @@ pub fn Slot.guess(self) -> Orbit? {
 
 pub fn Slot.is_open(self) -> Bool { self is :empty | :trial(_) }
 
+// A trial moon's slot, and an orbit to put it on.
+pub data Placement { slot: Size, orbit: Orbit }
+
 pub type Bench {
   pub readonly slots: List<Slot>,
   pub readonly held: Size = 0,

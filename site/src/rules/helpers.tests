@@ -43,8 +43,7 @@ fn make_random_move(edit play: Play, dealt: Deal, edit rng: Rng) {
       play.place_trial(Orbit.of(moon - 6 + rng.below(13)) else moon)
       if rng.chance(0.7) { _ = play.name_orbit() }
     }
-    76..=85 => play.hold(rng.below(play.bench.slots.size))
-    86..=90 => play.remove_trial()
+    76..=90 => play.hold(rng.below(play.bench.slots.size))
     91..=98 => _ = play.name_orbit()
     else => if rng.chance(0.3) { play.give_up() }
   }

@@ -132,8 +132,6 @@ pub fn Play.hold(edit self, index: Size) { @bench.hold(index) }
 
 pub fn Play.place_trial(edit self, orbit: Orbit) { @bench.place(orbit) }
 
-pub fn Play.remove_trial(edit self) { @bench.remove_trial() }
-
 // Names the orbit of the trial moon in hand. It's none if that can't be named.
 pub fn Play.name_orbit(edit self) -> Verdict? {
   guess = try @bench.held_trial()
