@@ -1,7 +1,7 @@
 import test_tabs { BrowserTab, wait }
 import ./helpers {
-  chart, open_sky, press_ring, press_track, ring_light, ring_x, tap_chart, text_of, track_x,
-  try_ratio,
+  chart, check_prediction, open_on_phone, open_sky, press_ring, press_track, ring_light, ring_x,
+  scan_smudge, tap_chart, text_of, track_x, try_ratio,
 }
 
 with test_tabs
@@ -241,4 +241,30 @@ test "a slip of the hand neither spends a scan nor moves a moon" {
   wait(1s)
   make_slip(tab, slip)
   expect text_of(tab, "#scans-left, .moon > .ghost b") == "6 scans left | 22.62 h"
+}
+
+test "on a phone, a tap near a gold dot tries its orbit, and one further off doesn't" {
+  set_time_limit(120s)
+  (offset, card) = each(
+    (3.0, "A 22.62 h 1 of 5 gaps seen"),
+    (11.0, "A 22.62 h 1 of 5 gaps seen"),
+    (-11.0, "A 22.62 h 1 of 5 gaps seen"),
+    (16.0, "A 23.57 h 0 of 5 gaps seen"),
+  )
+  tab = open_on_phone("/", width: 360, height: 740)
+  scan_smudge(tab, "11.30")
+  tap_chart(tab, track_x(tab, 22.62) + offset, 218.0)
+  expect text_of(tab, ".moon > .ghost") == card
+}
+
+test "on a phone, a tap near a hollow dot says why that orbit is ruled out" {
+  tab = open_on_phone("/")
+  scan_smudge(tab, "11.30")
+  try_ratio(tab, "5:2")
+  check_prediction(tab, "14.14")
+  try_ratio(tab, "3:1")
+  tap_chart(tab, track_x(tab, 28.28) + 3.0, 218.0)
+  expect text_of(tab, ".moon > .ghost") == "A 28.28 h Ruled out"
+  expect text_of(tab, "#advice")
+    == "On this orbit, moon A would clear a gap at 14.14 h, but the ring is solid. Try another orbit."
 }
