@@ -1,3 +1,4 @@
+import math { tau }
 import test_tabs { BrowserTab, wait }
 import ./helpers {
   chart, check_prediction, open_on_phone, open_sky, press_ring, press_track, ring_light, ring_x,
@@ -267,4 +268,59 @@ test "on a phone, a tap near a hollow dot says why that orbit is ruled out" {
   expect text_of(tab, ".moon > .ghost") == "A 28.28 h Ruled out"
   expect text_of(tab, "#advice")
     == "On this orbit, moon A would clear a gap at 14.14 h, but the ring is solid. Try another orbit."
+}
+
+// Presses the chart, and moves sideways by each amount in turn before letting go.
+fn stroke(tab: BrowserTab, is_finger: Bool, x: F64, y: F64, moves: [F64]) {
+  if is_finger {
+    tab.finger_down(chart(), x, y)
+    for move in moves { tab.finger_move(chart(), x + move, y) }
+    tab.finger_up()
+  } else {
+    tab.point_at(chart(), x, y)
+    tab.pointer_down()
+    for move in moves { tab.point_at(chart(), x + move, y) }
+    tab.pointer_up()
+  }
+}
+
+test "at any width, a shaky press anywhere within a dot's reach tries just that orbit" {
+  set_time_limit(4m)
+  (width, (is_finger, reach)) = (each(320, 700, 1600), each((true, 12.0), (false, 4.0)))
+  tab = open_sky()
+  tab.resize(width, 800)
+  scan_smudge(tab, "11.30")
+  try_ratio(tab, "5:2")
+  check_prediction(tab, "14.14")
+
+  // The presses go round the rim of the reach, and each is on another dot. The third is hollow.
+  for turn in 0..12 {
+    (hours, angle) = ([18.85, 22.62, 28.28, 33.93][turn % 4], tau * F64(turn) / 12.0)
+    (x, y) = (track_x(tab, hours) + reach * angle.cos(), 218.0 + reach * angle.sin())
+    stroke(tab, is_finger, x, y, [[0.0, 3.0, -3.0][turn % 3]])
+    expect text_of(tab, ".moon > .ghost b") == "{hours.to_fixed(2)} h"
+  }
+}
+
+test "a drag from a dot goes where it's taken, and a press on a moon beside one only picks it up" {
+  set_time_limit(120s)
+  is_finger = each(true, false)
+  tab = open_sky()
+  tab.resize(360, 740)
+  scan_smudge(tab, "11.30")
+  dot = track_x(tab, 22.62)
+
+  // The moon first ends up over the dot, and then clear of it.
+  strokes: List<(F64, List<F64>, Text)> = [
+    (0.0, [20.0, 3.0], "22.80 h"),
+    (0.0, [0.0], "22.80 h"),
+    (3.0, [13.0], "23.57 h"),
+    (7.0, [-3.0], "23.57 h"),
+    (2.0, [0.0], "22.62 h"),
+  ]
+  for (x, moves, orbit) in strokes {
+    wait(1s)
+    stroke(tab, is_finger, dot + x, 218.0, moves)
+    expect text_of(tab, ".moon > .ghost b") == orbit
+  }
 }
