@@ -25,6 +25,10 @@ It's written in Stet. Stet's pages are experimental, and this one has only been 
 - **Looking and scrolling never change what's kept,** or which game was played last. A trial moon
   that's under the pointer is only placed when it's let go, so a touch that scrolls the page leaves
   every moon as it was.
+- **A dot tries exactly its own orbit,** gold or hollow, for a tap within 12 pixels of its middle or
+  a click inside it. The press becomes a drag once it has moved 4 pixels along the track.
+- **A press on a trial moon only picks it up,** even over a dot. So does one that's just beside the
+  moon, unless it's on a dot.
 
 ## The Grand Tour
 

@@ -3,15 +3,18 @@ import browser
 import ./clicks { is_deliberate, is_second_half }
 import ./game
 import ./paint/canvas { Canvas, Frame, Pen }
-import ./paint/chart_layout { Ruler, ratio_row, ring_bottom }
+import ./paint/chart_layout { Ruler, dot_radius, ratio_row, ring_bottom, track, trial_radius }
 import ./paint/moon_chart
 import ./paint/ring_chart
 import ./paint/scene { Scene }
 import ./rules/bench { Placement, snapped }
-import ./rules/resonance { Orbit, Place }
+import ./rules/resonance { Orbit, Place, suspects }
 
 // A press this many pixels from a moon or a mark is taken to be on it.
 const grab_reach = 16.0
+
+// A tap this many pixels from a suspect's dot is taken to be on it. A click has to be inside.
+const tap_reach = 12.0
 
 // A hand that moves fewer pixels than this is only trembling.
 const drag_start = 4.0
@@ -70,7 +73,14 @@ fn press(event: PointerEvent) {
   }
 
   grabbed = trial_under(event)
-  @gesture = :pressing(event, grabbed?.slot else game.bench.held, grabbed)
+  is_on_moon = grabbed is some(moon) and is_within(event, trial_radius, moon.orbit)
+  mark = if not is_on_moon and dot_under(event) is some(orbit) {
+    some(Placement { slot: game.bench.held, orbit })
+  } else {
+    grabbed
+  }
+
+  @gesture = :pressing(event, grabbed?.slot else game.bench.held, mark)
   move(event)
 }
 
@@ -88,8 +98,10 @@ fn move(event: PointerEvent) {
 fn may_be_scrolling(event: PointerEvent) -> Bool {
   :pressing(from, _, _) = @gesture else return false
   (along, down) = ((event.x - from.x).abs(), (event.client_y - from.client_y).abs())
-  (event.touch or event.pen) and along < max(drag_start, down)
+  is_finger_or_pen(event) and along < max(drag_start, down)
 }
+
+fn is_finger_or_pen(event: PointerEvent) -> Bool { event.touch or event.pen }
 
 fn carry(event: PointerEvent) {
   match @gesture {
@@ -154,4 +166,16 @@ fn trial_under(event: PointerEvent) -> Placement? {
   }
 
   nearest
+}
+
+fn dot_under(event: PointerEvent) -> Orbit? {
+  reach = if is_finger_or_pen(event) { tap_reach } else { dot_radius }
+  suspects(try game.bench.gap)
+    .filter(orbit => is_within(event, reach, orbit))
+    .min_by(orbit => (orbit - ruler_of(event).orbit_at(event.x)).abs())
+}
+
+// This goes by whole pixels, so the rim of a moon or a dot counts as part of it.
+fn is_within(event: PointerEvent, reach: F64, orbit: Orbit) -> Bool {
+  (ruler_of(event).x_of_orbit(orbit) - event.x).hypot(track - event.y).round() <= reach
 }

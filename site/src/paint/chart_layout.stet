@@ -12,6 +12,8 @@ pub const badge_row = ring_bottom + 13.0
 pub const ratio_row = badge_row + 19.0
 pub const track = 218.0
 pub const track_axis = track + 27.0
+pub const trial_radius = 12.0
+pub const dot_radius = 4.0
 
 pub data Ruler { width: F64 }
 

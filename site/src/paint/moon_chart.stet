@@ -6,7 +6,7 @@ import ../rules/notebook { Finding, Prediction }
 import ../rules/resonance { Orbit, Place, Ratio, dust_lap, gaps_of, orbit_text, suspect }
 import ../words
 import ./canvas { Pen, box, disc, globe, label, outline }
-import ./chart_layout { Ruler, badge_row, ratio_row, ring_bottom, ring_top, track, track_axis }
+import ./chart_layout { Ruler, badge_row, dot_radius, ratio_row, ring_bottom, ring_top, track, track_axis, trial_radius }
 import ./colors
 import ./scene { Scene }
 
@@ -74,9 +74,9 @@ fn paint_suspects(pen: Pen, ruler: Ruler, gap: Place, scene: Scene) {
     (x, is_ruled_out) = (ruler.x_of_orbit(orbit), scene.notes.rules_out(orbit))
     color = if is_ruled_out { colors.faint } else { colors.gold }
     if is_ruled_out {
-      paint_hoop(pen, x, track, 3.5, color, 0.0)
+      paint_hoop(pen, x, track, dot_radius - 0.5, color, 0.0)
     } else {
-      disc(pen, x, track, 4.0, color)
+      disc(pen, x, track, dot_radius, color)
     }
 
     label(pen, ratio.label(), x, track - 19.0, color, size: 11)
@@ -162,7 +162,7 @@ fn paint_mark(pen: Pen, x: F64, color: Str, path: Str) {
 fn paint_trial(pen: Pen, x: F64, index: Size, is_held: Bool) {
   color = colors.moons[index]
   if is_held { disc(pen, x, track, 17.0, "{color}38") }
-  paint_hoop(pen, x, track, 12.0, color, tau * 12.0 / 20.0)
+  paint_hoop(pen, x, track, trial_radius, color, tau * trial_radius / 20.0)
   label(pen, words.letter(index), x, track + 0.5, color)
 }
 
