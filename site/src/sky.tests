@@ -1,5 +1,5 @@
 import test_tabs { BrowserTab, TestColor, css, wait }
-import ./helpers { name_orbit, open_sky, press_track, text_of }
+import ./helpers { name_orbit, open_sky, press_track, scan_smudge, text_of, try_ratio }
 import ./rules/dealer { Level, SkyId, deal }
 import ./rules/resonance { ticks_per_hundredth }
 
@@ -43,6 +43,29 @@ test "the planet hides the ring behind it, and a finger can't scan the sky" {
   tab.finger_down(css("#sky"), x, y)
   tab.finger_up()
   expect text_of(tab, "#scans-left") == "7 scans left"
+}
+
+fn drag_sky(tab: BrowserTab, from: (F64, F64), to: (F64, F64)) {
+  tab.point_at(css("#sky"), from.0, from.1)
+  tab.pointer_down()
+  tab.point_at(css("#sky"), to.0, to.1)
+  tab.pointer_up()
+}
+
+test "a drag from a moon or from empty sky to the ring scans nothing, but a click there does" {
+  set_time_limit(120s)
+  tab = open_sky("/?tour=1")
+  tab.set_reduced_motion(true)
+  scan_smudge(tab, "9.29")
+  try_ratio(tab, "2:1")
+  for from in [(216.0, 368.0), (60.0, 150.0)] { drag_sky(tab, from, (246.0, 338.0)) }
+  for _ in 0..2 {
+    expect text_of(tab, "#scans-left, .moon > .ghost b") == "3 scans left | 18.49 h"
+    tab.reload()
+  }
+
+  click_sky(tab, (246.0, 338.0))
+  expect text_of(tab, "#news, #scans-left") == "No gap near 13.27 h, only dust. | 2 scans left"
 }
 
 fn moving_color(tab: BrowserTab, radius: F64, laps: F64) -> TestColor {
