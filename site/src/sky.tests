@@ -68,6 +68,28 @@ test "a drag from a moon or from empty sky to the ring scans nothing, but a clic
   expect text_of(tab, "#news, #scans-left") == "No gap near 13.27 h, only dust. | 2 scans left"
 }
 
+test "a press scans just when it begins on the ring, and is let go within 5 pixels" {
+  set_time_limit(4m)
+  tab = open_sky("/?sky=quartet-1")
+  camera = camera_of(tab)
+
+  // Each press begins this far across the ring, and at its left, where outward is toward -x.
+  var scans = 0
+  for (across, slip, is_scan) in [
+    (0.1, (0.0, 0.0), true), (0.2, (5.0, 0.0), true), (0.3, (-3.0, 4.0), true),
+    (0.99, (-4.0, 0.0), true), (0.5, (6.0, 0.0), false), (0.6, (4.0, -4.0), false),
+    (0.7, (0.0, 6.0), false), (0.8, (40.0, 10.0), false), (0.9, (-60.0, 0.0), false),
+    (1.015, (5.0, 0.0), false), (1.3, (100.0, 0.0), false), (-0.1, (-90.0, 0.0), false),
+  ] {
+    (x, y) = camera.project(camera.ring_radius(across), 0.5)
+    from = (x.round(), y.round())
+    drag_sky(tab, from, (from.0 + slip.0, from.1 + slip.1))
+    if is_scan { scans += 1 }
+    expect text_of(tab, "#scans-used") == "{scans} used · par 11"
+    wait(1s)
+  }
+}
+
 fn moving_color(tab: BrowserTab, radius: F64, laps: F64) -> TestColor {
   (x, y) = camera_of(tab).project(radius, laps)
   tab.color_at(css("#sky-motion"), x, y)
