@@ -29,6 +29,8 @@ It's written in Stet. Stet's pages are experimental, and this one has only been 
   a click inside it. The press becomes a drag once it has moved 4 pixels along the track.
 - **A press on a trial moon only picks it up,** even over a dot. So does one that's just beside the
   moon, unless it's on a dot.
+- **A press in the planet's picture scans** only if it begins on the ring, and is let go within 5
+  pixels of where it began. Any other drag there does nothing.
 
 ## The Grand Tour
 

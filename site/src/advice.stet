@@ -97,8 +97,8 @@ fn support(notes: Notebook, trial: Orbit, moon: Str, moon_count: Size, can_scan:
 }
 
 table way_to_a_match(has_gap_to_explain: Bool, can_scan: Bool) -> Str {
-  true  | true  => "Drag it until one does, or scan for more."
-  true  | false => "Drag it until one does."
+  true  | true  => "Drag it along the chart until one does, or scan for more."
+  true  | false => "Drag it along the chart until one does."
   false | true  => "Scan a smudge to find one."
   false | false => "With no scans left, naming it would be a guess."
 }

@@ -11,19 +11,37 @@ import ./rules/resonance { Place }
 
 const sky_hours_per_second = 1.2
 
+// A press that's let go more than this many pixels from where it began is a drag, and does nothing.
+const click_reach = 5.0
+
+// Where the press that may become a click began.
+var press: PointerEvent? = none
+
 pub view Sky() {
   <Canvas
     id="sky"
     role="presentation"
     scene={game.scene}
     on.paint={sky_picture.paint(value.0, value.1, game.scene)}
+    on.pointerdown={@press = event}
+    on.pointerup={release(event)}
     on.pointermove={game.point_at(place_under(event))}
     on.pointerleave={game.point_at(none)}
-    on.click={
-      if is_deliberate(event) and place_under(event) is some(place) { game.press_ring(place) }
-    }
+    on.click={click(event)}
   />
   <canvas id="sky-motion" aria-hidden="true" on.mount={await keep_turning(element)}></canvas>
+}
+
+// A browser sends a click after any drag within the canvas, and rounds its position.
+fn release(event: PointerEvent) {
+  from = @press else return
+  if (event.x - from.x).hypot(event.y - from.y) > click_reach { @press = none }
+}
+
+fn click(event: PointerEvent) {
+  from = @press.take() else return
+  pressed = place_under(from) else return
+  if is_deliberate(event) { game.press_ring(place_under(event) else pressed) }
 }
 
 // A finger is far wider than a strip is here, so it has to aim on the chart.
