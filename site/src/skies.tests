@@ -613,3 +613,24 @@ test "looking at a game saves nothing, even when another tab saves meanwhile" {
   tab.store(:local, "journal", elsewhere)
   expect tab.stored(:local, "journal") == elsewhere
 }
+
+// The tabs are in two browsers, so neither has heard of the other's save. That of `later` lands on
+// top, and then each hears whatever the other saves in answer.
+fn cross_saves(earlier: BrowserTab, later: BrowserTab) {
+  for (from, to) in [(later, earlier), (earlier, later)] {
+    to.store(:local, "journal", from.stored(:local, "journal"))
+  }
+
+  expect earlier.stored(:local, "journal") == later.stored(:local, "journal")
+}
+
+test "first scans that are made at once in two skies are both kept" {
+  set_time_limit(120s)
+  (duet, trio) = (open_sky("/?sky=duet-1"), open_sky("/?sky=trio-3", browser: "other"))
+  for tab in [duet, trio] { scan_a_smudge(tab) }
+  if each(true, false) { cross_saves(duet, trio) } else { cross_saves(trio, duet) }
+  for tab in [duet, trio] {
+    tab.reload()
+    expect text_of(tab, "#scans-used").starts_with("1 used")
+  }
+}
