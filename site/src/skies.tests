@@ -634,3 +634,89 @@ test "first scans that are made at once in two skies are both kept" {
     expect text_of(tab, "#scans-used").starts_with("1 used")
   }
 }
+
+type Deed = first_trial | scan_in_oldest_game | win | win_and_move_on | end_a_tour
+
+fn carry_out(tab: BrowserTab, deed: Deed) {
+  match deed {
+    :first_trial => press_track(tab, 25.0)
+    :scan_in_oldest_game => {
+      tab.visit("/?sky=solo-1")
+      scan_a_smudge(tab)
+    }
+    :win => take_smudge(tab, "11.30", "2:1")
+    :win_and_move_on => {
+      take_smudge(tab, "11.30", "2:1")
+      wait(1s)
+      tab.click("Next sky: 2 moons")
+    }
+    :end_a_tour => {
+      tab.visit("/?tour=1")
+      win_first_stop(tab)
+      fly_on(tab, "Vega 1 with 8 scans")
+      give_up(tab)
+    }
+  }
+}
+
+test "another sky's save that lands on top costs this tab no game, no star and no best tour" {
+  set_time_limit(4m)
+  (deed, older) = (each(Deed.all), scanned_solos(1, each(2, 30)))
+  tab = open_sky()
+  tab.store(:local, "journal", json.encode(Journal { games: older }))
+  carry_out(tab, deed)
+  (mine, shown) = (saved_journal(tab), text_of(tab, "main"))
+  var theirs = Journal { games: older }
+  theirs.keep(Record { sky: SkyId { level: :trio, number: 3 }, steps: [:scanned(60_000)] }, 2)
+  tab.store(:local, "journal", json.encode(theirs))
+
+  // It's as if the two had taken turns, with this tab going second.
+  played = mine.games.last() else panic("the deed was saved")
+  games = theirs.games.filter(other => other.id() != played.id()) + [played]
+  kept = saved_journal(tab)
+  expect kept.games == games[max(games.size - 30, 0)..]
+  expect kept.best(:solo) == mine.best(:solo) and kept.best(:trio) == 2
+  expect kept.best_tour == mine.best_tour
+  expect text_of(tab, "main") == shown
+}
+
+test "a tab that's left open brings back no game that 30 later ones have pushed out" {
+  set_time_limit(4m)
+  is_heard = each(true, false)
+  tab = open_sky()
+  tab.store(:local, "journal", json.encode(Journal { games: scanned_solos(1, 29) }))
+  scan_smudge(tab, "11.30")
+
+  // Some of the later games are old ones that are played again.
+  var journal = saved_journal(tab)
+  for record in scanned_solos(20, 49) {
+    journal.keep(Record { ..record, steps: record.steps + [:gave_up] }, 0)
+    tab.store(
+      :local,
+      "journal",
+      json.encode(journal),
+      is_heard: is_heard or record.sky.number == 49,
+    )
+  }
+
+  expect saved_journal(tab) == journal
+
+  // Nor does it when another tab begins that sky afresh.
+  journal.keep(
+    Record { sky: dealer.saturn, steps: [:scanned(54_000)], trials: [none], gap: 54_288 },
+    0,
+  )
+  tab.store(:local, "journal", json.encode(journal))
+  expect saved_journal(tab) == journal and text_of(tab, "#gaps button") == "9.05"
+}
+
+test "a tab puts back no game that it has only looked at, and none once the storage is cleared" {
+  tab = open_sky("/?sky=solo-1")
+  tab.store(:local, "journal", json.encode(Journal { games: scanned_solos(1, 2) }))
+  tab.visit("/?sky=solo-1")
+  tab.store(:local, "journal", json.encode(Journal { games: scanned_solos(2, 3) }))
+  expect saved_journal(tab).games == scanned_solos(2, 3)
+  scan_a_smudge(tab)
+  tab.store(:local, "journal", none)
+  expect tab.stored(:local, "journal") is none
+}
