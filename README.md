@@ -53,6 +53,15 @@ valid tour number outranks `sky=`, and any other is ignored. Stops work like sin
 - **Two tabs join their moves stop by stop,** and a move only counts at the stop where it was made.
   So a yes to "Give up on this tour?" does nothing if another tab has flown on since it was asked.
 
+## When two tabs' saves cross
+
+A browser can't lock its storage, so one tab's save may land on top of another's.
+
+- **While both tabs stay open, neither one's game is lost,** nor any stars or best tour that it
+  earned. A tab puts back what it had saved, and that game then counts as the one played last.
+- **A tab that's merely left open brings back no game that 30 later ones have pushed out.** If
+  another tab begins that sky afresh, it follows the new game.
+
 ## What the page tells you
 
 The advice, tiles and dots go only by what you've been shown.
@@ -103,6 +112,11 @@ the misses of the stop that's on the screen. The lines are worked out afresh, so
   are yours.
 - **When two tabs' saves cross,** both tabs' moves are kept, but only one tab's trial moons. A loss
   takes its letters from those.
+- **A tab can't always tell why its save is gone.** It goes by one rule: its game was pushed out if
+  each of the 30 kept games is newer, or has changed since the tab last looked. Otherwise the save
+  is put back. So a tab that was frozen can put one back wrongly, if meanwhile a game was played and
+  left exactly as it had been, or the storage was cleared and then saved to. A tab that's closed or
+  reloaded before it hears of a crossed save puts nothing back.
 - **You can peek at a tour's stop** by opening the single sky of that name, which has the same moons.
 - **When two tabs save a tour at the same instant,** their moves may not all fit, as when each has
   won the same stop. The order that counts more misses, and then more scans, is the one that stands.

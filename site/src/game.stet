@@ -23,7 +23,7 @@ pub var id = GameId.single(dealer.saturn)
 live dealt = deal(@id)
 live systems = @dealt.map(one => one.system)
 
-var play = Play.restore(Record(@id), @systems)
+pub var play = Play.restore(Record(@id), @systems)
 pub var news = ""
 pub var pointed_at: Place? = none
 var is_aimed_by_keys = false
@@ -42,13 +42,7 @@ pub live survey = @play.survey
 pub live bench = @shown.bench
 pub live is_over = @play.is_over()
 pub live has_ended = @play.has_ended()
-
-pub live stars = if @tour is none {
-  score.stars(@survey, @sky.level.par)
-} else {
-  score.tour_stars(@play)
-}
-
+pub live stars = score.earned_stars(@play)
 pub live tour_score = score.tour_score(@play)
 pub live can_scan = not @is_over and @survey.scans_left() > 0
 pub live can_name = @shown.can_name()
@@ -91,6 +85,12 @@ pub fn open(record: Record) {
 // Joins what another tab has saved of this game with what this tab had saved, and has played since.
 pub fn join(found: Record, saved_before: Record) {
   open(crossing.mended(found, saved_before, @systems).followed_by(@progress))
+}
+
+// The same for any game that has no unsaved move, whether or not it's open.
+pub fn mended(found: Record, saved_before: Record) -> Play {
+  its_systems = deal(found.id()).map(one => one.system)
+  Play.restore(crossing.mended(found, saved_before, its_systems), its_systems)
 }
 
 pub fn fly_on() {

@@ -6,7 +6,8 @@ import ./game
 import ./rules/dealer { Level, SkyId }
 import ./rules/game_id { GameId }
 import ./rules/journal { Journal, Record }
-import ./rules/score { TourScore }
+import ./rules/play { Play }
+import ./rules/score { TourScore, earned_stars, tour_score }
 import ./rules/tour { TourNumber }
 
 live saved = storage.slot("journal", Journal {}, on.outside_change: catch_up())
@@ -20,8 +21,8 @@ var last_saved = Record(game.id)
 // The whole journal, as this tab last knew it.
 var last_seen = Journal {}
 
-// Saving back what another tab has just saved could overwrite its next move.
-live is_saved = @saved.value.games.has(game.progress)
+// For each game that this tab has saved, the record that its latest save replaced.
+var replaced = Map<GameId, Record>()
 
 task follow_address {
   restart on router.url
@@ -62,22 +63,57 @@ task save_each_move {
 
 fn save() {
   @last_saved = game.progress
-  if @is_saved { return }
-  (progress, stars, tour_score) = (game.progress, game.stars.size, game.tour_score)
+  keep(game.play)
+}
+
+fn keep(play: Play) {
+  (record, stars, ended_tour) = (play.record(), earned_stars(play).size, tour_score(play))
+
+  // Saving back what another tab has just saved could overwrite its next move.
+  if @saved.value.games.has(record) { return }
+  @replaced[record.id()] = @saved.value.record_of(record.id())
   @saved.change(journal => {
-    journal.keep(progress, stars)
-    if tour_score is some(score) { journal.note_ended_tour(score) }
+    journal.keep(record, stars)
+    if ended_tour is some(score) { journal.note_ended_tour(score) }
   })
 
   @last_seen = @saved.value
 }
 
-// Another tab may be playing the same game, and a save from either could undo the other's moves.
 fn catch_up() {
   seen = replace(edit @last_seen, @saved.value)
-  record = @saved.value.games.first_where(other => other.id() == game.id) else return
+
+  // Storage that's been cleared stays so.
+  if @saved.found is none { return }
+  put_back_own_games(seen)
+  follow_open_game(seen)
+}
+
+// Another tab's save may have landed on top of this one's, whichever game that tab was playing.
+fn put_back_own_games(seen: Journal) {
+  for mine in seen.games {
+    before = @replaced.get(mine.id()) else continue
+    if @saved.value.games.has(mine) or @saved.value.has_pushed_out(mine.id(), seen) { continue }
+    found = @saved.value.find(mine.id()) else mine
+
+    // A save of another game only carries the old record along, and has no say in the trial moons.
+    is_carried_along = found == before and @saved.value.games.last() != some(found)
+    keep(game.mended(if is_carried_along { mine } else { found }, mine))
+  }
+}
+
+// Another tab may be playing the same game, and a save from either could undo the other's moves.
+fn follow_open_game(seen: Journal) {
+  record = @saved.value.find(game.id) else return
   if record == game.progress or seen.games.has(record) { return }
-  game.join(record, @last_saved)
+
+  // A game that was pushed out may have been begun afresh, and an idle tab adds nothing to that.
+  if game.progress == @last_saved and @saved.value.has_pushed_out(game.id, seen) {
+    game.open(record)
+  } else {
+    game.join(record, @last_saved)
+  }
+
   save()
 }
 

@@ -635,7 +635,13 @@ test "first scans that are made at once in two skies are both kept" {
   }
 }
 
-type Deed = first_trial | scan_in_oldest_game | win | win_and_move_on | end_a_tour
+type Deed =
+  | first_trial
+  | scan_in_oldest_game
+  | trial_in_oldest_game
+  | win
+  | win_and_move_on
+  | end_a_tour
 
 fn carry_out(tab: BrowserTab, deed: Deed) {
   match deed {
@@ -643,6 +649,10 @@ fn carry_out(tab: BrowserTab, deed: Deed) {
     :scan_in_oldest_game => {
       tab.visit("/?sky=solo-1")
       scan_a_smudge(tab)
+    }
+    :trial_in_oldest_game => {
+      tab.visit("/?sky=solo-1")
+      press_track(tab, 25.0)
     }
     :win => take_smudge(tab, "11.30", "2:1")
     :win_and_move_on => {
@@ -719,4 +729,15 @@ test "a tab puts back no game that it has only looked at, and none once the stor
   scan_a_smudge(tab)
   tab.store(:local, "journal", none)
   expect tab.stored(:local, "journal") is none
+}
+
+test "a trial moon that another tab moves back in the same sky stays there" {
+  (first, second) = (open_sky(), open_sky())
+  scan_smudge(first, "11.30")
+  for ratio in ["3:1", "2:1"] { try_ratio(first, ratio) }
+  try_ratio(second, "3:1")
+  second.visit("/?sky=duet-1")
+  scan_a_smudge(second)
+  expect text_of(first, ".moon > .ghost b") == "33.93 h"
+  expect saved_journal(first).games.map(record => record.sky.code()) == ["solo-0", "duet-1"]
 }

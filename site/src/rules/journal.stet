@@ -159,8 +159,19 @@ pub data Journal {
 
 pub Journal is Json
 
-pub fn Journal.record_of(self, id: GameId) -> Record {
-  @games.first_where(game => game.id() == id) else Record(id)
+pub fn Journal.find(self, id: GameId) -> Record? { @games.first_where(game => game.id() == id) }
+
+pub fn Journal.record_of(self, id: GameId) -> Record { @find(id) else Record(id) }
+
+// Whether 30 games seem to have been played since this one, which was last seen in `seen`. A game
+// counts as later unless it was no later there, and hasn't changed.
+pub fn Journal.has_pushed_out(self, id: GameId, seen: Journal) -> Bool {
+  claim if @games.size < 30 { not result }
+  claim if @games.size >= 30 and every game in @games { not seen.games.has(game) } { result }
+
+  position = seen.games.find_where(game => game.id() == id) else -1
+  no_later = seen.games[..position + 1]
+  @games.count(game => not no_later.has(game)) >= games_kept
 }
 
 // The skies that may be dealt as new. Number 0, which is Saturn's, never is.

@@ -65,3 +65,40 @@ test "new tours and new skies keep clear of each other's kept games" {
     expect not numbers.has(1) and numbers.size == if level == :trio { 9997 } else { 9998 }
   }
 }
+
+// A scan in a sky, which gives a record that no other turn does.
+fn scan_in(journal: Journal, number: u8, turn: Int) -> Journal {
+  var next = journal
+  next.keep(
+    Record {
+      sky: SkyId { level: :solo, number: Int(number) % 50 },
+      steps: [:scanned(60_000 + turn)],
+    },
+    0,
+  )
+  next
+}
+
+test "a game counts as pushed out once it's been dropped, and never for one crossed save" (
+  earlier: List<u8>,
+  mine: u8,
+  later: List<u8>,
+) {
+  var before = Journal {}
+  for turn, number in List.filled_by(30, index => u8(index)) + earlier {
+    before = scan_in(before, number, turn)
+  }
+
+  seen = scan_in(before, mine, 10_000)
+  id = seen.games[29].id()
+  for theirs in u8(0)..50 {
+    expect not scan_in(before, theirs, 10_001).has_pushed_out(id, seen)
+  }
+
+  var found = seen
+  for turn, number in later + List.filled_by(50, index => u8(index)) {
+    if number % 50 == mine % 50 { continue }
+    found = scan_in(found, number, 20_000 + turn)
+    expect found.has_pushed_out(id, seen) == (found.find(id) is none)
+  }
+}

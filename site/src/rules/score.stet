@@ -36,6 +36,11 @@ pub fn tour_stars(play: Play) -> List<Star> {
   earned
 }
 
+// The stars of a single sky or of a tour, whichever is being played.
+pub fn earned_stars(play: Play) -> List<Star> {
+  if play.tour is none { stars(play.survey, play.sky.level.par) } else { tour_stars(play) }
+}
+
 pub data TourScore { moons: Size, stars: Size, scans: Size }
 pub TourScore is Json
 
