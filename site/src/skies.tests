@@ -741,3 +741,19 @@ test "a trial moon that another tab moves back in the same sky stays there" {
   expect text_of(first, ".moon > .ghost b") == "33.93 h"
   expect saved_journal(first).games.map(record => record.sky.code()) == ["solo-0", "duet-1"]
 }
+
+test "a miss still counts when it crosses with another tab's win of the same sky" {
+  set_time_limit(120s)
+  (missing, winning) = (open_sky(), open_sky(browser: "other"))
+  take_smudge(missing, "11.30", "3:1")
+  take_smudge(winning, "11.30", "2:1")
+  if each(true, false) { cross_saves(missing, winning) } else { cross_saves(winning, missing) }
+  for tab in [missing, winning] {
+    for _ in 0..2 {
+      expect text_of(tab, "#outcome, #stars b") == "Survey complete | ★ | ☆ | ★"
+      expect text_of(tab, "#lessons p")
+        == "Missed at 33.93 h. It fits the gap at 11.31 h by 3:1, but that is Mimas's 2:1 gap."
+      tab.reload()
+    }
+  }
+}
