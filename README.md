@@ -59,6 +59,8 @@ A browser can't lock its storage, so one tab's save may land on top of another's
 
 - **While both tabs stay open, neither one's game is lost,** nor any stars or best tour that it
   earned. A tab puts back what it had saved, and that game then counts as the one played last.
+- **In one sky or tour, the order of moves that counts more misses, and then more scans, stands.** On
+  a tie, the save that landed last goes first.
 - **A tab that's merely left open brings back no game that 30 later ones have pushed out.** If
   another tab begins that sky afresh, it follows the new game.
 
@@ -118,9 +120,10 @@ the misses of the stop that's on the screen. The lines are worked out afresh, so
   left exactly as it had been, or the storage was cleared and then saved to. A tab that's closed or
   reloaded before it hears of a crossed save puts nothing back.
 - **You can peek at a tour's stop** by opening the single sky of that name, which has the same moons.
-- **When two tabs save a tour at the same instant,** their moves may not all fit, as when each has
-  won the same stop. The order that counts more misses, and then more scans, is the one that stands.
-  That can end the tour at an earlier stop, or take a scan from a later one.
+- **Crossed moves may not all fit,** as when each tab has won the same stop. The order that stands
+  can end a tour at an earlier stop, or take a scan from a later one. If that takes a star from a
+  game, your best stars and your best tour keep what the other tab had saved.
+- **A crossed save of giving up can undo a win.**
 - **A tab that's still running an earlier release** knows nothing of tours. If it saves, it forgets
   your best tour, and turns each kept tour into a game of the single sky where that had got to.
 - **A smudge within about 4.5% of the ring's edge always hides a gap.**
@@ -227,8 +230,10 @@ dealer can work out a sky's moons from its number.
   the mouse, touch and keys, links and saving.
 - If two tabs move in the same sky before either hears of the other, the saved moves are played
   first and the others follow, as far as the rules allow. On pairs of random tours, that undoes no
-  saved scan or miss. If one's save lands on top of the other's, they come to agree, with no fewer
-  misses than either had, and no fewer scans than one that had as many misses.
+  saved scan or miss. If one's save lands on top of the other's, in a sky or a tour, they come to
+  agree, with no fewer misses than either had, and no fewer scans than one that had as many misses.
+- If saves cross in different skies, both games are kept, with their trial moons, stars and best
+  tour, and an idle tab brings back no game that's been pushed out.
 - The pitches and timing of the music are tested, but not what comes out of the speaker.
 
 ## The code

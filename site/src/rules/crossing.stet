@@ -4,13 +4,13 @@ import ./play { Play }
 import ./system { System }
 
 // Puts back the steps that this tab had saved, if the record that it has now found lacks them. The
-// found steps go first, as on a single sky. But a win among those would leave this tab's scans and
-// misses too late to count, so on a tour they go second if that order has more of them count.
+// found steps go first. But an ending among those would leave this tab's scans and misses too late
+// to count, so they go second if that order has more of them count.
 pub fn mended(found: Record, saved_before: Record, systems: [System]) -> Record {
   require found.id() == saved_before.id()
 
   usual = found.followed_by(saved_before)
-  if usual == found or found.id() is :single(_) { return usual }
+  if usual == found { return usual }
   other = saved_before.followed_by(found)
   if spent(other, systems) > spent(usual, systems) { other } else { usual }
 }
