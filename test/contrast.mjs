@@ -1,0 +1,65 @@
+#!/usr/bin/env node
+// The notebook can be read in a light or a dark high-contrast theme.
+import assert from "node:assert/strict";
+import { withChromium } from "./lib/chromium.mjs";
+
+// This runs in the page. It gives each text in these elements with its contrast, as WCAG counts it.
+async function contrasts(png, selector) {
+  const picture = await createImageBitmap(new Blob([Uint8Array.from(atob(png), char => char.charCodeAt(0))]));
+  const pen = new OffscreenCanvas(picture.width, picture.height).getContext("2d");
+  pen.drawImage(picture, 0, 0);
+
+  function luminances({ x, y, width, height }) {
+    const bytes = pen.getImageData(...[x, y, width, height].map(length => length * devicePixelRatio)).data;
+    const parts = Array.from(bytes, byte => byte <= 10 ? byte / 3295 : ((byte / 255 + 0.055) / 1.055) ** 2.4);
+    return Array.from({ length: parts.length / 4 }, (_, pixel) =>
+      0.2126 * parts[4 * pixel] + 0.7152 * parts[4 * pixel + 1] + 0.0722 * parts[4 * pixel + 2]);
+  }
+
+  // Most of a text's box is background, and the middles of its strokes are furthest from that.
+  function contrast(text) {
+    const range = new Range();
+    range.selectNode(text);
+    const shades = luminances(range.getClientRects()[0]).sort((one, other) => one - other);
+    const [darkest, behind, lightest] = [0, shades.length >> 1, -1].map(index => shades.at(index) + 0.05);
+    return Math.max(behind / darkest, lightest / behind);
+  }
+
+  return [...document.querySelectorAll(`:is(${selector}), :is(${selector}) *`)]
+    .filter(element => element.checkVisibility() && !element.closest("button:disabled, .sr-only"))
+    .flatMap(element => [...element.childNodes])
+    .filter(node => node.nodeType === Node.TEXT_NODE && node.data.trim())
+    .map(text => ({ text: text.data, contrast: contrast(text) }));
+}
+
+// This goes by pixels, since what's painted in such a theme isn't always the computed style.
+async function expectReadable(tab, selector) {
+  const texts = await tab.run(contrasts, (await tab.send("Page.captureScreenshot")).data, selector);
+  assert.notEqual(texts.length, 0);
+  assert.deepEqual(texts.filter(({ contrast }) => contrast < 4.5), []);
+}
+
+// The strip along the middle of an element's top edge has no text in it.
+async function topEdge(tab, selector) {
+  const { x, y, width } = await tab.run(selector => document.querySelector(selector).getBoundingClientRect().toJSON(), selector);
+  const clip = { x: Math.round(x + width / 2), y: y - 1, width: 2, height: 5, scale: 1 };
+  return (await tab.send("Page.captureScreenshot", { clip })).data;
+}
+
+async function expectUnlike(tab, picked, other) {
+  assert.notEqual(await topEdge(tab, picked), await topEdge(tab, other), `${picked} looks like ${other}`);
+}
+
+for (const scheme of ["light", "dark"]) {
+  await withChromium(async openTab => {
+    const tab = await openTab();
+    await tab.send("Emulation.setEmulatedMedia", {
+      features: [{ name: "forced-colors", value: "active" }, { name: "prefers-color-scheme", value: scheme }],
+    });
+
+    await tab.visit("sky=solo-0");
+    for (const button of ["11.30", "2:1"]) await tab.press(button);
+    await expectReadable(tab, ".moon > .ghost, #suspects [aria-pressed=true]");
+    await expectUnlike(tab, "#suspects [aria-pressed=true]", "#suspects :first-child");
+  });
+}
