@@ -50,6 +50,20 @@ async function expectUnlike(tab, picked, other) {
   assert.notEqual(await topEdge(tab, picked), await topEdge(tab, other), `${picked} looks like ${other}`);
 }
 
+// Between them these show every part of the notebook. Each is an address, and buttons to press.
+const games = [
+  ["sky=solo-0", ["11.30", "2:1", "5:2", "14.14", "3:1", "Name this orbit", "2:1", "Name this orbit"]],
+  ["sky=duet-1", ["7.47", "3:1", "9.83", "3:1", "7.48", "Name this orbit", "Give up", "Show the moons"]],
+  ["tour=1", ["9.29", "2:1", "Name this orbit", "Fly on", "Give up", "Show the moons"]],
+];
+
+async function expectPicksToShow(tab) {
+  for (const group of ["#gaps", "#suspects", ".moon"]) {
+    const [picked, other] = [true, false].map(isPicked => `${group} > [aria-pressed=${isPicked}]:enabled`);
+    await expectUnlike(tab, picked, other);
+  }
+}
+
 for (const scheme of ["light", "dark"]) {
   await withChromium(async openTab => {
     const tab = await openTab();
@@ -57,9 +71,19 @@ for (const scheme of ["light", "dark"]) {
       features: [{ name: "forced-colors", value: "active" }, { name: "prefers-color-scheme", value: scheme }],
     });
 
-    await tab.visit("sky=solo-0");
-    for (const button of ["11.30", "2:1"]) await tab.press(button);
-    await expectReadable(tab, ".moon > .ghost, #suspects [aria-pressed=true]");
-    await expectUnlike(tab, "#suspects [aria-pressed=true]", "#suspects :first-child");
+    for (const [query, buttons] of games) {
+      await tab.visit(query);
+      for (const button of buttons) {
+        await tab.press(button);
+
+        // The question about giving up dims the notebook.
+        if (button !== "Give up") await expectReadable(tab, "aside");
+      }
+    }
+
+    await tab.run(() => localStorage.clear());
+    await tab.visit("sky=duet-1");
+    for (const button of ["7.47", "3:1", "9.83", "2:1"]) await tab.press(button);
+    await expectPicksToShow(tab);
   });
 }
