@@ -195,3 +195,23 @@ dialog h2 { font-family: var(--font-heading); font-size: 1.5rem; font-weight: 40
   .chart { position: sticky; top: 0; z-index: 1; padding-top: 0.25rem; background: var(--night); box-shadow: 0 1px var(--rule) }
   aside :is(button, h2) { scroll-margin-top: 20rem }
 }
+
+/* High-contrast themes */
+
+/* Whatever is picked takes the theme's highlight. The other buttons name their colors too, or else
+   Chromium leaves their text painted as it was before they were picked or disabled. */
+@media (forced-colors: active) {
+  aside button { --text: ButtonText }
+  aside button:disabled { --text: GrayText }
+  aside button[aria-pressed=true] {
+    --text: HighlightText;
+    --moon: HighlightText;
+    forced-color-adjust: none;
+    border-color: Highlight !important;
+    outline-color: CanvasText;
+    background: Highlight !important;
+    box-shadow: none !important;
+  }
+  aside button, aside button * { color: var(--text) !important }
+  aside [aria-pressed=true] .beats { fill: var(--text) }
+}

@@ -34,7 +34,8 @@ async function contrasts(png, selector) {
 
 // This goes by pixels, since what's painted in such a theme isn't always the computed style.
 async function expectReadable(tab, selector) {
-  const texts = await tab.run(contrasts, (await tab.send("Page.captureScreenshot")).data, selector);
+  const { data } = await tab.send("Page.captureScreenshot", { optimizeForSpeed: true });
+  const texts = await tab.run(contrasts, data, selector);
   assert.notEqual(texts.length, 0);
   assert.deepEqual(texts.filter(({ contrast }) => contrast < 4.5), []);
 }
@@ -68,7 +69,11 @@ for (const scheme of ["light", "dark"]) {
   await withChromium(async openTab => {
     const tab = await openTab();
     await tab.send("Emulation.setEmulatedMedia", {
-      features: [{ name: "forced-colors", value: "active" }, { name: "prefers-color-scheme", value: scheme }],
+      features: [
+        { name: "forced-colors", value: "active" },
+        { name: "prefers-color-scheme", value: scheme },
+        { name: "prefers-reduced-motion", value: "reduce" },
+      ],
     });
 
     for (const [query, buttons] of games) {

@@ -49,7 +49,8 @@ async function openTab(sendToBrowser, origin) {
   const settle = () => run(async () => {
     do await new Promise(requestAnimationFrame); while (!document.querySelector("aside"));
     await new Promise(requestAnimationFrame);
-    await Promise.allSettled(document.getAnimations().map(animation => animation.finished));
+    const ending = document.getAnimations().filter(animation => animation.effect.getTiming().iterations < Infinity);
+    await Promise.allSettled(ending.map(animation => animation.finished));
   });
 
   async function visit(query) {
@@ -66,7 +67,7 @@ async function openTab(sendToBrowser, origin) {
     await settle();
   }
 
-  await send("Emulation.setDeviceMetricsOverride", { width: 1280, height: 1000, deviceScaleFactor: 2, mobile: false });
+  await send("Emulation.setDeviceMetricsOverride", { width: 900, height: 900, deviceScaleFactor: 2, mobile: false });
   return { send, run, settle, visit, press };
 }
 
