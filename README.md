@@ -82,6 +82,8 @@ The advice, tiles and dots go only by what you've been shown.
   earliest if there are several. The other unnamed moons take the remaining letters, shortest lap
   first, and named moons keep theirs. A reload shows the same letters. Losses that earlier releases
   saved open as if they had no trials.
+- **In a light or dark contrast theme,** all text in the notebook has a contrast of at least 4.5 to
+  1, except on disabled buttons. The picked gap, ratio and moon take the theme's highlight.
 - **"New sky" and "Next sky"** never deal the sky that's open, one that has a kept game, or a stop
   of a kept tour.
 
@@ -126,6 +128,10 @@ the misses of the stop that's on the screen. The lines are worked out afresh, so
 - **A crossed save of giving up can undo a win.**
 - **A tab that's still running an earlier release** knows nothing of tours. If it saves, it forgets
   your best tour, and turns each kept tour into a game of the single sky where that had got to.
+- **A finger scans on the chart,** and not in the picture.
+- **On a phone, the planet and the advice scroll out of view,** and a large font makes "New sky"
+  scroll sideways.
+- **Saved text that can't be read is set aside with no message.**
 - **A smudge within about 4.5% of the ring's edge always hides a gap.**
 - **The backdrop changes shade** in a very short window.
 - **A browser that's killed can lose its last minute of saves.**
@@ -200,8 +206,8 @@ It's also proved that the Give up button gives up only after a yes. The compiler
 other control can, and that only game.stet is dealt the hidden moons.
 
 Writing to the browser's storage and reading it back are only tested. So are two tabs that save at
-the same instant, which can break the rules above: they can give back a scan, send a tour back a
-stop, or turn a win into a loss (see Limits and REVIEWS.md).
+the same instant, which can break the rules above: they can give back a scan, send a tour
+back a stop, or turn a win into a loss (see Limits).
 
 Otherwise the proofs stop at the rules, and say nothing of a call that panics. They don't cover what
 the page passes in, such as the aim, the limit or par, or how it shows the answers. Smudges are
@@ -227,7 +233,10 @@ dealer can work out a sky's moons from its number.
 - Every number's four planets are a quarter of the color wheel apart. Their pixels are read for
   numbers 1 and 9999, alone and on the tour, and for Saturn.
 - All else that the page shows and does: the figures, the tiles, the canvases (by reading pixels),
-  the mouse, touch and keys, links and saving.
+  the mouse, touch and keys, links and saving. That includes what a scroll, a tap near a dot and a
+  drag in the picture do.
+- The notebook's contrast is read from its pixels, in Chromium's own light and dark contrast themes,
+  after each move of three games. No real theme has been tried.
 - If two tabs move in the same sky before either hears of the other, the saved moves are played
   first and the others follow, as far as the rules allow. On pairs of random tours, that undoes no
   saved scan or miss. If one's save lands on top of the other's, in a sky or a tour, they come to
@@ -244,6 +253,7 @@ dealer can work out a sky's moons from its number.
   lesson.stet works out what a miss got wrong.
 - site/src/paint draws the canvases from a `Scene`, which has only what the player may see.
 - In site/src, game.stet and skies.stet hold the state, and the rest is views, words and sound.
+- test/contrast.mjs drives Chromium itself, since a page test can't turn a contrast theme on.
 
 A link or a saved game names its sky by number, so a change to the dealer, its assistant or the
 notebook could move the moons in both. dealer.tests fails if any sky moves.

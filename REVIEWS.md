@@ -1,5 +1,8 @@
 # Reviews
 
+Bugs 1 to 5 below have since been fixed. The owner has left bug 6, and the subject of each question,
+as they are.
+
 ## 2027-01-08, of commit 82c660f
 
 I played the built site in Chromium, with mouse, touch and keys.

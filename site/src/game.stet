@@ -29,8 +29,8 @@ pub var pointed_at: Place? = none
 var is_aimed_by_keys = false
 var sweep = 1.0
 
-// A trial moon that's under the pointer is only shown. It isn't played or saved until it's put down,
-// since the press may yet turn out to be a scroll.
+// A trial moon that's under the pointer is only shown. It isn't played or saved until it's put
+// down, since the press may yet turn out to be a scroll.
 var carried: Placement? = none
 live shown = with_placement(@play, @carried)
 
@@ -87,7 +87,7 @@ pub fn join(found: Record, saved_before: Record) {
   open(crossing.mended(found, saved_before, @systems).followed_by(@progress))
 }
 
-// The same for any game that has no unsaved move, whether or not it's open.
+// Joins two saves of any game, whether or not it's open.
 pub fn mended(found: Record, saved_before: Record) -> Play {
   its_systems = deal(found.id()).map(one => one.system)
   Play.restore(crossing.mended(found, saved_before, its_systems), its_systems)

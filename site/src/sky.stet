@@ -11,7 +11,7 @@ import ./rules/resonance { Place }
 
 const sky_hours_per_second = 1.2
 
-// A press that's let go more than this many pixels from where it began is a drag, and does nothing.
+// A press that's let go more than this many pixels from where it began is only a drag.
 const click_reach = 5.0
 
 // Where the press that may become a click began.

@@ -163,8 +163,8 @@ pub fn Journal.find(self, id: GameId) -> Record? { @games.first_where(game => ga
 
 pub fn Journal.record_of(self, id: GameId) -> Record { @find(id) else Record(id) }
 
-// Whether 30 games seem to have been played since this one, which was last seen in `seen`. A game
-// counts as later unless it was no later there, and hasn't changed.
+// Whether 30 games seem to have been played since this one, going by the journal as it was `seen`
+// before. Those that came after it there count as later, and so do any that are new or changed.
 pub fn Journal.has_pushed_out(self, id: GameId, seen: Journal) -> Bool {
   claim if @games.size < 30 { not result }
   claim if @games.size >= 30 and every game in @games { not seen.games.has(game) } { result }
