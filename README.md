@@ -59,8 +59,8 @@ A browser can't lock its storage, so one tab's save may land on top of another's
 
 - **While both tabs stay open, neither one's game is lost,** nor any stars or best tour that it
   earned. A tab puts back what it had saved, and that game then counts as the one played last.
-- **In one sky or tour, the order of moves that counts more misses, and then more scans, stands.** On
-  a tie, the save that landed last goes first.
+- **In one sky or tour, the order of moves that counts more misses, and then more scans, stands.**
+  On a tie, the save that landed last goes first.
 - **A tab that's merely left open brings back no game that 30 later ones have pushed out.** If
   another tab begins that sky afresh, it follows the new game.
 
@@ -114,8 +114,8 @@ the misses of the stop that's on the screen. The lines are worked out afresh, so
   two gaps, it needs one scan over par in eleven skies, and has no clean win in trio-7840.
 - **An orbit is "ruled out" only by solid ring, a named moon's gap or a miss.** Further deductions
   are yours.
-- **When two tabs' saves cross,** both tabs' moves are kept, but only one tab's trial moons. A loss
-  takes its letters from those.
+- **When two tabs' saves of one game cross,** both tabs' moves are kept, but only one tab's trial
+  moons. A loss takes its letters from those.
 - **A tab can't always tell why its save is gone.** It goes by one rule: its game was pushed out if
   each of the 30 kept games is newer, or has changed since the tab last looked. Otherwise the save
   is put back. So a tab that was frozen can put one back wrongly, if meanwhile a game was played and
@@ -206,8 +206,8 @@ It's also proved that the Give up button gives up only after a yes. The compiler
 other control can, and that only game.stet is dealt the hidden moons.
 
 Writing to the browser's storage and reading it back are only tested. So are two tabs that save at
-the same instant, which can break the rules above: they can give back a scan, send a tour
-back a stop, or turn a win into a loss (see Limits).
+the same instant, which can break the rules above: they can give back a scan, send a tour back a
+stop, or turn a win into a loss (see Limits).
 
 Otherwise the proofs stop at the rules, and say nothing of a call that panics. They don't cover what
 the page passes in, such as the aim, the limit or par, or how it shows the answers. Smudges are

@@ -97,7 +97,8 @@ test "with no scans left, the advice doesn't ask for one" with test_tabs {
   for hours in [11.3, 8.0, 10.0, 12.0, 13.0, 15.6] { press_ring(tab, hours) }
   press_track(tab, 37.0)
   no_match = "No gap that you've measured keeps time with moon A."
-  expect text_of(tab, "#advice") == "{no_match} Drag it along the chart until one does, or scan for more."
+  expect text_of(tab, "#advice")
+    == "{no_match} Drag it along the chart until one does, or scan for more."
   press_ring(tab, 8.5)
   expect text_of(tab, "#advice") == "{no_match} Drag it along the chart until one does."
   try_ratio(tab, "2:1")

@@ -6,7 +6,9 @@ import ../rules/notebook { Finding, Prediction }
 import ../rules/resonance { Orbit, Place, Ratio, dust_lap, gaps_of, orbit_text, suspect }
 import ../words
 import ./canvas { Pen, box, disc, globe, label, outline }
-import ./chart_layout { Ruler, badge_row, dot_radius, ratio_row, ring_bottom, ring_top, track, track_axis, trial_radius }
+import ./chart_layout {
+  Ruler, badge_row, dot_radius, ratio_row, ring_bottom, ring_top, track, track_axis, trial_radius,
+}
 import ./colors
 import ./scene { Scene }
 
