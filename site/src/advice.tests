@@ -1,7 +1,7 @@
 import test_tabs
 import ./helpers {
-  check_prediction, give_up, name_orbit, open_sky, press_ring, press_track, struck_tiles, text_of,
-  try_ratio,
+  check_prediction, give_up, name_orbit, open_sky, press_ring, press_track, scan_smudge,
+  struck_tiles, text_of, try_ratio,
 }
 import ./rules/dealer { Deal, Level, SkyId, deal }
 import ./rules/helpers as games { random_game }
@@ -34,7 +34,7 @@ test "the advice leads a newcomer past Saturn's two false moons to Mimas" with t
 // This sky's moons are at 22.43 and 29.47 hours.
 test "the advice follows the moon in hand, and goes on after one is named" with test_tabs {
   tab = open_sky("/?sky=duet-1")
-  tab.click("Scan the smudge at 7.47 h")
+  scan_smudge(tab, "7.47")
   try_ratio(tab, "3:1")
   check_prediction(tab, "8.97")
   expect text_of(tab, "#advice")
@@ -122,13 +122,13 @@ test "with no gap to explain, the advice doesn't ask for a drag" with test_tabs 
 test "the advice points out a moon that hides behind a named moon's gap" with test_tabs {
   tab = open_sky("/?sky=duet-6")
   name_orbit(tab, 36.72)
-  tab.click("Scan the smudge at 11.47 h")
+  scan_smudge(tab, "11.47")
   expect text_of(tab, "#advice") == "Every moon still hiding shows through a smudge. Scan another."
   expect text_of(tab, "#smudges .lead") == "13.93"
-  tab.click("Scan the smudge at 13.93 h")
+  scan_smudge(tab, "13.93")
   expect text_of(tab, "#advice")
     == "A smudge that you haven't wholly scanned is hiding a second gap."
-  tab.click("Scan the smudge at 12.08 h")
+  scan_smudge(tab, "12.08")
   expect text_of(tab, "#news") == "Gaps at 12.00 h and 12.24 h!"
   expect text_of(tab, "#question") == "Which rhythm cleared 12.00 h? Try moon B at:"
 }
@@ -136,7 +136,7 @@ test "the advice points out a moon that hides behind a named moon's gap" with te
 // The gaps at 12.03 and 14.44 hours belong to different moons, and no moon is at 36.10.
 test "the advice doesn't vouch for a false moon that matches all its predictions" with test_tabs {
   tab = open_sky("/?sky=quartet-14")
-  for hours in ["8.11", "14.42"] { tab.click("Scan the smudge at {hours} h") }
+  for hours in ["8.11", "14.42"] { scan_smudge(tab, hours) }
   try_ratio(tab, "5:2")
   check_prediction(tab, "12.03")
   doubt = "2 gaps keep time with moon A, but other moons could have cleared them."
@@ -156,7 +156,7 @@ test "the advice doesn't vouch for a false moon that matches all its predictions
 
 test "one gap is enough once its other ratios are ruled out" with test_tabs {
   tab = open_sky("/?sky=duet-1")
-  tab.click("Scan the smudge at 7.47 h")
+  scan_smudge(tab, "7.47")
   try_ratio(tab, "5:2")
   check_prediction(tab, "9.35")
   try_ratio(tab, "3:1")
@@ -166,7 +166,7 @@ test "one gap is enough once its other ratios are ruled out" with test_tabs {
 
 test "the advice says when a gap has only one ratio left" with test_tabs {
   tab = open_sky("/?sky=duet-1")
-  tab.click("Scan the smudge at 7.47 h")
+  scan_smudge(tab, "7.47")
   expect text_of(tab, "#advice").starts_with("Several moons could have cleared this gap.")
   try_ratio(tab, "5:2")
   tab.click("Name this orbit")
@@ -175,7 +175,7 @@ test "the advice says when a gap has only one ratio left" with test_tabs {
 
 test "the last moon needs no more scans once it has no rival" with test_tabs {
   tab = open_sky()
-  tab.click("Scan the smudge at 11.30 h")
+  scan_smudge(tab, "11.30")
   try_ratio(tab, "2:1")
   check_prediction(tab, "9.05")
   expect text_of(tab, "#advice")

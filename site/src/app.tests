@@ -1,14 +1,12 @@
 import test_tabs { css, wait }
-import ./helpers { chart, open_sky, ring_x, tap_chart, text_of, try_ratio, win_first_stop }
+import ./helpers { chart, open_sky, ring_x, stroke, tap_chart, text_of, try_ratio, win_first_stop }
 
 with test_tabs
 
 test "on a phone, a finger slides to its aim, and the chart stays in view above the buttons" {
   tab = open_sky("/?sky=quartet-42")
   tab.resize(360, 740)
-  tab.finger_down(chart(), ring_x(tab, 8.0), 60.0)
-  tab.finger_move(chart(), ring_x(tab, 10.5), 60.0)
-  tab.finger_up()
+  stroke(tab, :finger, chart(), [(ring_x(tab, 8.0), 60.0), (ring_x(tab, 10.5), 60.0)])
   expect text_of(tab, "#gaps button") == "10.52"
   try_ratio(tab, "3:1")
   tab.click("Name this orbit")

@@ -1,8 +1,8 @@
 import math { tau }
 import test_tabs { BrowserTab, wait }
 import ./helpers {
-  chart, check_prediction, open_on_phone, open_sky, press_ring, press_track, ring_light, ring_x,
-  scan_smudge, tap_chart, text_of, track_x, try_ratio,
+  Hand, chart, check_prediction, open_on_phone, open_sky, press_ring, press_track, ring_light,
+  ring_x, scan_smudge, stroke, tap_chart, text_of, track_x, try_ratio,
 }
 
 with test_tabs
@@ -23,7 +23,7 @@ test "a smudge is dark, but may turn out to be only dust" {
   tab = open_sky()
   expect text_of(tab, "#smudges button") == "11.30 | 12.45"
   expect ring_light(tab, 12.45) < 70 and ring_light(tab, 11.9) > 90
-  tab.click("Scan the smudge at 12.45 h")
+  scan_smudge(tab, "12.45")
   wait(1s)
   expect text_of(tab, "#news") == "No gap near 12.45 h, only dust."
   expect text_of(tab, "#smudges button:enabled") == "11.30"
@@ -40,10 +40,7 @@ test "pressing a scanned strip again costs nothing" {
 
 test "a press that's dragged off the ring, or interrupted, scans nothing" {
   tab = open_sky()
-  tab.point_at(chart(), ring_x(tab, 10.0), 60.0)
-  tab.pointer_down()
-  tab.point_at(chart(), ring_x(tab, 10.0), -40.0)
-  tab.pointer_up()
+  stroke(tab, :mouse, chart(), [(ring_x(tab, 10.0), 60.0), (ring_x(tab, 10.0), -40.0)])
   tab.finger_down(chart(), ring_x(tab, 10.0), 60.0)
   tab.cancel_touch()
   expect text_of(tab, "#scans-left") == "7 scans left"
@@ -124,7 +121,7 @@ test "a smudge that's only partly scanned can still be scanned from its button" 
   tab = open_sky()
   press_ring(tab, 11.14)
   expect text_of(tab, "#gaps button") == ""
-  tab.click("Scan the smudge at 11.30 h")
+  scan_smudge(tab, "11.30")
   expect text_of(tab, "#gaps button") == "11.31"
 }
 
@@ -132,7 +129,7 @@ test "a scan that only covers a known gap again doesn't call it dust" {
   tab = open_sky()
   press_ring(tab, 11.16)
   expect text_of(tab, "#gaps button") == "11.31"
-  tab.click("Scan the smudge at 11.30 h")
+  scan_smudge(tab, "11.30")
   expect text_of(tab, "#news") == "No new gap near 11.30 h."
 }
 
@@ -154,10 +151,7 @@ test "dragging a moon that isn't in hand moves that one" {
   press_track(tab, 20.0)
   tab.click("B Not placed yet")
   press_track(tab, 30.0)
-  tab.point_at(chart(), track_x(tab, 20.0), 218.0)
-  tab.pointer_down()
-  tab.point_at(chart(), track_x(tab, 25.0), 218.0)
-  tab.pointer_up()
+  stroke(tab, :mouse, chart(), [(track_x(tab, 20.0), 218.0), (track_x(tab, 25.0), 218.0)])
   expect text_of(tab, ".moon > .ghost b") == "25.00 h | 30.00 h"
 }
 
@@ -270,23 +264,9 @@ test "on a phone, a tap near a hollow dot says why that orbit is ruled out" {
     == "On this orbit, moon A would clear a gap at 14.14 h, but the ring is solid. Try another orbit."
 }
 
-// Presses the chart, and moves sideways by each amount in turn before letting go.
-fn stroke(tab: BrowserTab, is_finger: Bool, x: F64, y: F64, moves: [F64]) {
-  if is_finger {
-    tab.finger_down(chart(), x, y)
-    for move in moves { tab.finger_move(chart(), x + move, y) }
-    tab.finger_up()
-  } else {
-    tab.point_at(chart(), x, y)
-    tab.pointer_down()
-    for move in moves { tab.point_at(chart(), x + move, y) }
-    tab.pointer_up()
-  }
-}
-
 test "at any width, a shaky press anywhere within a dot's reach tries just that orbit" {
   set_time_limit(4m)
-  (width, (is_finger, reach)) = (each(320, 700, 1600), each((true, 12.0), (false, 4.0)))
+  (width, (hand, reach)) = (each(320, 700, 1600), each((Hand.finger, 12.0), (Hand.mouse, 4.0)))
   tab = open_sky()
   tab.resize(width, 800)
   scan_smudge(tab, "11.30")
@@ -297,30 +277,32 @@ test "at any width, a shaky press anywhere within a dot's reach tries just that 
   for turn in 0..12 {
     (hours, angle) = ([18.85, 22.62, 28.28, 33.93][turn % 4], tau * F64(turn) / 12.0)
     (x, y) = (track_x(tab, hours) + reach * angle.cos(), 218.0 + reach * angle.sin())
-    stroke(tab, is_finger, x, y, [[0.0, 3.0, -3.0][turn % 3]])
+    shake = [0.0, 3.0, -3.0][turn % 3]
+    stroke(tab, hand, chart(), [(x, y), (x + shake, y)])
     expect text_of(tab, ".moon > .ghost b") == "{hours.to_fixed(2)} h"
   }
 }
 
 test "a drag from a dot goes where it's taken, and a press on a moon beside one only picks it up" {
   set_time_limit(120s)
-  is_finger = each(true, false)
+  hand = each(Hand.all)
   tab = open_sky()
   tab.resize(360, 740)
   scan_smudge(tab, "11.30")
   dot = track_x(tab, 22.62)
 
-  // The moon first ends up over the dot, and then clear of it.
-  strokes: List<(F64, List<F64>, Text)> = [
-    (0.0, [20.0, 3.0], "22.80 h"),
-    (0.0, [0.0], "22.80 h"),
-    (3.0, [13.0], "23.57 h"),
-    (7.0, [-3.0], "23.57 h"),
-    (2.0, [0.0], "22.62 h"),
+  // Each stroke's points are in pixels from the dot. The moon first ends up over the dot, and then
+  // clear of it.
+  strokes: List<(List<F64>, Text)> = [
+    ([0.0, 20.0, 3.0], "22.80 h"),
+    ([0.0, 0.0], "22.80 h"),
+    ([3.0, 16.0], "23.57 h"),
+    ([7.0, 4.0], "23.57 h"),
+    ([2.0, 2.0], "22.62 h"),
   ]
-  for (x, moves, orbit) in strokes {
+  for (offsets, orbit) in strokes {
     wait(1s)
-    stroke(tab, is_finger, dot + x, 218.0, moves)
+    stroke(tab, hand, chart(), offsets.map(offset => (dot + offset, 218.0)))
     expect text_of(tab, ".moon > .ghost b") == orbit
   }
 }

@@ -1,7 +1,7 @@
 import test_tabs { BrowserTab, css, wait }
 import ./helpers {
-  fly_on, give_up, name_orbit, open_sky, press_ring, press_track, ring_light, take_smudge, text_of,
-  try_ratio, win_first_stop,
+  fly_on, give_up, name_orbit, open_sky, press_ring, press_track, ring_light, scan_smudge,
+  take_smudge, text_of, try_ratio, win_first_stop,
 }
 
 with test_tabs
@@ -100,7 +100,7 @@ test "after a loss, a named moon keeps its card, and the others replace the gues
 test "a loss gives a right trial's letter to its moon, and so does a reload" {
   gives_up = each(true, false)
   tab = open_sky("/?sky=quartet-42")
-  tab.click("Scan the smudge at 11.33 h")
+  scan_smudge(tab, "11.33")
   try_ratio(tab, "2:1")
   if gives_up {
     give_up(tab)

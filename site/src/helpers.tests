@@ -29,22 +29,35 @@ pub fn track_x(tab: BrowserTab, hours: F64) -> F64 {
   24.0 + (tab.bounding_box(chart()).width - 48.0) * (hours / 17.0).ln() / (38.0 / 17.0).ln()
 }
 
+pub type Hand = mouse | finger
+
+// Presses a canvas at the first point, moves to each of the others in turn, and lets go.
+pub fn stroke(tab: BrowserTab, hand: Hand, canvas: Str, points: [(F64, F64)]) {
+  (start, moves) = (points[0], points[1..])
+  match hand {
+    :mouse => {
+      tab.point_at(canvas, start.0, start.1)
+      tab.pointer_down()
+      for (x, y) in moves { tab.point_at(canvas, x, y) }
+      tab.pointer_up()
+    }
+    :finger => {
+      tab.finger_down(canvas, start.0, start.1)
+      for (x, y) in moves { tab.finger_move(canvas, x, y) }
+      tab.finger_up()
+    }
+  }
+}
+
 pub fn press_track(tab: BrowserTab, hours: F64) {
-  tab.point_at(chart(), track_x(tab, hours), 218.0)
-  tab.pointer_down()
-  tab.pointer_up()
+  stroke(tab, :mouse, chart(), [(track_x(tab, hours), 218.0)])
 }
 
 pub fn press_ring(tab: BrowserTab, hours: F64) {
-  tab.point_at(chart(), ring_x(tab, hours), 60.0)
-  tab.pointer_down()
-  tab.pointer_up()
+  stroke(tab, :mouse, chart(), [(ring_x(tab, hours), 60.0)])
 }
 
-pub fn tap_chart(tab: BrowserTab, x: F64, y: F64) {
-  tab.finger_down(chart(), x, y)
-  tab.finger_up()
-}
+pub fn tap_chart(tab: BrowserTab, x: F64, y: F64) { stroke(tab, :finger, chart(), [(x, y)]) }
 
 // How much red the chart's ring has at a place, which serves for its brightness.
 pub fn ring_light(tab: BrowserTab, hours: F64) -> Int {

@@ -1,7 +1,8 @@
 import json
 import test_tabs { css, open_blank_tab }
 import ./helpers {
-  check_prediction, dot_at, open_sky, press_ring, press_track, struck_tiles, text_of, try_ratio,
+  check_prediction, dot_at, open_sky, press_ring, press_track, scan_smudge, struck_tiles, text_of,
+  try_ratio,
 }
 import ./rules/dealer { SkyId }
 import ./rules/helpers as games { random_game }
@@ -53,7 +54,7 @@ test "a gap is studied by pressing it on the chart, or in the list" {
 test "a suspect that's ruled out looks it before it's been tried, and says why when it's pressed" {
   presses_tile = each(true, false)
   tab = open_sky()
-  for hours in ["12.45", "11.30"] { tab.click("Scan the smudge at {hours} h") }
+  for hours in ["12.45", "11.30"] { scan_smudge(tab, hours) }
   expect [18.85, 22.62, 28.28, 33.93].map(hours => dot_at(tab, hours))
     == ["hollow gray", "gold", "gold", "gold"]
   expect struck_tiles(tab) == ["5:3 18.85 h ruled out"]

@@ -2,8 +2,8 @@ import json
 import random
 import test_tabs { BrowserTab, css, open_blank_tab, wait }
 import ./helpers {
-  take_smudge, chart, check_prediction, fly_on, give_up, open_on_phone, open_sky, press_ring,
-  press_track, scan_smudge, tap_chart, text_of, track_x, try_ratio, win_first_stop,
+  chart, check_prediction, fly_on, give_up, open_on_phone, open_sky, press_ring, press_track,
+  scan_smudge, stroke, take_smudge, tap_chart, text_of, track_x, try_ratio, win_first_stop,
 }
 import ./rules/journal { Step }
 import ./rules/resonance { place_text }
@@ -201,7 +201,7 @@ fn saved_steps(tab: BrowserTab) -> List<Step> {
 
 fn take_step(tab: BrowserTab, step: Step) {
   match step {
-    :scanned(aim) => tab.click("Scan the smudge at {place_text(aim)} h")
+    :scanned(aim) => scan_smudge(tab, place_text(aim))
     :named(_, _) => tab.click("Name this orbit")
     :gave_up => give_up(tab)
   }
@@ -516,9 +516,7 @@ fn scanned_solos(first: Int, last: Int) -> List<Record> {
 
 fn scroll_from_track(tab: BrowserTab) {
   (x, top) = (track_x(tab, 25.0), tab.bounding_box(css(".stage")).y)
-  tab.finger_down(chart(), x, 218.0)
-  tab.finger_move(chart(), x, 18.0)
-  tab.finger_up()
+  stroke(tab, :finger, chart(), [(x, 218.0), (x, 18.0)])
   expect tab.bounding_box(css(".stage")).y < top
 }
 
@@ -588,10 +586,8 @@ test "no touch that the browser takes over changes the notebook, or anything tha
     for y in [218.0, F64(rng.below(250))] {
       x = track_x(tab, hours)
       tab.scroll_by(css(".coach"), 0.0, -1000.0)
-      tab.finger_down(chart(), x, y)
-      tab.finger_move(chart(), x + F64(rng.below(13) - 6), y)
-      tab.finger_move(chart(), x + F64(rng.below(81) - 40), y - 150.0)
-      tab.finger_up()
+      (shake, drift) = (F64(rng.below(13) - 6), F64(rng.below(81) - 40))
+      stroke(tab, :finger, chart(), [(x, y), (x + shake, y), (x + drift, y - 150.0)])
       expect text_of(tab, "aside") == shown and tab.stored(:local, "journal") == kept
 
       // A browser may also take over late, once a drag is under way.

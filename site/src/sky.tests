@@ -1,12 +1,14 @@
 import test_tabs { BrowserTab, TestColor, css, wait }
-import ./helpers { name_orbit, open_sky, press_track, scan_smudge, text_of, try_ratio }
+import ./helpers { name_orbit, open_sky, press_track, scan_smudge, stroke, text_of, try_ratio }
 import ./rules/dealer { Level, SkyId, deal }
 import ./rules/resonance { ticks_per_hundredth }
 
 with test_tabs
 
+fn picture() -> Text { css("#sky") }
+
 fn camera_of(tab: BrowserTab) -> Camera {
-  box = tab.bounding_box(css("#sky"))
+  box = tab.bounding_box(picture())
   Camera(Frame { width: box.width, height: box.height })
 }
 
@@ -18,18 +20,12 @@ fn ring_point(tab: BrowserTab, hundredths: Int) -> (F64, F64) {
 
 fn light_at(tab: BrowserTab, hundredths: Int) -> Int {
   (x, y) = ring_point(tab, hundredths)
-  tab.color_at(css("#sky"), x, y).r
-}
-
-fn click_sky(tab: BrowserTab, point: (F64, F64)) {
-  tab.point_at(css("#sky"), point.0, point.1)
-  tab.pointer_down()
-  tab.pointer_up()
+  tab.color_at(picture(), x, y).r
 }
 
 test "a click on the ring scans it, and the gap shows there" {
   tab = open_sky()
-  click_sky(tab, ring_point(tab, 1365))
+  stroke(tab, :mouse, picture(), [ring_point(tab, 1365)])
   wait(1s)
   expect text_of(tab, "#news") == "A gap! Dust there would lap in 13.57 h."
   expect light_at(tab, 1357) < 60 and light_at(tab, 1373) > 170 and light_at(tab, 1420) < 140
@@ -38,18 +34,9 @@ test "a click on the ring scans it, and the gap shows there" {
 test "the planet hides the ring behind it, and a finger can't scan the sky" {
   tab = open_sky()
   camera = camera_of(tab)
-  click_sky(tab, camera.project(camera.ring_radius(0.2), 0.25))
-  (x, y) = ring_point(tab, 1000)
-  tab.finger_down(css("#sky"), x, y)
-  tab.finger_up()
+  stroke(tab, :mouse, picture(), [camera.project(camera.ring_radius(0.2), 0.25)])
+  stroke(tab, :finger, picture(), [ring_point(tab, 1000)])
   expect text_of(tab, "#scans-left") == "7 scans left"
-}
-
-fn drag_sky(tab: BrowserTab, from: (F64, F64), to: (F64, F64)) {
-  tab.point_at(css("#sky"), from.0, from.1)
-  tab.pointer_down()
-  tab.point_at(css("#sky"), to.0, to.1)
-  tab.pointer_up()
 }
 
 test "a drag from a moon or from empty sky to the ring scans nothing, but a click there does" {
@@ -58,13 +45,16 @@ test "a drag from a moon or from empty sky to the ring scans nothing, but a clic
   tab.set_reduced_motion(true)
   scan_smudge(tab, "9.29")
   try_ratio(tab, "2:1")
-  for from in [(216.0, 368.0), (60.0, 150.0)] { drag_sky(tab, from, (246.0, 338.0)) }
+  for from in [(216.0, 368.0), (60.0, 150.0)] {
+    stroke(tab, :mouse, picture(), [from, (246.0, 338.0)])
+  }
+
   for _ in 0..2 {
     expect text_of(tab, "#scans-left, .moon > .ghost b") == "3 scans left | 18.49 h"
     tab.reload()
   }
 
-  click_sky(tab, (246.0, 338.0))
+  stroke(tab, :mouse, picture(), [(246.0, 338.0)])
   expect text_of(tab, "#news, #scans-left") == "No gap near 13.27 h, only dust. | 2 scans left"
 }
 
@@ -83,7 +73,7 @@ test "a press scans just when it begins on the ring, and is let go within 5 pixe
   ] {
     (x, y) = camera.project(camera.ring_radius(across), 0.5)
     from = (x.round(), y.round())
-    drag_sky(tab, from, (from.0 + slip.0, from.1 + slip.1))
+    stroke(tab, :mouse, picture(), [from, (from.0 + slip.0, from.1 + slip.1)])
     if is_scan { scans += 1 }
     expect text_of(tab, "#scans-used") == "{scans} used · par 11"
     wait(1s)
@@ -121,7 +111,7 @@ test "a moon with a lap of 24 hours goes a tenth of the way round in two seconds
 fn planet_color(tab: BrowserTab) -> (Int, Int, Int) {
   camera = camera_of(tab)
   radius = camera.planet_radius()
-  color = tab.color_at(css("#sky"), camera.x - 0.4 * radius, camera.y - 0.4 * radius)
+  color = tab.color_at(picture(), camera.x - 0.4 * radius, camera.y - 0.4 * radius)
   (color.r, color.g, color.b)
 }
 
