@@ -1,14 +1,14 @@
-import json
-import test_tabs { css, open_blank_tab }
+import test_tabs { css }
 import ./helpers {
   check_prediction, dot_at, open_sky, press_ring, press_track, scan_smudge, struck_tiles, text_of,
   try_ratio,
 }
 import ./rules/dealer { SkyId }
 import ./rules/helpers as games { random_game }
-import ./rules/journal { Journal, Record }
+import ./rules/journal { Record }
 import ./rules/notebook { Notebook }
 import ./rules/resonance { Orbit, Ratio, orbit_text, suspect, suspects }
+import ./storage_helpers { open_with_games }
 
 with test_tabs
 
@@ -93,11 +93,7 @@ fn moment_with(cause: Cause, sky: SkyId) -> Record {
 test "whatever rules a suspect out, its tile and its dot agree with its card" {
   set_time_limit(120s)
   record = moment_with(each(Cause.all), SkyId { level: :quartet, number: 14 })
-  tab = open_blank_tab()
-  tab.store(:local, "journal", json.encode(Journal { games: [record] }))
-
-  tab.visit("/")
-  tab.set_frame_rate(4)
+  tab = open_with_games([record])
   gap = record.gap else panic("a gap is being studied")
   offers = Ratio.all.filter_map(ratio => (ratio, try suspect(gap, ratio)))
   dots = offers.map(((_, orbit)) => dot_at(tab, F64(orbit) / 100.0))

@@ -5,8 +5,13 @@ import ./helpers {
   chart, check_prediction, fly_on, give_up, open_on_phone, open_sky, press_ring, press_track,
   scan_smudge, stroke, take_smudge, tap_chart, text_of, track_x, try_ratio, win_first_stop,
 }
+import ./rules/helpers as samples { any_scan, begun, begun_skies, begun_sky }
 import ./rules/journal { Step }
 import ./rules/resonance { place_text }
+import ./storage_helpers {
+  clear_storage, open_with_games, open_with_text, pass_save, saved_journal, saved_text, store_games,
+  store_journal, store_text,
+}
 
 with test_tabs
 
@@ -129,9 +134,7 @@ const first_journal = `{"games":[{"sky":{"level":"solo","number":0},"steps":["ga
   + `"gap":44860}],"best_stars":[["solo",0],["duet",2]]}`
 
 test "games that the first release saved still open" {
-  tab = open_blank_tab()
-  tab.store(:local, "journal", first_journal)
-  tab.visit("/")
+  tab = open_with_text(first_journal)
   expect text_of(tab, ".moon > .ghost") == "A 22.43 h 1 of 5 gaps seen | B Minuet 29.47 h"
   expect text_of(tab, "#question") == "Which rhythm cleared 7.48 h? Try moon A at:"
   expect text_of(tab, "#scans-left, #misses") == "7 scans left | The next miss loses"
@@ -142,27 +145,21 @@ test "games that the first release saved still open" {
 }
 
 test "a miss that the first release saved has its line" {
-  tab = open_blank_tab()
-  tab.store(:local, "journal", first_journal)
-  tab.visit("/")
+  tab = open_with_text(first_journal)
   tab.click("Name this orbit")
   expect text_of(tab, "#lessons p")
     == "Missed at 18.69 h. It fits the gap at 7.48 h by 5:2, but that is Rondo's 3:1 gap."
 }
 
 test "a loss that was saved without its trials lists the unnamed moons by their laps" {
-  tab = open_blank_tab()
   loss = `{"games":[{"sky":{"level":"quartet","number":42},"steps":[{"named":[1,3157]},"gave_up"],`
     + `"trials":[null,null,null,null],"held":0}],"best_stars":[["quartet",0]]}`
-  tab.store(:local, "journal", loss)
-  tab.visit("/")
+  tab = open_with_text(loss)
   expect text_of(tab, ".moon small") == "was at 19.53 h | 31.57 h | was at 22.81 h | was at 36.75 h"
 }
 
 test "saved text that can't be read doesn't stop a new game from being kept" {
-  tab = open_blank_tab()
-  tab.store(:local, "journal", first_journal.replace("44820", "7"))
-  tab.visit("/")
+  tab = open_with_text(first_journal.replace("44820", "7"))
   press_ring(tab, 11.3)
   tab.reload()
   expect text_of(tab, "#planet, #gaps button") == "Saturn · 1 moon | 11.31"
@@ -170,7 +167,7 @@ test "saved text that can't be read doesn't stop a new game from being kept" {
 
 test "a tab that saves before it hears of another's save keeps that one's skies and stars" {
   tab = open_sky("/?sky=trio-7")
-  tab.store(:local, "journal", first_journal, is_heard: false)
+  store_text(tab, first_journal, is_heard: false)
   press_ring(tab, 9.05)
   tab.visit("/?sky=duet-1")
   expect text_of(tab, "#gaps button") == "7.48 | 9.82"
@@ -183,16 +180,11 @@ test "a tab that saves before it hears of another's save keeps that one's skies 
 test "a win isn't undone by a trial moon in a tab that hadn't been heard from" {
   tab = open_sky()
   press_track(tab, 22.62)
-  elsewhere = Journal { games: [Record { sky: dealer.saturn, trials: [2000] }] }
-  tab.store(:local, "journal", json.encode(elsewhere), is_heard: false)
+  store_games(tab, [Record { sky: dealer.saturn, trials: [2000] }], is_heard: false)
   tab.click("Name this orbit")
   expect text_of(tab, "#outcome") == "Survey complete"
   tab.reload()
   expect text_of(tab, "#outcome") == "Survey complete"
-}
-
-fn saved_journal(tab: BrowserTab) -> Journal {
-  json.decode<Journal>(tab.stored(:local, "journal") else "")
 }
 
 fn saved_steps(tab: BrowserTab) -> List<Step> {
@@ -214,11 +206,11 @@ test "when two tabs' moves cross in one sky, both are kept and shown" {
     (each(Step.scanned(67_800), Step.named(0, 2000), Step.named(0, 2262)), each(false, true))
   tab = open_sky()
   for theirs in [Step.scanned(54_000), Step.named(0, 3000), Step.gave_up] {
-    elsewhere = json.encode(Journal { games: [Record { sky: dealer.saturn, steps: [theirs] }] })
+    elsewhere = Record { sky: dealer.saturn, steps: [theirs] }
     if mine is :named(_, guess) { press_track(tab, F64(guess) / 100.0) }
-    if not lands_late { tab.store(:local, "journal", elsewhere, is_heard: false) }
+    if not lands_late { store_games(tab, [elsewhere], is_heard: false) }
     take_step(tab, mine)
-    if lands_late { tab.store(:local, "journal", elsewhere) }
+    if lands_late { store_games(tab, [elsewhere]) }
 
     // A scan or a miss that was saved still counts when giving up lands on top of it.
     goes_first = lands_late and theirs == :gave_up and mine != :named(0, 2262)
@@ -226,7 +218,7 @@ test "when two tabs' moves cross in one sky, both are kept and shown" {
     shown = text_of(tab, "aside")
     tab.reload()
     expect text_of(tab, "aside") == shown
-    tab.store(:local, "journal", none)
+    clear_storage(tab)
     tab.reload()
   }
 }
@@ -234,7 +226,7 @@ test "when two tabs' moves cross in one sky, both are kept and shown" {
 test "giving up in one tab leaves no stars to win in another that hasn't heard" {
   tab = open_sky()
   press_track(tab, 22.62)
-  tab.store(:local, "journal", first_journal, is_heard: false)
+  store_text(tab, first_journal, is_heard: false)
   tab.click("Name this orbit")
   expect text_of(tab, "#outcome") == "Survey lost"
   tab.click("New sky")
@@ -245,14 +237,14 @@ test "going Back to a sky finds what another tab did there, even if that went un
   tab = open_sky("/?sky=duet-1")
   tab.click("New sky")
   tab.click(css(".levels button", showing: "Trio"))
-  tab.store(:local, "journal", first_journal, is_heard: false)
+  store_text(tab, first_journal, is_heard: false)
   tab.back()
   expect text_of(tab, ".moon > .ghost") == "A 22.43 h 1 of 5 gaps seen | B Minuet 29.47 h"
 }
 
 test "a tab that catches up as a trial moon is placed keeps that moon" {
   tab = open_sky("/?sky=duet-1")
-  tab.store(:local, "journal", first_journal, is_heard: false)
+  store_text(tab, first_journal, is_heard: false)
   press_track(tab, 35.0)
   expect text_of(tab, ".moon > .ghost") == "A 35.00 h 0 of 2 gaps seen | B Minuet 29.47 h"
   expect text_of(tab, "#question") == "Which rhythm cleared 7.48 h? Try moon A at:"
@@ -263,26 +255,15 @@ test "a right trial keeps its letter when another tab names the moon after it, a
   press_track(tab, 22.81)
   tab.click("B Not placed yet")
   sky = SkyId { level: :quartet, number: 42 }
-  elsewhere = Journal { games: [Record { sky, steps: [:named(1, 3157), :gave_up] }] }
-  tab.store(:local, "journal", json.encode(elsewhere), is_heard: false)
+  store_games(tab, [Record { sky, steps: [:named(1, 3157), :gave_up] }], is_heard: false)
   press_track(tab, 31.57)
   expect text_of(tab, ".moon small") == "was at 22.81 h | 31.57 h | was at 19.53 h | was at 36.75 h"
-}
-
-// A journal with a scan in each of a level's skies, from 1 to `last`.
-fn begun_up_to(last: SkyId) -> Text {
-  var games = List<Record>()
-  for number in 1..=last.number {
-    games.push(Record { sky: SkyId { ..last, number }, steps: [:scanned(60_000)] })
-  }
-
-  json.encode(Journal { games })
 }
 
 // A test's random numbers never change, and from this sky the first once led to solo-30.
 test "a new sky isn't one that's been begun" {
   tab = open_sky("/?sky=solo-4024")
-  tab.store(:local, "journal", begun_up_to(SkyId { level: :solo, number: 30 }))
+  store_games(tab, begun_skies(:solo, 1, 30))
   tab.click("New sky")
   tab.click(css(".levels button", showing: "Solo"))
   for number in 0..=30 { expect tab.address() != "/?sky=solo-{number}" }
@@ -295,12 +276,7 @@ test "neither button deals a kept sky, even one whose save hasn't been heard of"
   (is_next, is_heard) = (each(false, true), each(true, false))
   tab = open_sky("/?sky=duet-0")
   if is_next { give_up(tab) }
-  tab.store(
-    :local,
-    "journal",
-    begun_up_to(SkyId { level: :duet, number: 9998 }),
-    is_heard: is_heard,
-  )
+  store_games(tab, begun_skies(:duet, 1, 9998), is_heard: is_heard)
   if is_next {
     tab.click("Next sky: 2 moons")
   } else {
@@ -360,22 +336,16 @@ test "the tour to continue is the unfinished one that was played last" {
   expect text_of(tab, "#best-tour") == "Best: 0 moons, 0 stars, 1 scan"
 }
 
-// As above, these games leave just one right answer.
-fn begun_but_for(free: [Int]) -> Text {
-  var games = List<Record>()
-  for number in 1..=9999 {
-    if free.has(number) { continue }
-    id = if number == 1 { GameId.tour(1) } else { GameId.single(SkyId { level: :quartet, number }) }
-    games.push(Record { ..Record(id), steps: [:scanned(60_000)] })
-  }
-
-  json.encode(Journal { games })
+// Tour 1, and a Quartet of each other number that isn't free. These too leave one right answer.
+fn leaving_free(numbers: [Int]) -> List<Record> {
+  quartets = begun_skies(:quartet, 2, 9999).filter(kept => not numbers.has(kept.sky.number))
+  [begun(:tour(1))] + quartets
 }
 
 test "a new tour isn't the open one, a kept one, or one whose stop has been played alone" {
   set_time_limit(120s)
   tab = open_sky("/?tour=7")
-  tab.store(:local, "journal", begun_but_for([7, 4321]), is_heard: each(true, false))
+  store_games(tab, leaving_free([7, 4321]), is_heard: each(true, false))
   tab.click("New sky")
   tab.click(css("#grand-tour"))
   expect tab.address() == "/?tour=4321" and text_of(tab, "#scans-left") == "4 scans left"
@@ -384,24 +354,21 @@ test "a new tour isn't the open one, a kept one, or one whose stop has been play
 test "a new single sky isn't a stop of a kept tour" {
   set_time_limit(120s)
   tab = open_sky()
-  tab.store(:local, "journal", begun_but_for([4321]))
+  store_games(tab, leaving_free([4321]))
   tab.click("New sky")
   tab.click(css(".levels button", showing: "Quartet"))
   expect tab.address() == "/?sky=quartet-4321"
 }
 
 // Tour 1 as another tab might have saved it, with the steps taken at each stop.
-fn tour_journal(stops: [List<Step>]) -> Text {
-  record = Record {
+fn tour_record(stops: [List<Step>]) -> Record {
+  Record {
     sky: SkyId { level: Level.all[stops.size - 1], number: 1 },
     steps: stops[stops.size - 1],
     earlier_stops: some(stops[..stops.size - 1]),
   }
-
-  json.encode(Journal { games: [record] })
 }
 
-// The tabs are in two browsers, so that the test can say when each hears of the other's save.
 test "a move in a tab that hasn't heard of flying on isn't played at either stop" {
   set_time_limit(4m)
   (ahead, behind) = (open_sky("/?tour=1"), open_sky("/?tour=1", browser: "other"))
@@ -409,7 +376,7 @@ test "a move in a tab that hasn't heard of flying on isn't played at either stop
   try_ratio(ahead, "2:1")
   ahead.click("Name this orbit")
   fly_on(ahead, "Vega 1 with 9 scans")
-  behind.store(:local, "journal", ahead.stored(:local, "journal"), is_heard: false)
+  pass_save(ahead, behind, is_heard: false)
   match each(0..4) {
     0 => scan_smudge(behind, "10.15")
     1 => press_track(behind, 22.43)
@@ -417,7 +384,7 @@ test "a move in a tab that hasn't heard of flying on isn't played at either stop
     else => try_ratio(behind, "3:1")
   }
 
-  ahead.store(:local, "journal", behind.stored(:local, "journal"))
+  pass_save(behind, ahead)
   for tab in [ahead, behind] {
     expect text_of(tab, "#stop, #scans-left, #gaps button, #misses")
       == "Stop 2 of 4 | 9 scans left | One miss is forgiven"
@@ -429,8 +396,8 @@ test "flying on keeps what another tab had saved, at this stop and the next" {
   set_time_limit(120s)
   tab = open_sky("/?tour=1")
   win_first_stop(tab)
-  elsewhere = tour_journal([saved_steps(tab), [:scanned(44_820), :named(0, 1869)]])
-  tab.store(:local, "journal", elsewhere, is_heard: false)
+  elsewhere = tour_record([saved_steps(tab), [:scanned(44_820), :named(0, 1869)]])
+  store_games(tab, [elsewhere], is_heard: false)
   fly_on(tab, "Vega 1 with 8 scans")
   expect text_of(tab, "#scans-left, #gaps button, #misses")
     == "7 scans left | 7.48 | The next miss loses"
@@ -454,14 +421,14 @@ test "two tabs follow each other along a tour, and a question from the last stop
 // Two saves that are made at the same moment can't see each other, and the later one stands.
 test "a save that lands on top of this tab's gives back no scan and no miss" {
   set_time_limit(4m)
-  (first_scan, win) = (Step.scanned(60_000), Step.named(0, 1849))
+  win = Step.named(0, 1849)
   (theirs, shown): (List<List<Step>>, Text) = each(
     ([[win]], "Stop 2 of 4 | 8 scans left | 2 used on this tour | The next miss loses"),
     (
       [[win], [:scanned(90_000)]],
       "Stop 2 of 4 | 7 scans left | 3 used on this tour | The next miss loses",
     ),
-    ([[first_scan]], "Stop 2 of 4 | 7 scans left | 3 used on this tour | The next miss loses"),
+    ([[any_scan]], "Stop 2 of 4 | 7 scans left | 3 used on this tour | The next miss loses"),
     ([[:named(0, 3500)]], "Stop 1 of 4 | 3 scans left | 1 used on this tour | Tour lost"),
   )
   tab = open_sky("/?tour=1")
@@ -470,7 +437,7 @@ test "a save that lands on top of this tab's gives back no scan and no miss" {
   tab.click("Name this orbit")
   fly_on(tab, "Vega 1 with 9 scans")
   scan_smudge(tab, "7.47")
-  tab.store(:local, "journal", tour_journal(theirs))
+  store_games(tab, [tour_record(theirs)])
   for _ in 0..2 {
     expect text_of(tab, "#stop, #scans-left, #scans-used, #misses, #outcome") == shown
     tab.reload()
@@ -490,12 +457,8 @@ fn flown_to_the_end(number: Int) -> Record {
 
 test "the oldest of 30 kept tours can be continued, until another game is begun" {
   set_time_limit(120s)
-  oldest = Record { ..Record(:tour(1)), steps: [:scanned(60_000)] }
-  games = [oldest] + List.filled_by(29, index => flown_to_the_end(index + 2))
-  tab = open_blank_tab()
-  tab.store(:local, "journal", json.encode(Journal { games }))
-  tab.visit("/")
-  tab.set_frame_rate(4)
+  ended = List.filled_by(29, index => flown_to_the_end(index + 2))
+  tab = open_with_games([begun(:tour(1))] + ended)
   expect tab.address() == "/?tour=30" and text_of(tab, "#outcome") == "Tour complete"
   tab.click("New sky")
   expect text_of(tab, ".tours .primary") == "Continue tour 1"
@@ -506,13 +469,6 @@ test "the oldest of 30 kept tours can be continued, until another game is begun"
 }
 
 fn scan_a_smudge(tab: BrowserTab) { tab.click(css("#smudges button:nth-child(1 of :enabled)")) }
-
-fn scanned_solos(first: Int, last: Int) -> List<Record> {
-  List.filled_by(last - first + 1, index => Record {
-    sky: SkyId { level: :solo, number: first + index },
-    steps: [:scanned(60_000)],
-  })
-}
 
 fn scroll_from_track(tab: BrowserTab) {
   (x, top) = (track_x(tab, 25.0), tab.bounding_box(css(".stage")).y)
@@ -526,8 +482,7 @@ test "scrolling from the moons' track of a new sky pushes out none of 30 kept ga
   take_smudge(tab, "9.29", "2:1")
   fly_on(tab, "Vega 1 with 9 scans")
   scan_smudge(tab, "7.47")
-  games = saved_journal(tab).games + scanned_solos(2, 30)
-  tab.store(:local, "journal", json.encode(Journal { games }))
+  store_games(tab, saved_journal(tab).games + begun_skies(:solo, 2, 30))
   tab.visit("/?sky=trio-77")
   scroll_from_track(tab)
   expect tab.count(css(".moon"), showing: "Not placed yet") == 3
@@ -569,16 +524,15 @@ fn games_to_look_at() -> Text {
     gap: 44_860,
   }
 
-  tour = Record { ..Record(:tour(1)), steps: [:scanned(60_000)] }
-  json.encode(Journal { games: [duet, tour] + scanned_solos(1, 28) })
+  json.encode(Journal { games: [duet, begun(:tour(1))] + begun_skies(:solo, 1, 28) })
 }
 
 test "no touch that the browser takes over changes the notebook, or anything that's saved" {
   set_time_limit(4m)
   tab = open_on_phone("/?sky=solo-28")
-  tab.store(:local, "journal", games_to_look_at())
+  store_text(tab, games_to_look_at())
   tab.visit(each("/?sky=duet-1", "/?sky=trio-77"))
-  (shown, kept) = (text_of(tab, "aside"), tab.stored(:local, "journal"))
+  (shown, kept) = (text_of(tab, "aside"), saved_text(tab))
   var rng = random.new(1)
 
   // These are two trial moons, a dot and bare track, and each is tried at a random height too.
@@ -588,13 +542,13 @@ test "no touch that the browser takes over changes the notebook, or anything tha
       tab.scroll_by(css(".coach"), 0.0, -1000.0)
       (shake, drift) = (F64(rng.below(13) - 6), F64(rng.below(81) - 40))
       stroke(tab, :finger, chart(), [(x, y), (x + shake, y), (x + drift, y - 150.0)])
-      expect text_of(tab, "aside") == shown and tab.stored(:local, "journal") == kept
+      expect text_of(tab, "aside") == shown and saved_text(tab) == kept
 
       // A browser may also take over late, once a drag is under way.
       tab.finger_down(chart(), x, y)
       tab.finger_move(chart(), x - 40.0, y)
       tab.cancel_touch()
-      expect text_of(tab, "aside") == shown and tab.stored(:local, "journal") == kept
+      expect text_of(tab, "aside") == shown and saved_text(tab) == kept
     }
   }
 }
@@ -602,25 +556,24 @@ test "no touch that the browser takes over changes the notebook, or anything tha
 test "looking at a game saves nothing, even when another tab saves meanwhile" {
   set_time_limit(120s)
   tab = open_blank_tab()
-  tab.store(:local, "journal", games_to_look_at())
+  store_text(tab, games_to_look_at())
   for query in ["sky=duet-1", "sky=trio-77", "sky=solo-1", "tour=2", "tour=1"] {
     tab.visit("/?{query}")
-    expect tab.stored(:local, "journal") == games_to_look_at()
+    expect saved_text(tab) == games_to_look_at()
   }
 
-  elsewhere = json.encode(Journal { games: saved_journal(tab).games[1..] + scanned_solos(29, 29) })
-  tab.store(:local, "journal", elsewhere)
-  expect tab.stored(:local, "journal") == elsewhere
+  elsewhere =
+    json.encode(Journal { games: saved_journal(tab).games[1..] + begun_skies(:solo, 29, 29) })
+  store_text(tab, elsewhere)
+  expect saved_text(tab) == elsewhere
 }
 
 // The tabs are in two browsers, so neither has heard of the other's save. That of `later` lands on
 // top, and then each hears whatever the other saves in answer.
 fn cross_saves(earlier: BrowserTab, later: BrowserTab) {
-  for (from, to) in [(later, earlier), (earlier, later)] {
-    to.store(:local, "journal", from.stored(:local, "journal"))
-  }
-
-  expect earlier.stored(:local, "journal") == later.stored(:local, "journal")
+  pass_save(later, earlier)
+  pass_save(earlier, later)
+  expect saved_text(earlier) == saved_text(later)
 }
 
 test "first scans that are made at once in two skies are both kept" {
@@ -670,14 +623,14 @@ fn carry_out(tab: BrowserTab, deed: Deed) {
 
 test "another sky's save that lands on top costs this tab no game, no star and no best tour" {
   set_time_limit(4m)
-  (deed, older) = (each(Deed.all), scanned_solos(1, each(2, 30)))
+  (deed, older) = (each(Deed.all), begun_skies(:solo, 1, each(2, 30)))
   tab = open_sky()
-  tab.store(:local, "journal", json.encode(Journal { games: older }))
+  store_games(tab, older)
   carry_out(tab, deed)
   (mine, shown) = (saved_journal(tab), text_of(tab, "main"))
   var theirs = Journal { games: older }
-  theirs.keep(Record { sky: SkyId { level: :trio, number: 3 }, steps: [:scanned(60_000)] }, 2)
-  tab.store(:local, "journal", json.encode(theirs))
+  theirs.keep(begun_sky(:trio, 3), 2)
+  store_journal(tab, theirs)
 
   // It's as if the two had taken turns, with this tab going second.
   played = mine.games.last() else panic("the deed was saved")
@@ -693,19 +646,14 @@ test "a tab that's left open brings back no game that 30 later ones have pushed 
   set_time_limit(4m)
   is_heard = each(true, false)
   tab = open_sky()
-  tab.store(:local, "journal", json.encode(Journal { games: scanned_solos(1, 29) }))
+  store_games(tab, begun_skies(:solo, 1, 29))
   scan_smudge(tab, "11.30")
 
   // Some of the later games are old ones that are played again.
   var journal = saved_journal(tab)
-  for record in scanned_solos(20, 49) {
+  for record in begun_skies(:solo, 20, 49) {
     journal.keep(Record { ..record, steps: record.steps + [:gave_up] }, 0)
-    tab.store(
-      :local,
-      "journal",
-      json.encode(journal),
-      is_heard: is_heard or record.sky.number == 49,
-    )
+    store_journal(tab, journal, is_heard: is_heard or record.sky.number == 49)
   }
 
   expect saved_journal(tab) == journal
@@ -715,19 +663,19 @@ test "a tab that's left open brings back no game that 30 later ones have pushed 
     Record { sky: dealer.saturn, steps: [:scanned(54_000)], trials: [none], gap: 54_288 },
     0,
   )
-  tab.store(:local, "journal", json.encode(journal))
+  store_journal(tab, journal)
   expect saved_journal(tab) == journal and text_of(tab, "#gaps button") == "9.05"
 }
 
 test "a tab puts back no game that it has only looked at, and none once the storage is cleared" {
   tab = open_sky("/?sky=solo-1")
-  tab.store(:local, "journal", json.encode(Journal { games: scanned_solos(1, 2) }))
+  store_games(tab, begun_skies(:solo, 1, 2))
   tab.visit("/?sky=solo-1")
-  tab.store(:local, "journal", json.encode(Journal { games: scanned_solos(2, 3) }))
-  expect saved_journal(tab).games == scanned_solos(2, 3)
+  store_games(tab, begun_skies(:solo, 2, 3))
+  expect saved_journal(tab).games == begun_skies(:solo, 2, 3)
   scan_a_smudge(tab)
-  tab.store(:local, "journal", none)
-  expect tab.stored(:local, "journal") is none
+  clear_storage(tab)
+  expect saved_text(tab) is none
 }
 
 test "a trial moon that another tab moves back in the same sky stays there" {

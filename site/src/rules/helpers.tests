@@ -1,10 +1,25 @@
-// A careless player, whose games the tests look through.
+// Games for the tests to look through: some that are barely begun, and a careless player's.
 import random { Rng }
 import ./dealer { Deal, Level, SkyId, deal }
-import ./journal { Record }
+import ./game_id { GameId }
+import ./journal { Record, Step }
 import ./play { Play }
-import ./resonance { Orbit, inner_edge, innermost_orbit, outer_edge, outermost_orbit, suspects }
+import ./resonance {
+  Orbit, inner_edge, innermost_orbit, outer_edge, outermost_orbit, suspects, ticks_per_hour,
+}
 import ./tour { TourNumber }
+
+// For when any move will do. This is a scan at 10.00 hours.
+pub const any_scan = Step.scanned(10 * ticks_per_hour)
+
+// A game with one move, which is enough for it to be kept.
+pub fn begun(id: GameId) -> Record { Record { ..Record(id), steps: [any_scan] } }
+
+pub fn begun_sky(level: Level, number: Int) -> Record { begun(:single(SkyId { level, number })) }
+
+pub fn begun_skies(level: Level, first: Int, last: Int) -> List<Record> {
+  List.filled_by(last - first + 1, index => begun_sky(level, first + index))
+}
 
 // The game as it starts, and after each move. It goes on pressing things after the end.
 pub fn random_game(sky: SkyId, seed: u32) -> List<Play> {

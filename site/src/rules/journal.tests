@@ -1,4 +1,5 @@
 import ./dealer { deal }
+import ./helpers { begun, begun_sky }
 
 test "any record at all leaves a bench that agrees with its survey" (record: Record) {
   var survey = Survey(deal(record.sky).system, record.sky.level.scan_limit)
@@ -12,8 +13,7 @@ test "any record at all leaves a bench that agrees with its survey" (record: Rec
 test "the oldest game is dropped, but its stars are kept" {
   var journal = Journal {}
   for number in 1..=31 {
-    record = Record { sky: SkyId { level: :trio, number }, steps: [:scanned(60_000)] }
-    journal.keep(record, if number == 1 { 3 } else { 1 })
+    journal.keep(begun_sky(:trio, number), if number == 1 { 3 } else { 1 })
   }
 
   expect journal.games.size == 30 and journal.games[0].sky.number == 2
@@ -56,8 +56,7 @@ test "the best tour has the most moons, then stars, then the fewest scans, and o
 }
 
 test "new tours and new skies keep clear of each other's kept games" {
-  scanned = Record { sky: SkyId { level: :trio, number: 5 }, steps: [:scanned(60_000)] }
-  journal = Journal { games: [scanned, Record { ..Record(:tour(1)), steps: [:scanned(60_000)] }] }
+  journal = Journal { games: [begun_sky(:trio, 5), begun(:tour(1))] }
   tours = journal.new_tours(:tour(3))
   expect tours[..3] == [2, 4, 6] and tours.size == 9996 and tours.last() == some(9999)
   for level in Level.all {

@@ -1,4 +1,4 @@
-import ./helpers { tour_deals }
+import ./helpers { any_scan, tour_deals }
 import ./journal { Record }
 import ./dealer
 
@@ -52,8 +52,8 @@ test "a lost tour counts the moons named at every stop, and has no stars" {
   systems = tour_deals(1).map(dealt => dealt.system)
   record = Record {
     sky: dealer.SkyId { level: :duet, number: 1 },
-    steps: [:scanned(60_000), :named(0, 2243), :gave_up],
-    earlier_stops: some([[:scanned(60_000), :named(0, 1849)]]),
+    steps: [any_scan, :named(0, 2243), :gave_up],
+    earlier_stops: some([[any_scan, :named(0, 1849)]]),
   }
 
   expect tour_score(Play.restore(record, systems))

@@ -1,5 +1,5 @@
 import json
-import ./helpers { random_tour, tour_deals }
+import ./helpers { any_scan, random_tour, tour_deals }
 import ./journal { Record }
 import ./notebook { Notebook }
 import ./play { Play }
@@ -70,7 +70,7 @@ test "a record can't skip a stop, and a later stop's moves aren't played at an e
   systems = tour_deals(1).map(dealt => dealt.system)
   record = Record {
     sky: SkyId { level: :trio, number: 1 },
-    steps: [:scanned(60_000), :gave_up],
+    steps: [any_scan, :gave_up],
     trials: [2000],
     earlier_stops: some([[:named(0, 1849)], [:named(0, 2243)]]),
   }
