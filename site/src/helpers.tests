@@ -97,6 +97,8 @@ pub fn dot_at(tab: BrowserTab, hours: F64) -> Text {
 
 pub fn scan_smudge(tab: BrowserTab, hours: Str) { tab.click("Scan the smudge at {hours} h") }
 
+pub fn scan_a_smudge(tab: BrowserTab) { tab.click(css("#smudges button:nth-child(1 of :enabled)")) }
+
 // Scans a smudge, tries a ratio and names that orbit.
 pub fn take_smudge(tab: BrowserTab, hours: Str, ratio: Str) {
   scan_smudge(tab, hours)

@@ -2,13 +2,19 @@
 // misses a save, which is what `is_heard: false` is for.
 import json
 import test_tabs { BrowserTab, open_blank_tab }
-import ./rules/journal { Journal, Record }
+import ./rules/dealer { Level, SkyId }
+import ./rules/helpers { begun, begun_skies }
+import ./rules/journal { Journal, Record, Step }
 
 const key = "journal"
 
 pub fn saved_text(tab: BrowserTab) -> Text? { tab.stored(:local, key) }
 
 pub fn saved_journal(tab: BrowserTab) -> Journal { json.decode<Journal>(saved_text(tab) else "") }
+
+pub fn saved_steps(tab: BrowserTab) -> List<Step> {
+  saved_journal(tab).games.flat_map(game => game.steps)
+}
 
 pub fn store_text(tab: BrowserTab, text: Str?, is_heard: Bool = true) {
   tab.store(:local, key, text, is_heard: is_heard)
@@ -40,4 +46,34 @@ pub fn open_with_text(text: Str) -> BrowserTab {
   tab.visit("/")
   tab.set_frame_rate(4)
   tab
+}
+
+// The first release saved this, so people's browsers hold text like it. Saturn was given up, and
+// duet-1 has a miss, one named moon and a trial.
+pub const first_journal = `{"games":[{"sky":{"level":"solo","number":0},"steps":["gave_up"],`
+  + `"trials":[null],"held":0},{"sky":{"level":"duet","number":1},"steps":[{"scanned":44820},`
+  + `{"named":[0,1869]},{"scanned":58920},{"named":[1,2947]}],"trials":[2243,null],"held":0,`
+  + `"gap":44860}],"best_stars":[["solo",0],["duet",2]]}`
+
+// Tour 1 as another tab might have saved it, with the steps taken at each stop.
+pub fn tour_record(stops: [List<Step>]) -> Record {
+  Record {
+    sky: SkyId { level: Level.all[stops.size - 1], number: 1 },
+    steps: stops[stops.size - 1],
+    earlier_stops: some(stops[..stops.size - 1]),
+  }
+}
+
+// Duet 1 has two trial moons, with B in hand. The tour's record has no list of trials, so playing
+// it again doesn't give quite the record that was saved.
+pub fn games_to_look_at() -> Text {
+  duet = Record {
+    sky: SkyId { level: :duet, number: 1 },
+    steps: [:scanned(44_820)],
+    trials: [2000, 3000],
+    held: 1,
+    gap: 44_860,
+  }
+
+  json.encode(Journal { games: [duet, begun(:tour(1))] + begun_skies(:solo, 1, 28) })
 }
