@@ -45,12 +45,12 @@ test "a double tap that picks a sky doesn't spend its first scan" {
   expect text_of(tab, "#scans-left") == "11 scans left"
 }
 
-test "random play doesn't break the page" {
+test "random play on a single sky doesn't break the page" {
   set_time_limit(120s)
   open_sky("/?sky=trio-7").run_random_steps(80)
 }
 
-test "nor does random play on a tour" {
+test "random play on a tour doesn't break the page" {
   set_time_limit(120s)
   tab = open_sky("/?tour=1")
   win_first_stop(tab)

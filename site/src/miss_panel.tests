@@ -36,7 +36,7 @@ test "while the game is on, a gap's moon is told only once it's named" {
   expect text_of(tab, "#scans-left, #outcome, #misses") == "8 scans left | The next miss loses"
 }
 
-test "a moon has the name on its card" {
+test "a miss's line calls a moon by the name on its card" {
   tab = open_sky("/?sky=duet-1")
   take_smudge(tab, "9.83", "3:1")
   take_smudge(tab, "7.47", "5:2")

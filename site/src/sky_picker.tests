@@ -70,7 +70,7 @@ test "a new sky isn't one that's been begun" {
 }
 
 // No browser keeps this many games, but they leave just one right answer, whatever is drawn.
-test "neither button deals a kept sky, even one whose save hasn't been heard of" {
+test "neither New sky nor Next sky deals a kept sky, even one whose save hasn't been heard of" {
   set_time_limit(120s)
   (is_next, is_heard) = (each(false, true), each(true, false))
   tab = open_sky("/?sky=duet-0")

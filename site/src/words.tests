@@ -21,7 +21,7 @@ test "a scan's news is true of its whole strip" (sky: SkyId, offsets: List<i8>) 
   }
 }
 
-// The line as the ticket words it, but for what would tell of a moon that's still hiding.
+// A plain model of a miss's line, as "What a miss got wrong" in README.md describes it.
 fn expected_line(play: Play, moons: [Orbit], miss: Orbit) -> Text {
   start = "Missed at {orbit_text(miss)} h."
   for gap in play.survey.notes.gaps.sorted() {
@@ -82,7 +82,7 @@ test "each miss's line is true of the sky's moons after every move" (sky: SkyId,
   check_lines(random_game(sky, seed))
 }
 
-test "so it is on tours, which come to every kind of line" {
+test "each miss's line is true on random tours, which come to every kind of line" {
   var lines = Set<Text>()
   for number in 1..=60 {
     moments = random_tour(number, 0)

@@ -25,7 +25,10 @@ test "when one save of a tour lands on another, nothing is given back, and the t
   expect_nothing_given_back(random_tour(number, seeds.0), random_tour(number, seeds.1), systems)
 }
 
-test "the same goes for a single sky" (sky: SkyId, seeds: (u32, u32)) {
+test "when one save of a sky lands on another, nothing is given back, and the tabs come to agree" (
+  sky: SkyId,
+  seeds: (u32, u32),
+) {
   expect_nothing_given_back(random_game(sky, seeds.0), random_game(sky, seeds.1), [
     deal(sky).system,
   ])

@@ -22,7 +22,7 @@ test "a miss fits a gap within 0.05 hours of the exact orbit" {
   for miss in [1864, 1875] { expect lesson(survey, miss) == :no_fit(2243) }
 }
 
-test "exactly 0.05 hours away still fits" {
+test "a miss that's exactly 0.05 hours from a gap's orbit still fits that gap" {
   var survey = Survey(System.of([2400]) else panic("a lone moon is fair"), 9)
   _ = survey.scan(48_000)
   for miss in [1995, 2005] { expect lesson(survey, miss) is :wrong_ratio(_, _) }
@@ -53,7 +53,7 @@ test "the nearest moon waits for the end, and a tie goes to the shorter lap" {
 }
 
 // In quartet-14, 36.10 fits the gap at 12.02 hours by 3:1, and the one at 14.44 by 5:2.
-test "the gap with the shortest lap is taken, even if only the other's moon is named" {
+test "a lesson takes the gap with the shortest lap, even if only another gap's moon is named" {
   system = deal(SkyId { level: :quartet, number: 14 }).system
   var survey = Survey(system, 14)
   for aim in each([72_180, 86_520], [86_520, 72_180]) { _ = survey.scan(aim) }
