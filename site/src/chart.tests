@@ -4,6 +4,7 @@ import ./helpers {
   Hand, chart, check_prediction, open_on_phone, open_sky, press_ring, press_track, ring_light,
   ring_x, scan_smudge, stroke, tap_chart, text_of, track_x, try_ratio,
 }
+import ./storage_helpers { saved_journal, saved_text }
 
 with test_tabs
 
@@ -79,6 +80,23 @@ test "picking a moon up doesn't move it, and an interrupted drag puts it back" {
   expect text_of(tab, ".moon > .ghost b") == "20.00 h"
   tab.cancel_touch()
   expect text_of(tab, ".moon > .ghost b") == "30.00 h"
+}
+
+test "the right button does nothing, and the left places a moon only when it's let go" {
+  (tab, other) = (open_sky(), open_sky())
+  for (x, y) in [(ring_x(tab, 11.3), 60.0), (track_x(tab, 25.0), 218.0)] {
+    tab.point_at(chart(), x, y)
+    tab.right_click(chart())
+  }
+
+  expect text_of(tab, "#scans-left, .moon > .ghost") == "7 scans left | A Not placed yet"
+  tab.point_at(chart(), track_x(tab, 30.0), 218.0)
+  tab.pointer_down()
+  expect text_of(tab, ".moon > .ghost b") == "30.00 h"
+  expect text_of(other, ".moon > .ghost") == "A Not placed yet" and saved_text(tab) is none
+  tab.pointer_up()
+  for either in [tab, other] { expect text_of(either, ".moon > .ghost b") == "30.00 h" }
+  expect saved_journal(tab).games.size == 1
 }
 
 test "two fingers on the ring scan nothing" {

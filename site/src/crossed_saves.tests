@@ -71,6 +71,17 @@ test "a miss still counts when it crosses with another tab's win of the same sky
   }
 }
 
+test "a win that lands on a miss has two stars, but the three that it saved stay the best" {
+  set_time_limit(120s)
+  (missing, winning) = (open_sky(), open_sky(browser: "other"))
+  take_smudge(missing, "11.30", "3:1")
+  take_smudge(winning, "11.30", "2:1")
+  cross_saves(missing, winning)
+  expect text_of(missing, "#outcome, #stars b") == "Survey complete | ★ | ☆ | ★"
+  missing.click("New sky")
+  expect text_of(missing, ".best") == "★★★ | ☆☆☆ | ☆☆☆ | ☆☆☆"
+}
+
 // Two saves that are made at the same moment can't see each other, and the later one stands.
 test "a save that lands on top of this tab's gives back no scan and no miss" {
   set_time_limit(4m)
@@ -103,6 +114,24 @@ test "first scans that are made at once in two skies are both kept" {
   for tab in [duet, trio] { scan_a_smudge(tab) }
   if each(true, false) { cross_saves(duet, trio) } else { cross_saves(trio, duet) }
   for tab in [duet, trio] {
+    tab.reload()
+    expect text_of(tab, "#scans-used").starts_with("1 used")
+  }
+}
+
+test "first scans that are made at once in two skies and a tour are all kept" {
+  set_time_limit(120s)
+  tabs = ["sky=duet-1", "sky=trio-3", "tour=1"].map(query => open_sky("/?{query}", browser: query))
+  for tab in tabs { scan_a_smudge(tab) }
+
+  // Any of the three saves may be the one that lands last. Then the tabs answer in turn.
+  last = each(0..3)
+  for turn in last..last + 3 {
+    for listener in [turn + 1, turn + 2] { pass_save(tabs[turn % 3], tabs[listener % 3]) }
+  }
+
+  for tab in tabs {
+    expect saved_text(tab) == saved_text(tabs[0])
     tab.reload()
     expect text_of(tab, "#scans-used").starts_with("1 used")
   }

@@ -6,6 +6,11 @@ import ./helpers {
 
 with test_tabs
 
+fn challenge(tab: BrowserTab) -> Text {
+  tab.click("Copy a challenge")
+  tab.copied() else ""
+}
+
 test "naming the last moon wins, and shows every gap in the ring" {
   tab = open_sky()
   for hours in [11.3, 8.0, 10.0, 12.0] { press_ring(tab, hours) }
@@ -115,9 +120,29 @@ test "a loss gives a right trial's letter to its moon, and so does a reload" {
   expect text_of(tab, ".moon > .ghost") == moons
 }
 
-fn challenge(tab: BrowserTab) -> Text {
-  tab.click("Copy a challenge")
-  tab.copied() else ""
+test "Saturn's ending tells of Mimas, as no other sky's does, and shares a link to the sky" {
+  tab = open_sky()
+  give_up(tab)
+  expect text_of(tab, ".ending p")
+    == "Mimas is real, and so is its 2:1 gap. That's the Cassini Division, which a small telescope can show you."
+  expect text_of(tab, ".ending button") == "Next sky: 1 moon | Copy a challenge"
+  copied = challenge(tab)
+  expect copied.starts_with("I found 0 of 1 moon at Saturn in 0 scans. Your turn: http")
+  expect copied.ends_with("/?sky=solo-0")
+  expect tab.is_visible("Copied your score, and a link to this sky.")
+
+  tab.visit("/?sky=solo-1")
+  give_up(tab)
+  expect text_of(tab, "#outcome") == "Survey lost" and not tab.screen().contains("Mimas")
+}
+
+test "a Quartet that's won with no scan has three stars, and offers another Quartet" {
+  tab = open_sky("/?sky=quartet-42")
+  for hours in [22.81, 31.57, 19.53, 36.75] { name_orbit(tab, hours) }
+  expect text_of(tab, "#outcome") == "Survey complete"
+  expect text_of(tab, "#stars li")
+    == "★ Name every moon | ★ with no wrong orbit | ★ in 11 scans or fewer"
+  expect text_of(tab, ".ending .primary") == "Next sky: 4 moons"
 }
 
 test "a whole tour is flown on a phone, and earns three stars" {
@@ -176,4 +201,16 @@ test "a lost tour has no stars, and its log stops where it was lost" {
     == "Stop 1 of 4 | 4 scans left | One miss is forgiven"
   tab.click("New sky")
   expect text_of(tab, "#best-tour, .tours .primary") == "Best: 1 moon, 0 stars, 2 scans"
+}
+
+test "a tour that's given up at once has an empty log, and shares a link to just the tour" {
+  tab = open_sky("/?tour=1&sky=trio-5")
+  give_up(tab)
+  expect text_of(tab, "#outcome, #stars") == "Tour lost"
+  expect text_of(tab, "#log tbody tr")
+    == "Mizar 1 0 0 0 | Vega 1 Not reached | Deneb 1 Not reached | Altair 1 Not reached"
+  copied = challenge(tab)
+  expect copied.starts_with("I found 0 of 10 moons on Grand Tour 1 in 0 scans. Your turn: http")
+  expect copied.ends_with("/?tour=1")
+  expect tab.is_visible("Copied your score, and a link to this tour.")
 }

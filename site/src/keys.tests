@@ -1,5 +1,5 @@
 import test_tabs { BrowserTab }
-import ./helpers { chart, open_sky, press_ring, ring_x, text_of, try_ratio }
+import ./helpers { chart, open_sky, press_ring, press_track, ring_x, text_of, try_ratio }
 import ./rules/notebook { Notebook }
 import ./rules/resonance { gaps_of, innermost_orbit, outermost_orbit }
 
@@ -18,6 +18,23 @@ test "the keys aim, scan, try each ratio in turn and slide the moon" {
 
   tab.press(",")
   expect text_of(tab, ".moon > .ghost b") == "33.89 h"
+}
+
+test "with the mouse off the ring, the left arrow aims just inside the ring's middle" {
+  tab = open_sky()
+  for key in ["left", "s"] { tab.press(key) }
+  expect text_of(tab, "#news, #scans-left") == "No gap near 10.50 h, only dust. | 6 scans left"
+}
+
+test "a slide starts a moon in the middle of the track, and can't take one off its end" {
+  tab = open_sky()
+  tab.press(".")
+  expect text_of(tab, ".moon > .ghost") == "A 25.46 h 0 of 4 gaps seen"
+  press_track(tab, 17.0)
+  tab.press(",")
+  expect text_of(tab, ".moon > .ghost b") == "17.00 h"
+  tab.press(".")
+  expect text_of(tab, ".moon > .ghost b") == "17.04 h"
 }
 
 test "sliding a gap's suspects doesn't show which is real" {
