@@ -324,3 +324,23 @@ test "a drag from a dot goes where it's taken, and a press on a moon beside one 
     expect text_of(tab, ".moon > .ghost b") == orbit
   }
 }
+
+test "on a dot beside a resting moon, a click moves the moon in hand, and a drag the resting one" {
+  (end, cards) = each((22.43, "22.72 h | 22.43 h"), (25.0, "25.00 h"))
+  tab = open_sky("/?sky=duet-1")
+  scan_smudge(tab, "7.47")
+  press_track(tab, 22.72)
+  tab.click("B Not placed yet")
+  stroke(tab, :mouse, chart(), [(track_x(tab, 22.43), 218.0), (track_x(tab, end), 218.0)])
+  expect text_of(tab, ".moon > .ghost b") == cards
+}
+
+test "the orbit that's named is the one on the card, even while its moon is under the pointer" {
+  tab = open_sky()
+  press_track(tab, 30.0)
+  tab.pointer_down()
+  tab.point_at(chart(), track_x(tab, 22.62), 218.0)
+  tab.press_in("Name this orbit", "enter")
+  tab.pointer_up()
+  expect text_of(tab, "#outcome, #stars b") == "Survey complete | ★ | ★ | ★"
+}

@@ -1,7 +1,9 @@
 // What's kept from one visit to the next.
 import json
 import test_tabs { open_blank_tab }
-import ./helpers { open_sky, press_ring, text_of, try_ratio }
+import ./helpers {
+  fly_on, give_up, open_sky, press_ring, scan_smudge, take_smudge, text_of, try_ratio,
+}
 import ./rules/helpers as samples { begun_skies }
 import ./rules/journal { Journal }
 import ./storage_helpers { games_to_look_at, saved_journal, saved_text, store_text }
@@ -53,4 +55,26 @@ test "looking at a game saves nothing, even when another tab saves meanwhile" {
     json.encode(Journal { games: saved_journal(tab).games[1..] + begun_skies(:solo, 29, 29) })
   store_text(tab, elsewhere)
   expect saved_text(tab) == elsewhere
+}
+
+// Other tabs and earlier releases read this text. Only a tour has "earlier_stops", even if it's
+// empty.
+test "a sky, a tour at its first stop and one further on are saved as just this text" {
+  set_time_limit(120s)
+  tab = open_sky()
+  take_smudge(tab, "11.30", "2:1")
+  tab.visit("/?tour=2")
+  give_up(tab)
+  tab.visit("/?tour=1")
+  take_smudge(tab, "9.29", "2:1")
+  fly_on(tab, "Vega 1 with 9 scans")
+  scan_smudge(tab, "7.47")
+  try_ratio(tab, "3:1")
+  expect (saved_text(tab) else "")
+    == `{"games":[{"sky":{"level":"solo","number":0},"steps":[{"scanned":67800},{"named":[0,2262]}],`
+      + `"trials":[null],"held":0},{"sky":{"level":"solo","number":2},"steps":["gave_up"],`
+      + `"trials":[null],"held":0,"earlier_stops":[]},{"sky":{"level":"duet","number":1},`
+      + `"steps":[{"scanned":44847}],"trials":[2243,null],"held":0,"gap":44860,`
+      + `"earlier_stops":[[{"scanned":55758},{"named":[0,1849]}]]}],"best_stars":[["solo",3]],`
+      + `"best_tour":{"moons":0,"stars":0,"scans":0}}`
 }
