@@ -5,8 +5,8 @@ import ./helpers {
 }
 import ./rules/dealer { Deal, Level, SkyId, deal }
 import ./rules/helpers as games { random_game }
-import ./rules/journal { Record }
 import ./rules/play { Play }
+import ./rules/record { Record }
 import ./rules/resonance { gaps_of }
 import ./rules/smudge { is_resolved }
 import ./rules/strip { Strip }

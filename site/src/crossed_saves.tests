@@ -6,7 +6,8 @@ import ./helpers {
 }
 import ./rules/dealer { saturn }
 import ./rules/helpers as samples { any_scan, begun_skies, begun_sky }
-import ./rules/journal { Journal, Record, Step }
+import ./rules/journal { Journal }
+import ./rules/record { Record, Step }
 import ./rules/resonance { place_text }
 import ./storage_helpers {
   clear_storage, pass_save, saved_journal, saved_steps, saved_text, store_games, store_journal,

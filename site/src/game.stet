@@ -8,8 +8,8 @@ import ./rules/bench { Placement }
 import ./rules/crossing
 import ./rules/dealer { Deal }
 import ./rules/game_id { GameId }
-import ./rules/journal { Record }
 import ./rules/play { Play }
+import ./rules/record { Record }
 import ./rules/resonance { Orbit, Place, Ratio, suspect }
 import ./rules/score
 import ./rules/strip { Strip }

@@ -5,8 +5,8 @@ import ./helpers {
 }
 import ./rules/dealer { SkyId }
 import ./rules/helpers as games { random_game }
-import ./rules/journal { Record }
 import ./rules/notebook { Notebook }
+import ./rules/record { Record }
 import ./rules/resonance { Orbit, Ratio, orbit_text, suspect, suspects }
 import ./storage_helpers { open_with_games }
 

@@ -3,10 +3,12 @@
 import router
 import storage
 import ./game
+import ./rules/choices
 import ./rules/dealer { Level, SkyId }
 import ./rules/game_id { GameId }
-import ./rules/journal { Journal, Record }
+import ./rules/journal { Journal }
 import ./rules/play { Play }
+import ./rules/record { Record }
 import ./rules/score { TourScore, earned_stars, tour_score }
 import ./rules/tour { TourNumber }
 
@@ -134,13 +136,13 @@ pub fn open_tour(number: TourNumber) { router.push(address(:tour(number))) }
 
 pub fn deal_new_tour() {
   @saved.read_again()
-  choices = @saved.value.new_tours(game.id)
-  open_tour(choices[Random.below(choices.size)])
+  numbers = choices.new_tours(@saved.value.games, game.id)
+  open_tour(numbers[Random.below(numbers.size)])
 }
 
 pub fn deal_new(level: Level) {
   // Another tab may have begun a sky that this one hasn't heard of.
   @saved.read_again()
-  choices = @saved.value.new_skies(level, game.sky)
-  router.push(address(:single(choices[Random.below(choices.size)])))
+  skies = choices.new_skies(@saved.value.games, level, game.sky)
+  router.push(address(:single(skies[Random.below(skies.size)])))
 }

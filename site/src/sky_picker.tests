@@ -4,7 +4,7 @@ import ./helpers { give_up, open_sky, press_ring, scan_a_smudge, scan_smudge, te
 import ./rules/dealer { SkyId, deal }
 import ./rules/game_id { GameId }
 import ./rules/helpers as samples { begun, begun_skies }
-import ./rules/journal { Record, Step }
+import ./rules/record { Record, Step }
 import ./storage_helpers { open_with_games, store_games }
 
 with test_tabs

@@ -4,7 +4,8 @@ import json
 import test_tabs { BrowserTab, open_blank_tab }
 import ./rules/dealer { Level, SkyId }
 import ./rules/helpers { begun, begun_skies }
-import ./rules/journal { Journal, Record, Step }
+import ./rules/journal { Journal }
+import ./rules/record { Record, Step }
 
 const key = "journal"
 

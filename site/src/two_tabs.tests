@@ -5,7 +5,7 @@ import ./helpers {
   try_ratio, win_first_stop,
 }
 import ./rules/dealer { SkyId, saturn }
-import ./rules/journal { Record }
+import ./rules/record { Record }
 import ./storage_helpers {
   first_journal, pass_save, saved_journal, saved_steps, store_games, store_text, tour_record,
 }

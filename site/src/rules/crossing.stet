@@ -1,6 +1,6 @@
 // A browser can't lock its storage, so one tab's save may land on top of another's.
-import ./journal { Record }
 import ./play { Play }
+import ./record { Record }
 import ./system { System }
 
 // Puts back the steps that this tab had saved, if the record that it has now found lacks them. The

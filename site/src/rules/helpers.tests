@@ -2,8 +2,8 @@
 import random { Rng }
 import ./dealer { Deal, Level, SkyId, deal }
 import ./game_id { GameId }
-import ./journal { Record, Step }
 import ./play { Play }
+import ./record { Record, Step }
 import ./resonance {
   Orbit, inner_edge, innermost_orbit, outer_edge, outermost_orbit, suspects, ticks_per_hour,
 }

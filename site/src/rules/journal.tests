@@ -1,14 +1,5 @@
-import ./dealer { deal }
-import ./helpers { begun, begun_sky }
-
-test "any record at all leaves a bench that agrees with its survey" (record: Record) {
-  var survey = Survey(deal(record.sky).system, record.sky.level.scan_limit)
-  bench = record.replay(edit survey)
-  expect bench.slots.count(slot => slot is :named(_)) == survey.notes.moons.size
-  expect bench.slots.any(slot => slot.is_open()) == (survey.stage() == :searching)
-  has_work = survey.stage() == :searching and not survey.notes.unexplained_gaps().is_empty()
-  expect (bench.gap is not none) == has_work
-}
+import ./dealer { SkyId }
+import ./helpers { begun_sky }
 
 test "the oldest game is dropped, but its stars are kept" {
   var journal = Journal {}
@@ -53,16 +44,6 @@ test "the best tour has the most moons, then stars, then the fewest scans, and o
 
   for number in 1..=31 { journal.keep(tour_at_second_stop(number), 0) }
   expect journal.best_tour == some(TourScore { moons: 10, stars: 2, scans: 12 })
-}
-
-test "new tours and new skies keep clear of each other's kept games" {
-  journal = Journal { games: [begun_sky(:trio, 5), begun(:tour(1))] }
-  tours = journal.new_tours(:tour(3))
-  expect tours[..3] == [2, 4, 6] and tours.size == 9996 and tours.last() == some(9999)
-  for level in Level.all {
-    numbers = journal.new_skies(level, dealer.saturn).map(sky => sky.number)
-    expect not numbers.has(1) and numbers.size == if level == :trio { 9997 } else { 9998 }
-  }
 }
 
 // A scan in a sky, which gives a record that no other turn does.

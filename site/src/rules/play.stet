@@ -2,8 +2,8 @@
 // here, which keeps the three in step.
 import ./bench { Bench }
 import ./dealer { SkyId }
-import ./journal { Record, Step, played }
 import ./notebook { Notebook }
+import ./record { Record, Step, played }
 import ./resonance { Orbit, Place }
 import ./strip { Strip }
 import ./survey { ScanResult, Survey, Verdict }

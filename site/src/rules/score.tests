@@ -1,6 +1,6 @@
-import ./helpers { any_scan, tour_deals }
-import ./journal { Record }
 import ./dealer
+import ./helpers { any_scan, tour_deals }
+import ./record { Record }
 
 // Plays tour 1 to the end, spending the scans as early as it can, and perhaps missing at one stop.
 fn complete_tour(scans: Int, misses_at: Int?) -> Play {

@@ -1,7 +1,7 @@
 // A Grand Tour visits the four levels' skies of one number, and carries its scans and its misses
 // from each stop to the next.
 import ./dealer { Level, SkyId, last_sky_number }
-import ./journal { Step, played }
+import ./record { Step, played }
 import ./survey { Survey }
 
 pub type TourNumber = Int where 1 <= it <= last_sky_number

@@ -1,8 +1,8 @@
 import json
 import ./helpers { any_scan, random_tour, tour_deals }
-import ./journal { Record }
 import ./notebook { Notebook }
 import ./play { Play }
+import ./record { Record }
 
 // A tour as the rules tell it, kept up by watching what each move adds to the notebook.
 data Model { stop: Int = 0, scans_left: Int = 4, misses: Int = 0 }
