@@ -57,8 +57,7 @@ test "looking at a game saves nothing, even when another tab saves meanwhile" {
   expect saved_text(tab) == elsewhere
 }
 
-// Other tabs and earlier releases read this text. Only a tour has "earlier_stops", even if it's
-// empty.
+// Other tabs and earlier releases read this text. Only a tour has "earlier_stops".
 test "a sky, a tour at its first stop and one further on are saved as just this text" {
   set_time_limit(120s)
   tab = open_sky()

@@ -57,7 +57,7 @@ task save_each_move {
   @saved.read_again()
   joined = game.progress
   if joined != mine and joined.sky == mine.sky {
-    game.open(Record { ..mine, steps: joined.steps, earlier_stops: joined.earlier_stops })
+    game.open(Record { ..mine, steps: joined.steps, tour: joined.tour })
   }
 
   save()

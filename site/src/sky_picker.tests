@@ -1,7 +1,7 @@
 // What "New sky" offers, and which skies and tours are dealt as new.
 import test_tabs { css }
 import ./helpers { give_up, open_sky, press_ring, scan_a_smudge, scan_smudge, text_of, try_ratio }
-import ./rules/dealer { SkyId, deal }
+import ./rules/dealer { deal }
 import ./rules/game_id { GameId }
 import ./rules/helpers as samples { begun, begun_skies }
 import ./rules/record { Record, Step }
@@ -39,11 +39,7 @@ test "the tour to continue is the unfinished one that was played last" {
 fn flown_to_the_end(number: Int) -> Record {
   stops =
     GameId.tour(number).skies().map(sky => deal(sky).system.moons.map(moon => Step.named(0, moon)))
-  Record {
-    sky: SkyId { level: :quartet, number },
-    steps: stops[3],
-    earlier_stops: some(stops[..3]),
-  }
+  Record.of_tour(number, stops[..3], stops[3])
 }
 
 test "the oldest of 30 kept tours can be continued, until another game is begun" {

@@ -2,7 +2,7 @@
 // misses a save, which is what `is_heard: false` is for.
 import json
 import test_tabs { BrowserTab, open_blank_tab }
-import ./rules/dealer { Level, SkyId }
+import ./rules/dealer { SkyId }
 import ./rules/helpers { begun, begun_skies }
 import ./rules/journal { Journal }
 import ./rules/record { Record, Step }
@@ -58,11 +58,7 @@ pub const first_journal = `{"games":[{"sky":{"level":"solo","number":0},"steps":
 
 // Tour 1 as another tab might have saved it, with the steps taken at each stop.
 pub fn tour_record(stops: [List<Step>]) -> Record {
-  Record {
-    sky: SkyId { level: Level.all[stops.size - 1], number: 1 },
-    steps: stops[stops.size - 1],
-    earlier_stops: some(stops[..stops.size - 1]),
-  }
+  Record.of_tour(1, stops[..stops.size - 1], stops[stops.size - 1])
 }
 
 // Duet 1 has two trial moons, with B in hand. The tour's record has no list of trials, so playing

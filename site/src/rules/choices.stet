@@ -23,7 +23,7 @@ pub fn new_skies(kept: [Record], level: Level, open: SkyId) -> List<SkyId> {
 }
 
 fn visits(game: Record, sky: SkyId) -> Bool {
-  game.sky == sky or (game.earlier_stops is not none and game.sky.number == sky.number)
+  game.sky == sky or (game.is_tour() and game.sky.number == sky.number)
 }
 
 // The tours that may be dealt as new.

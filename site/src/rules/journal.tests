@@ -11,9 +11,7 @@ test "the oldest game is dropped, but its stars are kept" {
   expect journal.best(:trio) == 3 and journal.best(:duet) == 0
 }
 
-fn tour_at_second_stop(number: Int) -> Record {
-  Record { sky: SkyId { level: :duet, number }, earlier_stops: some([[:named(0, 1849)]]) }
-}
+fn tour_at_second_stop(number: Int) -> Record { Record.of_tour(number, [[:named(0, 1849)]], []) }
 
 test "a tour is one kept game, apart from its stops' single skies, and earns no level a star" {
   var journal = Journal {}

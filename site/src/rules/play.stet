@@ -89,7 +89,7 @@ pub fn Play.record(self) -> Record {
     trials: @bench.slots.map(slot => slot.guess()),
     held: @bench.held,
     gap: @bench.gap,
-    earlier_stops: @tour.map(tour => tour.stops_won.map(stop => stop.steps)),
+    tour: @tour.map(tour => tour.stops_won.map(stop => stop.steps)),
   }
 }
 

@@ -6,46 +6,65 @@ import ./dealer { Level, SkyId }
 import ./game_id { GameId }
 import ./resonance { Orbit, Place }
 import ./survey { Survey }
+import ./tour { TourNumber }
 
 pub type Step = scanned(Place) | named(slot: Size, guess: Orbit) | gave_up
 pub Step is Json
 
+// The steps that were taken at each stop that a tour has left. At its first stop, there are none
+// yet.
+pub type EarlierStops = List<List<Step>>
+
+// On a tour, all but `tour` is about the stop that's been reached, as it is in a `Play`.
 pub data Record {
   sky: SkyId,
   steps: List<Step> = [],
   trials: List<Orbit?> = [],
   held: Size = 0,
   gap: Place? = none,
-  // On a tour, the rest is about the stop that's been reached, and these are the steps that were
-  // taken at each earlier one. It's none on a single sky.
-  earlier_stops: List<List<Step>>? = none,
-} where if earlier_stops is some(stops) { stops.size == Int(sky.level) and sky.number > 0 }
+  tour: EarlierStops? = none,  // This is none on a single sky.
+} where if tour is some(stops) { stops.size == Int(sky.level) and sky.number > 0 }
 
-pub Record is Json
+pub Record is Json { tour as "earlier_stops" }
 
 pub fn Record.new(id: GameId) -> Record {
   claim result.id() == id and not result.is_begun()
 
   match id {
     :single(sky) => Record { sky }
-    :tour(number) => Record { sky: SkyId { level: :solo, number }, earlier_stops: some([]) }
+    :tour(number) => Record.of_tour(number, [], [])
   }
 }
 
+// A tour that has left these stops behind, and has taken these steps at the next.
+pub fn Record.of_tour(
+  number: TourNumber,
+  take earlier_stops: EarlierStops,
+  take steps: List<Step>,
+) -> Record {
+  Record {
+    sky: SkyId { level: Level.all[earlier_stops.size], number },
+    steps,
+    tour: some(earlier_stops),
+  }
+}
+
+pub fn Record.is_tour(self) -> Bool { @tour is not none }
+
 pub fn Record.id(self) -> GameId {
-  if @earlier_stops is none { :single(@sky) } else { :tour(@sky.number) }
+  if @is_tour() { :tour(@sky.number) } else { :single(@sky) }
 }
 
 pub fn Record.steps_at(self, level: Level) -> List<Step> {
   if level == @sky.level { return @steps }
-  @earlier_stops?.get(Int(level)) else []
+  @tour?.get(Int(level)) else []
 }
 
 // A game that's only been looked at has nothing to keep.
 pub fn Record.is_begun(self) -> Bool {
   not @steps.is_empty()
     or @trials.any(trial => trial is not none)
-    or (@earlier_stops is some(stops) and not stops.is_empty())
+    or (@tour is some(stops) and not stops.is_empty())
 }
 
 // Two tabs may each have moved before hearing of the other. Neither one's move is taken back, and
@@ -65,7 +84,7 @@ pub fn Record.followed_by(self, other: Record) -> Record {
   claim result == Record {
     ..if Int(other.sky.level) > Int(@sky.level) { other } else { self },
     steps: result.steps,
-    earlier_stops: result.earlier_stops,
+    tour: result.tour,
   }
 
   // So tabs that agree stop saving.
@@ -77,9 +96,8 @@ pub fn Record.followed_by(self, other: Record) -> Record {
 
   var joined = if Int(other.sky.level) > Int(@sky.level) { other } else { self }
   joined.steps = @steps_with(other, joined.sky.level)
-  if joined.earlier_stops is not none {
-    joined.earlier_stops =
-      List.filled_by(Int(joined.sky.level), stop => @steps_with(other, Level.all[stop]))
+  if joined.is_tour() {
+    joined.tour = List.filled_by(Int(joined.sky.level), stop => @steps_with(other, Level.all[stop]))
   }
 
   joined

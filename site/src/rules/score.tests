@@ -1,4 +1,3 @@
-import ./dealer
 import ./helpers { any_scan, tour_deals }
 import ./record { Record }
 
@@ -50,12 +49,7 @@ test "a tour's stars are for finishing, for no miss at any stop, and for 28 scan
 
 test "a lost tour counts the moons named at every stop, and has no stars" {
   systems = tour_deals(1).map(dealt => dealt.system)
-  record = Record {
-    sky: dealer.SkyId { level: :duet, number: 1 },
-    steps: [any_scan, :named(0, 2243), :gave_up],
-    earlier_stops: some([[any_scan, :named(0, 1849)]]),
-  }
-
+  record = Record.of_tour(1, [[any_scan, :named(0, 1849)]], [any_scan, :named(0, 2243), :gave_up])
   expect tour_score(Play.restore(record, systems))
     == some(TourScore { moons: 2, stars: 0, scans: 2 })
 }

@@ -69,10 +69,8 @@ test "a tour that's saved after any move is restored just as it was" (
 test "a record can't skip a stop, and a later stop's moves aren't played at an earlier one" {
   systems = tour_deals(1).map(dealt => dealt.system)
   record = Record {
-    sky: SkyId { level: :trio, number: 1 },
-    steps: [any_scan, :gave_up],
+    ..Record.of_tour(1, [[:named(0, 1849)], [:named(0, 2243)]], [any_scan, :gave_up]),
     trials: [2000],
-    earlier_stops: some([[:named(0, 1849)], [:named(0, 2243)]]),
   }
 
   play = Play.restore(record, systems)
