@@ -39,8 +39,14 @@ pub fn Journal.keep(edit self, take record: Record, stars: Size) {
     @record_of(kept.id()) == kept and @games.last() == some(kept)
   }
 
-  // The other games stay as they were, except that the oldest goes to make room.
+  // Nobody's play is dropped until 30 other games have been begun. The exact claim below implies
+  // this, but it mirrors the code, so one slip could get into both.
   spec others = (old @games).filter(game => game.id() != kept.id() and game.is_begun())
+  claim every game in others {
+    @games.has(game) or (@games.size >= 30 and every other in @games { other.is_begun() })
+  }
+
+  // The other games stay as they were, except that the oldest goes to make room.
   claim @games
     == if not kept.is_begun() {
       others
@@ -49,11 +55,6 @@ pub fn Journal.keep(edit self, take record: Record, stars: Size) {
     } else {
       others[1..] + [kept]
     }
-
-  // Nobody's play is dropped until 30 other games have been begun.
-  claim every game in others {
-    @games.has(game) or (@games.size >= 30 and every other in @games { other.is_begun() })
-  }
 
   // A worse game never costs a level its stars, no game changes another level's, and no tour any.
   claim every level: Level {
