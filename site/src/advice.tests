@@ -268,7 +268,7 @@ test "the advice is true as each suspect of each gap has its predictions checked
     for gap in dealt.system.gaps() {
       for trial in suspects(gap) {
         var play =
-          Play.resume(Record { sky, steps: [:scanned(gap)], trials: [trial] }, dealt.system)
+          Play.restore_sky(Record { sky, steps: [:scanned(gap)], trials: [trial] }, dealt.system)
         for prediction in play.survey.notes.predictions(trial) {
           _ = play.scan(prediction.place)
           check_truth(play, dealt)
@@ -286,7 +286,7 @@ test "when the advice says that a smudge hides a second gap, one does" {
     sky = SkyId { level, number }
     dealt = deal(sky)
     for last in dealt.system.moons {
-      var play = Play.resume(Record { sky }, dealt.system)
+      var play = Play.restore_sky(Record { sky }, dealt.system)
       for moon in dealt.system.moons.filter(other => other != last) {
         play.place_trial(moon)
         _ = play.name_orbit()

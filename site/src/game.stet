@@ -23,7 +23,7 @@ pub var id = GameId.single(dealer.saturn)
 live dealt = deal(@id)
 live systems = @dealt.map(one => one.system)
 
-pub var play = Play.restore(Record(@id), @systems)
+pub var play = Play.restore_game(Record(@id), @systems)
 pub var news = ""
 pub var pointed_at: Place? = none
 var is_aimed_by_keys = false
@@ -67,18 +67,18 @@ pub live scene = Scene {
 }
 
 // Page tests try this after every event: a reload would bring back the very same game.
-tested claim Play.restore(@progress, @systems) == @play
+tested claim Play.restore_game(@progress, @systems) == @play
 
 fn deal(game: GameId) -> List<Deal> { game.skies().map(dealer.deal) }
 
 // Only playing a kept game's steps again can tell this.
 pub fn is_unfinished(record: Record) -> Bool {
-  not Play.restore(record, deal(record.id()).map(one => one.system)).has_ended()
+  not Play.restore_game(record, deal(record.id()).map(one => one.system)).has_ended()
 }
 
 pub fn open(record: Record) {
   @id = record.id()
-  @play = Play.restore(record, @systems)
+  @play = Play.restore_game(record, @systems)
   clear_view()
 }
 
@@ -90,7 +90,7 @@ pub fn join(found: Record, saved_before: Record) {
 // Joins two saves of any game, whether or not it's open.
 pub fn mended(found: Record, saved_before: Record) -> Play {
   its_systems = deal(found.id()).map(one => one.system)
-  Play.restore(crossing.mended(found, saved_before, its_systems), its_systems)
+  Play.restore_game(crossing.mended(found, saved_before, its_systems), its_systems)
 }
 
 pub fn fly_on() {

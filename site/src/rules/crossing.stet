@@ -16,6 +16,6 @@ pub fn mended(found: Record, saved_before: Record, systems: [System]) -> Record 
 }
 
 fn spent(record: Record, systems: [System]) -> (Int, Int) {
-  play = Play.restore(record, systems)
+  play = Play.restore_game(record, systems)
   (play.survey.miss_count(), play.scans_used())
 }

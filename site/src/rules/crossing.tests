@@ -6,12 +6,12 @@ fn expect_nothing_given_back(my_moments: [Play], their_moments: [Play], systems:
   for my_moment in 0..my_moments.size by 16 {
     for their_moment in 0..their_moments.size by 16 {
       (mine, theirs) = (my_moments[my_moment], their_moments[their_moment])
-      joined = Play.restore(mended(theirs.record(), mine.record(), systems), systems)
+      joined = Play.restore_game(mended(theirs.record(), mine.record(), systems), systems)
       for tab in [mine, theirs] {
         expect joined.survey.miss_count() >= tab.survey.miss_count()
         expect joined.scans_used() >= tab.scans_used()
           or joined.survey.miss_count() > tab.survey.miss_count()
-        expect Play.restore(mended(joined.record(), tab.record(), systems), systems) == joined
+        expect Play.restore_game(mended(joined.record(), tab.record(), systems), systems) == joined
       }
     }
   }

@@ -25,7 +25,7 @@ pub fn begun_skies(level: Level, first: Int, last: Int) -> List<Record> {
 pub fn random_game(sky: SkyId, seed: u32) -> List<Play> {
   dealt = deal(sky)
   var rng = random.stream(seed, sky.number)
-  var play = Play.resume(Record { sky }, dealt.system)
+  var play = Play.restore_sky(Record { sky }, dealt.system)
   var moments: List<Play> = [play]
   for _ in 0..60 {
     make_random_move(edit play, dealt, edit rng)
@@ -73,7 +73,7 @@ pub fn random_tour(number: TourNumber, seed: u32) -> List<Play> {
   deals = tour_deals(number)
   systems = deals.map(dealt => dealt.system)
   var rng = random.stream(seed, number)
-  var play = Play.restore(Record(:tour(number)), systems)
+  var play = Play.restore_game(Record(:tour(number)), systems)
   var moments: List<Play> = [play]
   for _ in 0..80 {
     dealt = deals[Int(play.sky.level)]

@@ -32,8 +32,8 @@ pub type Play {
       and Int(@sky.level) >= old Int(@sky.level)
   }
 
-// The system is the one that's dealt for the record's sky.
-pub fn Play.resume(record: Record, system: System, tour: Tour? = none) -> Play {
+// Restores just the record's own sky, given its system, and the tour that led there if there's one.
+pub fn Play.restore_sky(record: Record, system: System, tour: Tour? = none) -> Play {
   require if tour is some(so_far) { so_far.sky() == record.sky }
 
   var survey = new_survey(record.sky, system, tour)
@@ -46,9 +46,9 @@ fn new_survey(sky: SkyId, system: System, tour: Tour?) -> Survey {
   Survey(system, so_far.scans_on_arrival(), earlier_misses: so_far.misses())
 }
 
-// Resumes any game, given the system of each of its skies. A tour goes only as far as its steps win
-// the way, and what was done beyond there doesn't count.
-pub fn Play.restore(record: Record, systems: [System]) -> Play {
+// Restores a whole game, given the system of each of its skies. A tour goes only as far as its
+// steps win the way, and what was done beyond there doesn't count.
+pub fn Play.restore_game(record: Record, systems: [System]) -> Play {
   // So a reload of a tour gives nothing back and takes nothing away, at any of its stops.
   claim every saved: Play {
     if is_tour_saved_as(saved, record, systems) {
@@ -56,7 +56,7 @@ pub fn Play.restore(record: Record, systems: [System]) -> Play {
     }
   }
 
-  :tour(number) = record.id() else return Play.resume(record, systems[0])
+  :tour(number) = record.id() else return Play.restore_sky(record, systems[0])
   var tour = Tour(number)
   while tour.sky() != record.sky {
     invariant tour.number == number and tour.stops_won.size <= Int(record.sky.level)
@@ -67,11 +67,11 @@ pub fn Play.restore(record: Record, systems: [System]) -> Play {
     }
 
     earlier = Record { sky: tour.sky(), steps: record.steps_at(tour.sky().level) }
-    play = Play.resume(earlier, systems[tour.stops_won.size], tour: tour)
+    play = Play.restore_sky(earlier, systems[tour.stops_won.size], tour: tour)
     tour = play.onward() else return play
   }
 
-  Play.resume(record, systems[tour.stops_won.size], tour: tour)
+  Play.restore_sky(record, systems[tour.stops_won.size], tour: tour)
 }
 
 spec fn is_tour_saved_as(play: Play, record: Record, systems: [System]) -> Bool {
@@ -169,7 +169,7 @@ pub fn Play.fly_on(edit self, systems: [System]) {
   }
 
   tour = @onward() else return
-  self = Play.resume(Record { sky: tour.sky() }, systems[tour.stops_won.size], tour: tour)
+  self = Play.restore_sky(Record { sky: tour.sky() }, systems[tour.stops_won.size], tour: tour)
 }
 
 // So a reload never gives back a scan or a miss, and never loses a gap or a moon.
@@ -177,7 +177,7 @@ pub fn resuming_restores_the_survey(play: Play, system: System) -> Bool {
   proved require play.survey.as_dealt() == new_survey(play.sky, system, play.tour)
   claim result
 
-  Play.resume(play.record(), system, tour: play.tour).survey == play.survey
+  Play.restore_sky(play.record(), system, tour: play.tour).survey == play.survey
 }
 
 // Scans used and scans left add up to the pars of the stops reached, and a second miss loses.

@@ -7,7 +7,7 @@ test "a game that's saved after any move is restored just as it was" (sky: SkyId
   system = deal(sky).system
   for play in random_game(sky, seed) {
     saved = json.encode(play.record())
-    expect Play.resume(json.decode<Record>(saved), system) == play
+    expect Play.restore_sky(json.decode<Record>(saved), system) == play
   }
 }
 
@@ -81,13 +81,13 @@ test "any saved loss letters its moons by its trials" (
   trials = guesses.map(guess => Orbit.of(system.moons[(try guess).moon] + (try guess).error))
   var steps = List<Step>()
   if named is some((slot, moon)) { steps.push(:named(slot, system.moons[moon])) }
-  before = Play.resume(Record { sky, steps, trials }, system).bench.slots
+  before = Play.restore_sky(Record { sky, steps, trials }, system).bench.slots
   for letter, trial in trials {
     if trial is some(orbit) and before[letter].is_open() { expect before[letter] == :trial(orbit) }
   }
 
   steps.push(:gave_up)
-  lost = Play.resume(Record { sky, steps, trials }, system)
+  lost = Play.restore_sky(Record { sky, steps, trials }, system)
   check_letters(before, lost, system.moons)
-  expect Play.resume(lost.record(), system) == lost
+  expect Play.restore_sky(lost.record(), system) == lost
 }

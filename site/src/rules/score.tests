@@ -4,7 +4,7 @@ import ./record { Record }
 // Plays tour 1 to the end, spending the scans as early as it can, and perhaps missing at one stop.
 fn complete_tour(scans: Int, misses_at: Int?) -> Play {
   systems = tour_deals(1).map(dealt => dealt.system)
-  var play = Play.restore(Record(:tour(1)), systems)
+  var play = Play.restore_game(Record(:tour(1)), systems)
   for stop, system in systems {
     for aim in 42_000..96_000 by 3000 {
       if play.scans_used() < scans { _ = play.scan(aim) }
@@ -50,6 +50,6 @@ test "a tour's stars are for finishing, for no miss at any stop, and for 28 scan
 test "a lost tour counts the moons named at every stop, and has no stars" {
   systems = tour_deals(1).map(dealt => dealt.system)
   record = Record.of_tour(1, [[any_scan, :named(0, 1849)]], [any_scan, :named(0, 2243), :gave_up])
-  expect tour_score(Play.restore(record, systems))
+  expect tour_score(Play.restore_game(record, systems))
     == some(TourScore { moons: 2, stars: 0, scans: 2 })
 }

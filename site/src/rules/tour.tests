@@ -50,7 +50,7 @@ test "random tours end in every way" {
 
 test "there's no flying on from a single sky" {
   systems = tour_deals(1).map(dealt => dealt.system)
-  var play = Play.resume(Record { sky: Tour(1).sky(), steps: [:named(0, 1849)] }, systems[0])
+  var play = Play.restore_sky(Record { sky: Tour(1).sky(), steps: [:named(0, 1849)] }, systems[0])
   play.fly_on(systems)
   expect play.survey.stage() == :won and play.sky.code() == "solo-1"
 }
@@ -62,7 +62,7 @@ test "a tour that's saved after any move is restored just as it was" (
   systems = tour_deals(number).map(dealt => dealt.system)
   for play in random_tour(number, seed) {
     saved = json.encode(play.record())
-    expect Play.restore(json.decode<Record>(saved), systems) == play
+    expect Play.restore_game(json.decode<Record>(saved), systems) == play
   }
 }
 
@@ -73,7 +73,7 @@ test "a record can't skip a stop, and a later stop's moves aren't played at an e
     trials: [2000],
   }
 
-  play = Play.restore(record, systems)
+  play = Play.restore_game(record, systems)
   expect play.sky.code() == "duet-1" and play.survey.stage() == :searching
   expect play.survey.scans_left() == 10 and play.bench.slots == [:named(2243), :empty]
 }
@@ -92,7 +92,7 @@ test "joining another tab's tour undoes nothing that's saved, and moves nothing 
   for saved_at in 0..=80 by 16 {
     for late_at in 0..=80 by 16 {
       (saved, late) = (saved_moments[saved_at], late_moments[late_at])
-      joined = Play.restore(saved.record().followed_by(late.record()), systems)
+      joined = Play.restore_game(saved.record().followed_by(late.record()), systems)
       expect surveys(joined).size >= surveys(saved).size
       for stop, survey in surveys(joined) {
         first = surveys(saved).get(stop)?.notes else Notebook {}
@@ -105,7 +105,7 @@ test "joining another tab's tour undoes nothing that's saved, and moves nothing 
 
       // Once that's saved, neither tab has anything to add.
       for tab in [saved, late] {
-        expect Play.restore(joined.record().followed_by(tab.record()), systems) == joined
+        expect Play.restore_game(joined.record().followed_by(tab.record()), systems) == joined
       }
     }
   }
