@@ -203,7 +203,7 @@ are the orbits that its ratios offer. Your *notebook* is your scans, gaps, named
   then stars, then scans. Counting those for a tour's score is only tested.
 
 It's also proved that the Give up button gives up only after a yes. The compiler checks that no
-other control can, and that only game.stet is dealt the hidden moons.
+other control can, and that only rules/deals.stet is dealt the hidden moons.
 
 Writing to the browser's storage and reading it back are only tested. So are two tabs that save at
 the same instant, which can break the rules above: they can give back a scan, send a tour back a

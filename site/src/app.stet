@@ -12,6 +12,7 @@ import ./moon_panel
 import ./names
 import ./panel { Panel }
 import ./rules/dealer
+import ./rules/deals
 import ./rules/play
 import ./sky { Sky }
 import ./sky_picker { SkyPicker }
@@ -21,8 +22,8 @@ import ./sound { SoundSwitch }
 claim before game.give_up() { dialog.confirm returned true }
 claim never uses play.Play.give_up except [moon_panel.give_up]
 
-// Only game.stet is dealt the hidden moons.
-claim never uses dealer.deal except [game.deal]
+// Only rules/deals.stet is dealt the hidden moons.
+claim never uses dealer.deal except [deals.Deals.new]
 
 var is_picking = false
 var shows_help = false

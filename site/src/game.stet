@@ -5,8 +5,8 @@ import ./names
 import ./paint/planet
 import ./paint/scene { Scene }
 import ./rules/bench { Placement }
-import ./rules/crossing
-import ./rules/dealer { Deal }
+import ./rules/dealer
+import ./rules/deals { Deals }
 import ./rules/game_id { GameId }
 import ./rules/play { Play }
 import ./rules/record { Record }
@@ -20,10 +20,9 @@ const scan_sweep = 600ms
 const final_sweep = 1.6s
 
 pub var id = GameId.single(dealer.saturn)
-live dealt = deal(@id)
-live systems = @dealt.map(one => one.system)
+pub live deals = Deals(@id)
 
-pub var play = Play.restore_game(Record(@id), @systems)
+pub var play = @deals.restore(Record(@id))
 pub var news = ""
 pub var pointed_at: Place? = none
 var is_aimed_by_keys = false
@@ -55,7 +54,7 @@ pub live scene = Scene {
   moon_names: List.filled_by(@survey.moon_count(), index => names.moon(@sky, index)),
   notes: @survey.notes,
   bench: @bench,
-  smudges: @dealt[@tour?.stops_won.size else 0].smudges,
+  smudges: @deals.smudges_of(@sky),
   aim: if @pointed_at is some(place) and @can_scan and not @survey.notes.has_scanned(place) {
     place
   } else {
@@ -67,35 +66,17 @@ pub live scene = Scene {
 }
 
 // Page tests try this after every event: a reload would bring back the very same game.
-tested claim Play.restore_game(@progress, @systems) == @play
-
-fn deal(game: GameId) -> List<Deal> { game.skies().map(dealer.deal) }
-
-// Only playing a kept game's steps again can tell this.
-pub fn is_unfinished(record: Record) -> Bool {
-  not Play.restore_game(record, deal(record.id()).map(one => one.system)).has_ended()
-}
+tested claim @deals.restore(@progress) == @play
 
 pub fn open(record: Record) {
   @id = record.id()
-  @play = Play.restore_game(record, @systems)
+  @play = @deals.restore(record)
   clear_view()
-}
-
-// Joins what another tab has saved of this game with what this tab had saved, and has played since.
-pub fn join(found: Record, saved_before: Record) {
-  open(crossing.mended(found, saved_before, @systems).followed_by(@progress))
-}
-
-// Joins two saves of any game, whether or not it's open.
-pub fn mended(found: Record, saved_before: Record) -> Play {
-  its_systems = deal(found.id()).map(one => one.system)
-  Play.restore_game(crossing.mended(found, saved_before, its_systems), its_systems)
 }
 
 pub fn fly_on() {
   if @onward is none { return }
-  @play.fly_on(@systems)
+  @deals.fly_on(edit @play)
   clear_view()
   @news = "You've arrived at {names.planet(@sky)}."
 }

@@ -4,7 +4,9 @@ import router
 import storage
 import ./game
 import ./rules/choices
+import ./rules/crossing
 import ./rules/dealer { Level, SkyId }
+import ./rules/deals { Deals }
 import ./rules/game_id { GameId }
 import ./rules/journal { Journal }
 import ./rules/play { Play }
@@ -100,7 +102,8 @@ fn put_back_own_games(seen: Journal) {
 
     // A save of another game only carries the old record along, and has no say in the trial moons.
     is_carried_along = found == before and @saved.value.games.last() != some(found)
-    keep(game.mended(if is_carried_along { mine } else { found }, mine))
+    deals = Deals(mine.id())
+    keep(deals.restore(crossing.mended(if is_carried_along { mine } else { found }, mine, deals)))
   }
 }
 
@@ -113,7 +116,7 @@ fn follow_open_game(seen: Journal) {
   if game.progress == @last_saved and @saved.value.has_pushed_out(game.id, seen) {
     game.open(record)
   } else {
-    game.join(record, @last_saved)
+    game.open(crossing.mended(record, @last_saved, game.deals).followed_by(game.progress))
   }
 
   save()
@@ -123,14 +126,7 @@ pub fn best_stars(level: Level) -> Size { @saved.value.best(level) }
 
 pub fn best_tour() -> TourScore? { @saved.value.best_tour }
 
-// Of the kept tours that are unfinished, this is the one that was played last.
-pub fn unfinished_tour() -> TourNumber? {
-  for record in reverse @saved.value.games {
-    if record.id() is :tour(number) and game.is_unfinished(record) { return number }
-  }
-
-  none
-}
+pub fn unfinished_tour() -> TourNumber? { choices.unfinished_tour(@saved.value.games) }
 
 pub fn open_tour(number: TourNumber) { router.push(address(:tour(number))) }
 

@@ -1,5 +1,6 @@
 // Which games are on offer next, given those that are kept.
 import ./dealer { Level, SkyId, last_sky_number }
+import ./deals { Deals }
 import ./game_id { GameId }
 import ./record { Record }
 import ./tour { TourNumber }
@@ -42,4 +43,16 @@ pub fn new_tours(kept: [Record], open: GameId) -> List<TourNumber> {
   numbers.filter(
     number => open != :tour(number) and not kept.any(game => game.sky.number == number)
   )
+}
+
+// The tour to continue is the unfinished one that was played last. Only playing a tour's steps
+// again can tell whether it has ended.
+pub fn unfinished_tour(kept: [Record]) -> TourNumber? {
+  for game in reverse kept {
+    if game.id() is :tour(number) and not Deals(game.id()).restore(game).has_ended() {
+      return number
+    }
+  }
+
+  none
 }
