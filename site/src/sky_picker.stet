@@ -1,5 +1,7 @@
 import widgets/dialog
+import ./rules/choices
 import ./rules/dealer { Level }
+import ./saving
 import ./skies
 
 pub view SkyPicker(on.close) {
@@ -18,7 +20,7 @@ pub view SkyPicker(on.close) {
           </span>
           <b>{level.title}</b>
           <small>"{level.moon_count.with_noun("moon", "moons")}, {level.scan_limit} scans"</small>
-          best = skies.best_stars(level)
+          best = saving.journal.best(level)
           <span class="best" role="img" aria-label="Your best is {best} of 3 stars">
             for star in 0..3 {
               if star < best { "★" } else { "☆" }
@@ -33,7 +35,7 @@ pub view SkyPicker(on.close) {
 }
 
 view Tours(on.close) {
-  live unfinished = skies.unfinished_tour()
+  live unfinished = choices.unfinished_tour(saving.journal.games)
 
   <div class="tours">
     <button
@@ -45,7 +47,7 @@ view Tours(on.close) {
     >
       <b>"Grand Tour"</b>
       <small>"All four in a row, on one supply of scans"</small>
-      if skies.best_tour() is some(best) {
+      if saving.journal.best_tour is some(best) {
         <span id="best-tour">
           "Best: {best.moons.with_noun("moon", "moons")}, {best.stars.with_noun("star", "stars")}, {best.scans.with_noun("scan", "scans")}"
         </span>
