@@ -1,6 +1,5 @@
 import ./dealer { SkyId }
-import ./helpers { random_game, random_tour }
-import ./play { Play }
+import ./helpers { begun_sky, random_game, random_tour }
 import ./tour { TourNumber }
 
 fn expect_nothing_given_back(my_moments: [Play], their_moments: [Play]) {
@@ -31,4 +30,33 @@ test "when one save of a sky lands on another, nothing is given back, and the ta
   seeds: (u32, u32),
 ) {
   expect_nothing_given_back(random_game(sky, seeds.0), random_game(sky, seeds.1))
+}
+
+fn with_trial(record: Record, orbit: Int) -> Record { Record { ..record, trials: [orbit] } }
+
+test "a game that's put back keeps its own trial moon, unless the other tab was playing that game" {
+  (earlier, other_game) = (with_trial(begun_sky(:solo, 1), 2000), begun_sky(:solo, 2))
+  mine = with_trial(earlier, 3000)
+  var memory = Memory { open_game: mine, journal: Journal { games: [mine] } }
+  (carried_along, moved_back) =
+    (Journal { games: [earlier, other_game] }, Journal { games: [other_game, earlier] })
+  expect memory.put_back(mine, carried_along) is none
+
+  memory.replaced[mine.id()] = earlier
+  expect memory.put_back(mine, carried_along)?.bench.held_trial() == some(3000)
+  expect memory.put_back(mine, moved_back)?.bench.held_trial() == some(2000)
+  expect memory.put_back(mine, Journal { games: [mine, other_game] }) is none
+}
+
+test "a move that's still to be saved goes after another tab's, and keeps its player's trial moon" {
+  saved = begun_sky(:solo, 1)
+  memory = Memory { open_game: saved, journal: Journal { games: [saved] } }
+  mine = Record { ..saved, steps: saved.steps + [:scanned(70_000)], trials: [3000] }
+  theirs = Record { ..saved, steps: saved.steps + [:scanned(80_000)], trials: [2000] }
+  deals = Deals(saved.id())
+  expect memory.follow(mine, memory.journal, deals) is none
+
+  both = Record { ..theirs, steps: theirs.steps + [:scanned(70_000)] }
+  expect memory.follow(mine, Journal { games: [theirs] }, deals) == some(both)
+  expect with_own_trials(both, mine) == some(with_trial(both, 3000))
 }
