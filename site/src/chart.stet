@@ -1,7 +1,7 @@
 // The chart, on which the ring is scanned and trial moons are dragged.
 import browser
 import ./chart_targets { is_finger_or_pen, orbit_under, place_under, placement_under, slot_to_drag }
-import ./clicks { is_deliberate, is_second_half }
+import ./clicks { excuse_unless_touch, is_deliberate, is_second_half }
 import ./game
 import ./paint/canvas { Canvas, Frame, Pen }
 import ./paint/chart_layout { Ruler }
@@ -36,7 +36,7 @@ pub view Chart() {
       scene={game.scene}
       on.paint={paint(value.0, value.1, game.scene)}
       on.pointerdown={press(event)}
-      on.mousedown={if @gesture == :aiming and not is_deliberate(event) { cancel() }}
+      on.mousedown={refuse_double_click(event)}
       on.pointermove={move(event)}
       on.pointerup={release(event)}
       on.pointercancel={cancel()}
@@ -69,6 +69,11 @@ fn press(event: PointerEvent) {
   }
 
   move(event)
+}
+
+// clicks.stet says how this fits with `press` and `release`.
+fn refuse_double_click(event: PointerEvent) {
+  if @gesture == :aiming and not is_deliberate(event) { cancel() }
 }
 
 fn is_extra_finger(event: PointerEvent) -> Bool {
@@ -105,9 +110,7 @@ fn release(event: PointerEvent) {
   show_moon(event)
   game.put_down()
   @gesture = :idle
-
-  // A mouse may click a moon into place and drag it at once, which isn't a double press.
-  if not event.touch { event.stop_propagation() }
+  excuse_unless_touch(event)
 }
 
 fn cancel() {
