@@ -209,7 +209,7 @@ fn check_truth(play: Play, dealt: Deal) {
 
   if play.bench.held_trial() is some(trial) {
     check_trial_advice(said, trial, notes, hidden)
-    if said.contains("Name its orbit") { expect play.can_name() }
+    if said.contains("Name its orbit") { expect play.bench.can_name(play.survey.notes) }
   } else {
     check_smudge_advice(said, dealt.smudges, notes, hidden)
   }

@@ -4,7 +4,7 @@ import ./music
 import ./names
 import ./paint/planet
 import ./paint/scene { Scene }
-import ./rules/bench { Placement }
+import ./rules/bench { Bench, Placement }
 import ./rules/dealer
 import ./rules/deals { Deals }
 import ./rules/game_id { GameId }
@@ -29,22 +29,21 @@ var is_aimed_by_keys = false
 var sweep = 1.0
 
 // A trial moon that's under the pointer is only shown. It isn't played or saved until it's put
-// down, since the press may yet turn out to be a scroll.
+// down, since the press may yet turn out to be a scroll. So `bench` has it, and `play` doesn't.
 var carried: Placement? = none
-live shown = with_placement(@play, @carried)
+pub live bench = with_carried(@play.bench, @carried)
 
 pub live sky = @play.sky
 pub live tour = @play.tour
 pub live onward = @play.onward()
 pub live scans_used = @play.scans_used()
 pub live survey = @play.survey
-pub live bench = @shown.bench
 pub live is_over = @play.is_over()
 pub live has_ended = @play.has_ended()
 pub live stars = score.earned_stars(@play)
 pub live tour_score = score.tour_score(@play)
 pub live can_scan = not @is_over and @survey.scans_left() > 0
-pub live can_name = @shown.can_name()
+pub live can_name = @bench.can_name(@survey.notes)
 pub live miss_lines = words.miss_lines(@play)
 pub live progress = @play.record()
 
@@ -107,10 +106,15 @@ pub fn press_ring(place: Place) {
   }
 }
 
+// A press is on a prediction if it's within this many thousandths of its lap. That's about half a
+// scan's reach, and on a wide chart it's about the radius of the prediction's badge.
+const prediction_reach = 8
+
 fn open_prediction_at(place: Place) -> Place? {
+  reach = place * prediction_reach / 1000
   @survey.notes.predictions(try @bench.held_trial())
     .first_where(prediction => {
-      prediction.finding == :unscanned and (prediction.place - place).abs() < place / 125
+      prediction.finding == :unscanned and (prediction.place - place).abs() < reach
     })?.place
 }
 
@@ -143,17 +147,15 @@ pub fn carry(placement: Placement) {
   (@carried, @news) = (placement, "")
 }
 
-pub fn put_down() { (@play, @carried) = (@shown, none) }
+pub fn put_down() {
+  if @carried.take() is some(placement) { @play.put(placement) }
+}
 
 pub fn put_back() { @carried = none }
 
-fn with_placement(take play: Play, placement: Placement?) -> Play {
-  if placement is some(moon) {
-    play.hold(moon.slot)
-    play.place_trial(moon.orbit)
-  }
-
-  play
+fn with_carried(take bench: Bench, placement: Placement?) -> Bench {
+  if placement is some(moon) { bench.put(moon) }
+  bench
 }
 
 // Puts the moon in hand where it would clear the gap being studied by this ratio.
@@ -165,6 +167,8 @@ pub fn try_ratio(ratio: Ratio) {
 }
 
 pub fn name_orbit() {
+  // A key can press the button in the middle of a drag. No other move takes its orbit from the
+  // card, so only this one needs `play` to have the moon that's shown there.
   put_down()
   guess = @bench.held_trial() else return
   name = names.moon(@sky, @bench.held)

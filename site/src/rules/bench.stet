@@ -44,6 +44,11 @@ pub fn Bench.held_trial(self) -> Orbit? {
   if @slots[@held] is :trial(orbit) { orbit } else { none }
 }
 
+// A right orbit is never ruled out, so this only ever saves the player from a miss.
+pub fn Bench.can_name(self, notes: Notebook) -> Bool {
+  @held_trial() is some(trial) and not notes.rules_out(trial)
+}
+
 // The slot of a moon that's been named or revealed. A trial on the same orbit isn't that moon.
 pub fn Bench.slot_of(self, moon: Orbit) -> Size? {
   @slots.find_where(slot => not slot.is_open() and slot.orbit() == some(moon))
@@ -61,6 +66,11 @@ pub fn Bench.place(edit self, orbit: Orbit) {
   }
 
   if @slots[@held].is_open() { @slots[@held] = :trial(orbit) }
+}
+
+pub fn Bench.put(edit self, placement: Placement) {
+  @hold(placement.slot)
+  @place(placement.orbit)
 }
 
 pub fn Bench.remove_trial(edit self) {

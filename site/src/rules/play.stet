@@ -1,6 +1,6 @@
 // A game in progress: its survey, its bench, and the steps that are saved. Every move goes through
 // here, which keeps the three in step.
-import ./bench { Bench }
+import ./bench { Bench, Placement }
 import ./dealer { SkyId }
 import ./notebook { Notebook }
 import ./record { Record, Step, played }
@@ -109,11 +109,6 @@ pub fn Play.has_ended(self) -> Bool { @is_over() and @onward() is none }
 // The scans used at this stop and all earlier ones, or on this single sky.
 pub fn Play.scans_used(self) -> Int { (@tour?.scans_used() else 0) + @survey.notes.scans.size }
 
-// A right orbit is never ruled out, so this only ever saves the player from a miss.
-pub fn Play.can_name(self) -> Bool {
-  @bench.held_trial() is some(trial) and not @survey.notes.rules_out(trial)
-}
-
 pub fn Play.scan(edit self, aim: Place) -> ScanResult {
   outcome = @survey.scan(aim)
   if outcome is :measured(gaps) {
@@ -132,10 +127,12 @@ pub fn Play.hold(edit self, index: Size) { @bench.hold(index) }
 
 pub fn Play.place_trial(edit self, orbit: Orbit) { @bench.place(orbit) }
 
+pub fn Play.put(edit self, placement: Placement) { @bench.put(placement) }
+
 // Names the orbit of the trial moon in hand. It's none if that can't be named.
 pub fn Play.name_orbit(edit self) -> Verdict? {
   guess = try @bench.held_trial()
-  if not @can_name() { return none }
+  if not @bench.can_name(@survey.notes) { return none }
 
   verdict = @survey.name_orbit(guess)
   @steps.push(:named(@bench.held, guess))
