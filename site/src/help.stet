@@ -2,6 +2,7 @@ import widgets/dialog
 import widgets/shortcuts
 import ./gap_panel { Beats }
 import ./keys
+import ./rules/dealer { Level }
 import ./rules/resonance { Ratio, dust_lap, place_text }
 import ./rules/score { tour_par }
 
@@ -44,7 +45,7 @@ pub view Help(on.close) {
     </ol>
     <p id="tour-help">
       <b>"The Grand Tour, "</b>
-      "under New sky, visits four planets in a row. Arriving adds 4, 6, 9 and then 11 scans to those "
+      "under New sky, visits four planets in a row. Arriving adds {pars_in_turn()} scans to those "
       "you have left, and you fly on once every moon there is named. One miss is forgiven on the whole "
       "tour. A second loses it, and so does giving up. There's a star for finishing, one for no miss, "
       "and one for {tour_par} scans or fewer."
@@ -55,4 +56,9 @@ pub view Help(on.close) {
     </details>
     <footer><button class="primary" on.click={on.close()}>"Back to the sky"</button></footer>
   </dialog.Dialog>
+}
+
+fn pars_in_turn() -> Text {
+  pars = Level.all.map(level => "{level.par}")
+  "{pars[..pars.size - 1].join(", ")} and then {pars[pars.size - 1]}"
 }

@@ -13,7 +13,7 @@ pub Entry is fields.Fields
 fn entries(tour: Tour) -> List<Entry> {
   notebooks = tour.stops_won.map(stop => stop.survey.notes) + [game.survey.notes]
   game.id.skies().map(sky => {
-    notes: read Notebook? = notebooks.get(Int(sky.level))
+    notes: read Notebook? = notebooks.get(sky.stop())
     Entry {
       planet: names.planet(sky),
       moons: notes?.moons.size,

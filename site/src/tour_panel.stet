@@ -8,7 +8,7 @@ import ./rules/survey { Stage }
 import ./rules/tour { Tour, stop_count }
 
 pub view Route(tour: Tour) {
-  live here = tour.stops_won.size
+  live here = tour.sky().stop()
 
   <section>
     <header>

@@ -30,6 +30,9 @@ pub type SkyNumber = Int where 0 <= it <= last_sky_number
 pub data SkyId { level: Level, number: SkyNumber }
 pub SkyId is Json
 
+// Where a sky comes on the tour of its number, counting from 0.
+pub fn SkyId.stop(self) -> Size { Int(@level) }
+
 // How a sky is written in a link, as in "trio-42".
 pub fn SkyId.code(self) -> Text { "{@level.name}-{@number}" }
 

@@ -67,11 +67,11 @@ pub fn Play.restore_game(record: Record, systems: [System]) -> Play {
     }
 
     earlier = Record { sky: tour.sky(), steps: record.steps_at(tour.sky().level) }
-    play = Play.restore_sky(earlier, systems[tour.stops_won.size], tour: tour)
+    play = Play.restore_sky(earlier, systems[earlier.sky.stop()], tour: tour)
     tour = play.onward() else return play
   }
 
-  Play.restore_sky(record, systems[tour.stops_won.size], tour: tour)
+  Play.restore_sky(record, systems[record.sky.stop()], tour: tour)
 }
 
 spec fn is_tour_saved_as(play: Play, record: Record, systems: [System]) -> Bool {
@@ -166,7 +166,7 @@ pub fn Play.fly_on(edit self, systems: [System]) {
   }
 
   tour = @onward() else return
-  self = Play.restore_sky(Record { sky: tour.sky() }, systems[tour.stops_won.size], tour: tour)
+  self = Play.restore_sky(Record { sky: tour.sky() }, systems[tour.sky().stop()], tour: tour)
 }
 
 // So a reload never gives back a scan or a miss, and never loses a gap or a moon.

@@ -94,10 +94,10 @@ pub fn Record.followed_by(self, other: Record) -> Record {
     result == self
   }
 
-  var joined = if Int(other.sky.level) > Int(@sky.level) { other } else { self }
+  var joined = if other.sky.stop() > @sky.stop() { other } else { self }
   joined.steps = @steps_with(other, joined.sky.level)
   if joined.is_tour() {
-    joined.tour = List.filled_by(Int(joined.sky.level), stop => @steps_with(other, Level.all[stop]))
+    joined.tour = List.filled_by(joined.sky.stop(), stop => @steps_with(other, Level.all[stop]))
   }
 
   joined
