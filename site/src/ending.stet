@@ -4,50 +4,51 @@ import widgets/toasts
 import ./clicks { is_deliberate }
 import ./game
 import ./names
-import ./rules/dealer { Level, saturn }
-import ./rules/score { Star, TourScore, tour_par }
-import ./rules/tour { Tour, TourNumber }
+import ./rules/dealer { saturn }
+import ./rules/score { Star, tour_par }
+import ./rules/tour { Tour }
 import ./skies
 import ./tour_log { TourLog }
 
-pub view Ending() {
+pub view SkyEnding() {
   live next_level = if game.survey.stage() == :won {
     game.sky.level.harder()
   } else {
     game.sky.level
   }
 
-  <section class="ending">
-    <h2 id="outcome" tabindex="-1" autofocus>
-      if game.survey.stage() == :won { "Survey complete" } else { "Survey lost" }
-    </h2>
+  <Ending
+    title="Survey"
+    next="Next sky: {@next_level.moon_count.with_noun("moon", "moons")}"
+    on.next={skies.deal_new(@next_level)}
+  >
     <Stars par={game.sky.level.par}/>
     if game.sky == saturn {
       <p>
         "Mimas is real, and so is its 2:1 gap. That's the Cassini Division, which a small telescope can show you."
       </p>
     }
-    <footer>
-      <button class="primary" on.click={if is_deliberate(event) { skies.deal_new(@next_level) }}>
-        "Next sky: {@next_level.moon_count.with_noun("moon", "moons")}"
-      </button>
-      <button on.click={await share()}>"Copy a challenge"</button>
-    </footer>
-  </section>
+  </Ending>
 }
 
-pub view TourEnding(tour: Tour, score: TourScore) {
-  <section class="ending">
-    <h2 id="outcome" tabindex="-1" autofocus>
-      if game.survey.stage() == :won { "Tour complete" } else { "Tour lost" }
-    </h2>
+pub view TourEnding(tour: Tour) {
+  <Ending title="Tour" next="New tour" on.next={skies.deal_new_tour()}>
     if game.survey.stage() == :won { <Stars par={tour_par}/> }
     <TourLog tour={tour}/>
+  </Ending>
+}
+
+view Ending(title: Str, next: Str, on.next, children: view()) {
+  <section class="ending">
+    <h2 id="outcome" tabindex="-1" autofocus>
+      if game.survey.stage() == :won { "{title} complete" } else { "{title} lost" }
+    </h2>
+    children()
     <footer>
-      <button class="primary" on.click={if is_deliberate(event) { skies.deal_new_tour() }}>
-        "New tour"
+      <button class="primary" on.click={if is_deliberate(event) { on.next() }}>
+        {next}
       </button>
-      <button on.click={await share_tour(tour.number, score)}>"Copy a challenge"</button>
+      <button on.click={await share()}>"Copy a challenge"</button>
     </footer>
   </section>
 }
@@ -75,22 +76,16 @@ fn demand(star: Star, par: Size) -> Text {
 }
 
 fn share() {
-  notes = game.survey.notes
-  challenge = "I found {notes.moons.size} of {game.survey.moon_count().with_noun("moon", "moons")} "
-    + "at {names.planet(game.sky)} in {notes.scans.size.with_noun("scan", "scans")}. "
-    + "Your turn: {window.location.href}"
-  await copy_challenge(challenge, "sky")
-}
+  location = window.location
+  (subject, place, link): (Text, Text, Text) = match game.id {
+    :single(sky) => ("sky", "at {names.planet(sky)}", location.href)
+    :tour(number) =>
+      ("tour", "on Grand Tour {number}", "{location.origin}{location.pathname}?tour={number}")
+  }
 
-fn share_tour(number: TourNumber, score: TourScore) {
-  moon_count = Level.all.sum(level => level.moon_count)
-  challenge = "I found {score.moons} of {moon_count} moons on Grand Tour {number} "
-    + "in {score.scans.with_noun("scan", "scans")}. "
-    + "Your turn: {window.location.origin}{window.location.pathname}?tour={number}"
-  await copy_challenge(challenge, "tour")
-}
-
-fn copy_challenge(challenge: Str, subject: Str) {
+  moon_count = game.id.skies().sum(sky => sky.level.moon_count)
+  challenge = "I found {game.play.moons_named()} of {moon_count.with_noun("moon", "moons")} "
+    + "{place} in {game.scans_used.with_noun("scan", "scans")}. Your turn: {link}"
   if await Clipboard.write(challenge) {
     toasts.show("Copied your score, and a link to this {subject}.")
   } else {

@@ -41,7 +41,6 @@ pub live survey = @play.survey
 pub live is_over = @play.is_over()
 pub live has_ended = @play.has_ended()
 pub live stars = score.earned_stars(@play)
-pub live tour_score = score.tour_score(@play)
 pub live can_scan = not @is_over and @survey.scans_left() > 0
 pub live can_name = @bench.can_name(@survey.notes)
 pub live miss_lines = words.miss_lines(@play)

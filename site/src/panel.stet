@@ -1,5 +1,5 @@
 // The notebook beside the pictures. A whole game can be played from its buttons.
-import ./ending { Ending, TourEnding }
+import ./ending { SkyEnding, TourEnding }
 import ./game
 import ./gap_panel { Gaps }
 import ./miss_panel { Misses }
@@ -14,10 +14,10 @@ pub view Panel() {
     <Scans/>
     if game.onward is some(onward) {
       <Layover onward={onward}/>
-    } else if game.tour is some(tour) and game.tour_score is some(score) {
-      <TourEnding tour={tour} score={score}/>
+    } else if game.tour is some(tour) and game.has_ended {
+      <TourEnding tour={tour}/>
     } else if game.is_over {
-      <Ending/>
+      <SkyEnding/>
     } else {
       <Gaps/>
     }

@@ -109,6 +109,9 @@ pub fn Play.has_ended(self) -> Bool { @is_over() and @onward() is none }
 // The scans used at this stop and all earlier ones, or on this single sky.
 pub fn Play.scans_used(self) -> Int { (@tour?.scans_used() else 0) + @survey.notes.scans.size }
 
+// The same for the moons that have been named.
+pub fn Play.moons_named(self) -> Int { (@tour?.moons_named() else 0) + @survey.notes.moons.size }
+
 pub fn Play.scan(edit self, aim: Place) -> ScanResult {
   outcome = @survey.scan(aim)
   if outcome is :measured(gaps) {

@@ -12,9 +12,13 @@ pub fn stars(survey: Survey, par: Size) -> List<Star> {
   claim every star: Star { result.count(other => other == star) <= 1 }
 
   if survey.stage() != :won { return [] }
+  stars_of_win(survey.notes.misses.size, survey.notes.scans.size, par)
+}
+
+fn stars_of_win(misses: Int, scans: Int, par: Size) -> List<Star> {
   var earned: List<Star> = [:all_named]
-  if survey.notes.misses.is_empty() { earned.push(:no_misses) }
-  if survey.notes.scans.size <= par { earned.push(:within_par) }
+  if misses == 0 { earned.push(:no_misses) }
+  if scans <= par { earned.push(:within_par) }
   earned
 }
 
@@ -30,10 +34,7 @@ pub fn tour_stars(play: Play) -> List<Star> {
   claim every star: Star { result.count(other => other == star) <= 1 }
 
   if play.tour is none or not play.has_ended() or play.survey.stage() != :won { return [] }
-  var earned: List<Star> = [:all_named]
-  if play.survey.miss_count() == 0 { earned.push(:no_misses) }
-  if play.scans_used() <= tour_par { earned.push(:within_par) }
-  earned
+  stars_of_win(play.survey.miss_count(), play.scans_used(), tour_par)
 }
 
 // The stars of a single sky or of a tour, whichever is being played.
@@ -51,10 +52,8 @@ pub fn tour_score(play: Play) -> TourScore? {
       and (play.survey.stage() == :lost
         or (play.survey.stage() == :won and play.sky.level == :quartet)))
 
-  tour = try play.tour
-  if not play.has_ended() { return none }
-  moons = tour.stops_won.sum(stop => stop.survey.notes.moons.size) + play.survey.notes.moons.size
-  TourScore { moons, stars: tour_stars(play).size, scans: play.scans_used() }
+  if play.tour is none or not play.has_ended() { return none }
+  TourScore { moons: play.moons_named(), stars: tour_stars(play).size, scans: play.scans_used() }
 }
 
 pub fn TourScore.beats(self, other: TourScore) -> Bool {

@@ -43,6 +43,8 @@ pub fn Tour.scans_on_arrival(self) -> Size {
 
 pub fn Tour.scans_used(self) -> Int { @stops_won.sum(stop => stop.survey.notes.scans.size) }
 
+pub fn Tour.moons_named(self) -> Int { @stops_won.sum(stop => stop.survey.notes.moons.size) }
+
 pub fn Tour.misses(self) -> Int {
   claim result == misses_after(@stops_won) and 0 <= result <= 1
 
