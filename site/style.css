@@ -2,7 +2,8 @@
 
 @palette { color: #e9c98b; gray: cool }
 
-/* src/paint/colors.stet has the same colors, for the canvases. */
+/* Where src/paint/colors.stet has a color of the same name for the canvases, it's the same,
+   except that its faint is darker. */
 :root {
   --night: #090d1a;
   --panel: #10162a;

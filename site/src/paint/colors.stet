@@ -1,4 +1,5 @@
-// style.css has the same colors, for the parts of the page that aren't painted.
+// The canvases' colors. Where style.css has a color of the same name it's the same, except that
+// its --faint is lighter. It has the moons' colors too, as .moon-0 to .moon-3.
 pub const night = "#090d1a"
 pub const gap = "#02030a"
 pub const ink = "#f1ead9"
