@@ -3,7 +3,7 @@ import ./motion
 import ./music
 import ./names
 import ./paint/planet
-import ./paint/scene { Scene }
+import ./paint/scene { Aim, Scene }
 import ./rules/bench { Bench, Placement }
 import ./rules/dealer
 import ./rules/deals { Deals }
@@ -53,12 +53,7 @@ pub live scene = Scene {
   notes: @survey.notes,
   bench: @bench,
   smudges: @deals.smudges_of(@sky),
-  aim: if @pointed_at is some(place) and @can_scan and not @survey.notes.has_scanned(place) {
-    place
-  } else {
-    none
-  },
-  keyboard_aim: if @is_aimed_by_keys and not @is_over { @pointed_at } else { none },
+  aim: aim_to_show(),
   is_over: @is_over,
   sweep: @sweep,
 }
@@ -87,6 +82,13 @@ fn clear_view() {
 pub fn point_at(place: Place?) { (@pointed_at, @is_aimed_by_keys) = (place, false) }
 
 pub fn aim_by_keys(place: Place) { (@pointed_at, @is_aimed_by_keys) = (place, true) }
+
+fn aim_to_show() -> Aim? {
+  place = try @pointed_at
+  is_on_offer = @can_scan and not @survey.notes.has_scanned(place)
+  is_shown = is_on_offer or (@is_aimed_by_keys and not @is_over)
+  if is_shown { Aim { place, is_on_offer } } else { none }
+}
 
 // A press on a part that's been scanned is free, so a double click is harmless. The exception is a
 // prediction that an earlier scan only half covered.

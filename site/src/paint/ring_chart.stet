@@ -6,7 +6,7 @@ import ./canvas { Pen, box, label, outline }
 import ./chart_layout { Ruler, badge_row, ratio_row, ring_axis, ring_height, ring_top }
 import ./colors
 import ./dust
-import ./scene { Exposure, Scene }
+import ./scene { Aim, Exposure, Scene }
 
 pub fn paint(pen: Pen, ruler: Ruler, scene: Scene) {
   (left, right) = (ruler.x_at(0.0), ruler.x_at(1.0))
@@ -23,10 +23,9 @@ pub fn paint(pen: Pen, ruler: Ruler, scene: Scene) {
     for smudge in scene.smudges { paint_hint(pen, ruler, smudge) }
   }
 
-  aim = if scene.aim is none { scene.keyboard_aim } else { scene.aim }
-  paint_axis(pen, ruler, aim)
-  place = aim else return
-  if scene.aim is none { paint_marker(pen, ruler, place) } else { paint_offer(pen, ruler, place) }
+  paint_axis(pen, ruler, scene.aim?.place)
+  Aim { place, is_on_offer } = scene.aim else return
+  if is_on_offer { paint_offer(pen, ruler, place) } else { paint_marker(pen, ruler, place) }
   label(pen, "{place_text(place)} h", ruler.x_of_lap(place), ring_axis, colors.beam)
 }
 

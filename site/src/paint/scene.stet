@@ -3,6 +3,10 @@ import ../rules/notebook { Notebook }
 import ../rules/resonance { Place, gaps_of, inner_edge, outer_edge }
 import ../rules/strip { Strip }
 
+// An aim is drawn as a strip where a scan is on offer. Elsewhere only the keys' aim shows, as a
+// thin marker, since they have no pointer.
+pub data Aim { place: Place, is_on_offer: Bool }
+
 // All that the pictures are told. It has no hidden moon in it, so they can't give one away.
 pub data Scene {
   seed: Int,  // This is only used for how the planet and its dust look.
@@ -11,8 +15,7 @@ pub data Scene {
   notes: Notebook,
   bench: Bench,
   smudges: List<Place>,
-  aim: Place?,           // Where a scan is on offer.
-  keyboard_aim: Place?,  // The keys have no pointer, so this shows even where no scan is.
+  aim: Aim?,
   is_over: Bool,
   sweep: F64,  // How much of the latest exposure has been drawn, from 0 to 1.
 }

@@ -40,9 +40,9 @@ fn paint_ring(pen: Pen, camera: Camera, scene: Scene) {
     }
   }
 
-  if scene.aim is some(aim) {
+  if scene.aim is some(aim) and aim.is_on_offer {
     pen.fill_style = "{colors.beam}99"
-    fill_strip(pen, camera, Strip.around(aim), 1.0)
+    fill_strip(pen, camera, Strip.around(aim.place), 1.0)
   }
 }
 
