@@ -1,7 +1,32 @@
 import test_tabs { css, wait }
-import ./helpers { chart, open_sky, ring_x, stroke, tap_chart, text_of, try_ratio, win_first_stop }
+import ./helpers {
+  chart, check_prediction, open_sky, ring_x, scan_smudge, stroke, tap_chart, text_of, try_ratio,
+  win_first_stop,
+}
 
 with test_tabs
+
+test "the game that README.md walks through goes as it's shown" {
+  tab = open_sky()
+  expect text_of(tab, "#planet, #scans-left") == "Saturn · 1 moon | 7 scans left"
+  scan_smudge(tab, "11.30")
+  expect text_of(tab, "#news") == "A gap! Dust there would lap in 11.31 h."
+  expect text_of(tab, "#suspects button:enabled")
+    == "3:1 33.93 h | 5:2 28.28 h | 2:1 22.62 h | 5:3 18.85 h"
+  try_ratio(tab, "5:2")
+  expect text_of(tab, "#predictions button:enabled") == "3:1 9.43 Scan | 2:1 14.14 Scan"
+  check_prediction(tab, "14.14")
+  expect text_of(tab, ".moon > .ghost") == "A 28.28 h Ruled out"
+  try_ratio(tab, "2:1")
+  check_prediction(tab, "7.54")
+  expect text_of(tab, "#advice") == "That fits, but a moon at 18.85 h would clear the same gaps."
+  check_prediction(tab, "9.05")
+  expect text_of(tab, "#advice")
+    == "3 gaps keep time with moon A. Name its orbit when you're ready."
+  tab.click("Name this orbit")
+  expect text_of(tab, "#news") == "There it is: Mimas, with a lap of 22.62 h!"
+  expect text_of(tab, "#stars b, #scans-used") == "4 used · par 4 | ★ | ★ | ★"
+}
 
 test "on a phone, a finger slides to its aim, and the chart stays in view above the buttons" {
   tab = open_sky("/?sky=quartet-42")
